@@ -1,0 +1,124 @@
+// The catalog, in which the shore says what's on offer and what the link allows.
+//
+// A night is named by the date on which it begins, so what arrives in it is first seen the next
+// day.
+import json { Json }
+import time { Date }
+import unicode
+import ./amount { Amount }
+
+pub type Value = Int where 1 <= it <= 1_000_000_000
+
+// The bundle's folder in the library has this name.
+pub type BundleName = Text
+  where is_name(it) and not it.starts_with("."),
+    "must be a folder's name that doesn't begin with a dot"
+
+pub type FilePath = Text
+  where it.split('/').all(part => is_name(part)),
+    "must be a path below the shore folder, such as news/1.pdf"
+
+const max_name_bytes = 255  // This is the most that common disks allow.
+
+fn is_name(text: Str) -> Bool {
+  1 <= text.size <= max_name_bytes
+    and text != "."
+    and text != ".."
+    and not text.has('/')
+    and not text.char_list().any(char => char.is_unsafe_to_print())
+}
+
+pub data PortCall { name: Text, date: Date }
+
+pub data Bundle {
+  name: BundleName,
+  value: Value,
+  files: List<FilePath>,
+  from: Date?,  // its first useful day
+  until: Date,  // its last useful day
+  port_call: PortCall?,
+}
+
+// The day by whose morning the bundle has to be aboard.
+pub fn Bundle.deadline(self) -> Date {
+  // A bundle is never due after it stops being useful, or after its port.
+  claim result <= @until
+  claim if @port_call is some(call) { result <= call.date }
+  claim result == @until or (@port_call is some(call) and result == call.date)
+
+  if @port_call is some(call) and call.date < @until { call.date } else { @until }
+}
+
+// How many nights can still be used to copy the bundle, counting tonight.
+pub fn Bundle.nights_left(self, tonight: Date) -> Size {
+  claim result == max(@deadline().day_number() - tonight.day_number(), 0)
+
+  max(@deadline().day_number() - tonight.day_number(), 0)
+}
+
+pub data Allowances { nightly: Size, exceptions: Map<Date, Size> = Map() }
+
+pub fn Allowances.on(self, night: Date) -> Size { @exceptions.get(night) else @nightly }
+
+pub data Catalog { allowances: Allowances, bundles: List<Bundle> }
+
+pub data Invalid { message: Text }
+
+// These two are the catalog as it's written.
+data Document {
+  allowance: Amount,
+  nights: Map<Date, Amount> = Map(),
+  ports: Map<Text, Date> = Map(),
+  bundles: List<Entry>,
+}
+
+data Entry {
+  name: BundleName,
+  value: Value,
+  files: List<FilePath>,
+  from: Date?,
+  until: Date?,
+  port_name: Text?,
+}
+
+Document is Json
+Entry is Json { port_name as "port" }
+
+pub fn parse(source: [u8]) -> Catalog {
+  document = json.decode_strict<Document>(source) catch e { fail Invalid { message: "{e}" } }
+
+  // Some disks take "Times" and "times" for the same folder.
+  var names = Set<Text>(), bundles = List<Bundle>()
+  for entry in document.bundles {
+    if not names.add(unicode.name_key(entry.name)) { fail entry.invalid("is listed twice") }
+    bundles.push(entry.to_bundle(document.ports))
+  }
+
+  var allowances = Allowances { nightly: document.allowance.bytes }
+  for night, allowance in document.nights { allowances.exceptions[night] = allowance.bytes }
+  Catalog { allowances, bundles }
+}
+
+fn Entry.to_bundle(self, ports: Map<Text, Date>) -> Bundle {
+  if @files.is_empty() { fail @invalid("has no files") }
+  var seen = Set<Text>()
+  for path in @files {
+    if not seen.add(path) { fail @invalid("lists {path} twice") }
+  }
+
+  var port_call: PortCall? = none
+  if @port_name is some(name) {
+    date = ports.get(name) else fail @invalid("is for {name}, which isn't among the ports")
+    port_call = PortCall { name, date }
+  }
+
+  until = (@until else port_call?.date) else fail @invalid(`needs an "until" date or a "port"`)
+  if @from is some(from) {
+    if from > until { fail @invalid("stops being useful before it starts") }
+    if port_call is some(call) and from > call.date { fail @invalid("starts after its port") }
+  }
+
+  Bundle { name: @name, value: @value, files: @files, from: @from, until, port_call }
+}
+
+fn Entry.invalid(self, problem: Str) -> Invalid { Invalid { message: "bundle {@name} {problem}" } }
