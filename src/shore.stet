@@ -1,0 +1,44 @@
+// The shore's folder. `write_index` runs ashore and reads every file, so that the ship can learn
+// what the files hold without pulling them over the link.
+import io
+import json { Json }
+import system { FileTime }
+import ./catalog { Catalog, Invalid }
+import ./content { Content }
+
+const catalog_name = "catalog.json"
+const index_name = "index.json"
+
+data Index { files: Map<Text, Indexed> }
+data Indexed { content: Content, modified: FileTime }
+Index is Json { is_saved = true }
+
+fn read_catalog(folder: io.Folder) -> Catalog {
+  catalog.parse(folder.read(catalog_name)) catch Invalid(e) {
+    fail Invalid { message: "{folder.name_of(catalog_name)}: {e.message}" }
+  }
+}
+
+pub data IndexSummary { file_count: Size, left_out: List<io.Error> }
+
+// Indexes each file that the catalog lists, apart from those that can't be read.
+pub fn write_index(path: Path) -> IndexSummary {
+  folder = io.Folder.open_to_edit(path)
+  listed = Set.of(read_catalog(folder).bundles.flat_map(bundle => bundle.files))
+  var files = Map<Text, Indexed>(), left_out = List<io.Error>()
+  for name in listed {
+    files[name] = index_file(folder, name) catch e {
+      left_out.push(e)
+      continue
+    }
+  }
+
+  file_count = files.size
+  folder.save(index_name, json.pretty(json.encode(Index { files })) + "\n")
+  IndexSummary { file_count, left_out }
+}
+
+fn index_file(folder: io.Folder, name: Str) -> Indexed {
+  file = folder.open(name)
+  file.fail_if_changed(() => Indexed { content: content.of(file), modified: file.stat().modified })
+}
