@@ -51,7 +51,8 @@ pub fn Bundle.deadline(self) -> Date {
 
 // How many nights can still be used to copy the bundle, counting tonight.
 pub fn Bundle.nights_left(self, tonight: Date) -> Size {
-  claim result == max(@deadline().day_number() - tonight.day_number(), 0)
+  // The last of those nights ends by the morning of the deadline.
+  claim result == 0 or tonight.day_number() + result == @deadline().day_number()
 
   max(@deadline().day_number() - tonight.day_number(), 0)
 }

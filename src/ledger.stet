@@ -1,0 +1,33 @@
+// What the ship remembers from one run to the next.
+import json { Json }
+import time { Date }
+
+pub type Ledger {
+  // The bytes charged to each night. Past nights are kept, since a ship's clock can go back.
+  pub readonly spent: Map<Date, Size> = Map(),
+}
+  // A charge is never refunded.
+  claim every method {
+    every night: Date { @spent_on(night) >= (old self).spent_on(night) }
+  }
+
+pub Ledger is Json { is_saved = true }
+
+pub fn Ledger.new() -> Ledger { Ledger {} }
+
+pub fn Ledger.spent_on(self, night: Date) -> Size { @spent.get(night) else 0 }
+
+// Nothing is left if the allowance has been cut to less than was already spent.
+pub fn Ledger.left_on(self, night: Date, allowance: Size) -> Size {
+  max(allowance - @spent_on(night), 0)
+}
+
+pub fn Ledger.charge(edit self, night: Date, size: Size, allowance: Size) {
+  proved require @spent_on(night) + size <= allowance
+  claim @spent_on(night) == (old self).spent_on(night) + size
+  claim every other: Date {
+    other == night or @spent_on(other) == (old self).spent_on(other)
+  }
+
+  @spent[night] = @spent_on(night) + size
+}
