@@ -1,0 +1,84 @@
+// The order in which files cross the link.
+import ./demand { Demand, Want }
+
+pub data Transfer {
+  file: Size,
+  want: Size,  // the first want to need the file
+  end: Int,    // the bytes that have been copied when this file is complete
+}
+
+pub spec fn is_on_time(want: Want, queue: [Transfer]) -> Bool {
+  every file in want.files {
+    any transfer in queue { transfer.file == file and transfer.end <= want.room }
+  }
+}
+
+// A file is complete once its bytes have followed all those ahead of it.
+pub spec fn is_back_to_back(queue: [Transfer], sizes: [Size]) -> Bool {
+  every at, transfer in queue {
+    start = if at == 0 { 0 } else { queue[at - 1].end }
+    transfer.file < sizes.size and transfer.end == start + sizes[transfer.file]
+  }
+}
+
+// Lines up the files of the chosen wants, in the order given. Returns none if one would be late.
+pub fn line_up(demand: Demand, chosen: [Size]) -> List<Transfer>? {
+  // All of each chosen bundle's files are complete by its deadline.
+  claim if result is some(queue) {
+    every want in chosen { is_on_time(demand.wants[want], queue) }
+  }
+
+  // Every file in the queue belongs to a chosen bundle.
+  claim if result is some(queue) {
+    every transfer in queue {
+      chosen.has(transfer.want) and demand.wants[transfer.want].files.has(transfer.file)
+    }
+  }
+
+  claim if result is some(queue) { is_back_to_back(queue, demand.sizes) }
+
+  // No file is in the queue twice.
+  claim if result is some(queue) {
+    every at in 0..queue.size {
+      every ahead in 0..at { queue[ahead].file != queue[at].file }
+    }
+  }
+
+  var queue = List<Transfer>(), places = Map<Size, Size>()
+  for turn, want in chosen {
+    invariant is_indexed(queue, places) and is_back_to_back(queue, demand.sizes)
+    invariant every done in chosen[..turn] { is_within_room(demand.wants[done], queue, places) }
+
+    Want { files, room, .. } = demand.wants[want]
+    for at, file in files {
+      invariant is_indexed(queue, places) and is_back_to_back(queue, demand.sizes)
+      invariant every done in chosen[..turn] { is_within_room(demand.wants[done], queue, places) }
+      invariant every done in files[..at] { ends_by(room, done, queue, places) }
+
+      if not places.has(file) {
+        places[file] = queue.size
+        queue.push(Transfer { file, want, end: total(queue) + demand.sizes[file] })
+      }
+
+      place = places.get(file) else panic("the file is in the queue by now")
+      if queue[place].end > room { return none }
+    }
+  }
+
+  queue
+}
+
+spec fn is_indexed(queue: [Transfer], places: Map<Size, Size>) -> Bool {
+  (every at, transfer in queue { places.get(transfer.file) == at })
+    and every file, at in places { at < queue.size and queue[at].file == file }
+}
+
+spec fn ends_by(room: Int, file: Size, queue: [Transfer], places: Map<Size, Size>) -> Bool {
+  places.get(file) is some(at) and at < queue.size and queue[at].end <= room
+}
+
+spec fn is_within_room(want: Want, queue: [Transfer], places: Map<Size, Size>) -> Bool {
+  every file in want.files { ends_by(want.room, file, queue, places) }
+}
+
+pub fn total(queue: [Transfer]) -> Int { queue.last()?.end else 0 }
