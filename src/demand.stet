@@ -2,7 +2,7 @@
 
 // A bundle that isn't aboard yet.
 pub data Want {
-  files: List<Size>,  // the files that it lacks, as positions in the demand's sizes
+  files: List<Size>,  // each file that it lacks, once, as a position in the demand's sizes
   worth: Int,
   room: Int,  // the bytes that can be copied before its deadline
 }

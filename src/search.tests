@@ -1,0 +1,73 @@
+import random
+import ./demand { Want }
+import ./queue
+
+// A demand in which the link can carry about a third of the files.
+fn random_demand(seed: u64, want_count: Size, file_count: Size) -> Demand {
+  var rng = random.new(seed), wants = List<Want>(), room = 0
+  sizes: List<Size> = List.filled_by(file_count, _ => 1 + rng.below(40))
+  for _ in 0..want_count {
+    if rng.below(3) == 0 { room += rng.below(1 + 40 * file_count / want_count) }
+    files: List<Size> = List.filled_by(1 + rng.below(3), _ => rng.below(file_count))
+    wants.push(Want { files: Set.of(files).keys(), worth: 1 + rng.below(20), room })
+  }
+
+  Demand { sizes, wants }
+}
+
+// The model: by each chosen want's deadline, the files of all that are due by then have to fit.
+fn is_feasible(demand: Demand, chosen: [Want]) -> Bool {
+  chosen.all(last => {
+    files = Set.of(chosen.filter(want => want.room <= last.room).flat_map(want => want.files))
+    files.keys().sum(file => Int(demand.sizes[file])) <= last.room
+  })
+}
+
+fn best_by_brute_force(demand: Demand) -> Int {
+  var best = 0
+  for subset in 0..1 << demand.wants.size {
+    var chosen = List<Want>()
+    for at, want in demand.wants {
+      if ((subset >> at) & 1) == 1 { chosen.push(want) }
+    }
+
+    worth = chosen.sum(want => want.worth)
+    if worth > best and is_feasible(demand, chosen) { best = worth }
+  }
+
+  best
+}
+
+fn worth_of(demand: Demand, choice: Choice) -> Int {
+  expect is_feasible(demand, choice.wants.map(want => demand.wants[want]))
+  expect queue.line_up(demand, choice.wants) is not none
+  choice.wants.sum(want => demand.wants[want].worth)
+}
+
+type FewWants = Int where 0 <= it <= 9
+type FewFiles = Int where 1 <= it <= 20
+
+test "a small choice is the best there is" (seed: u64, want_count: FewWants, file_count: FewFiles) {
+  demand = random_demand(seed, want_count, file_count)
+  choice = choose(demand)
+  expect choice.is_optimal
+  expect worth_of(demand, choice) == best_by_brute_force(demand)
+}
+
+test "two papers that share a large file beat a film that's worth more than either" {
+  demand = Demand {
+    sizes: [80, 10, 10, 90],
+    wants: [
+      Want { files: [3], worth: 15, room: 100 },
+      Want { files: [0, 1], worth: 8, room: 100 },
+      Want { files: [0, 2], worth: 8, room: 100 },
+    ],
+  }
+
+  expect choose(demand) == Choice { wants: [1, 2], is_optimal: true }
+}
+
+test "of two wants that are worth the same, the smaller is chosen" {
+  wants = [Want { files: [0], worth: 5, room: 10 }, Want { files: [1], worth: 5, room: 10 }]
+  expect choose(Demand { sizes: [9, 8], wants }).wants == [1]
+}
