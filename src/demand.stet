@@ -1,8 +1,10 @@
 // The planning problem, with no names or dates left in it.
 
+pub type Files = List<Size> where it.size > 0
+
 // A bundle that isn't aboard yet.
 pub data Want {
-  files: List<Size>,  // each file that it lacks, once, as a position in the demand's sizes
+  files: Files,  // each file that it lacks, once, as a position in the demand's sizes
   worth: Int,
   room: Int,  // the bytes that can be copied before its deadline
 }
@@ -10,4 +12,14 @@ pub data Want {
 pub data Demand {
   sizes: List<Size>,  // the bytes of each file that are still to be copied
   wants: List<Want>,  // the most urgent first, so no want has less room than an earlier one
+}
+
+// For each file, how many of these wants need it.
+pub fn Demand.users(self, wants: [Size]) -> List<Int> {
+  var users = List.filled(@sizes.size, 0)
+  for want in wants {
+    for file in @wants[want].files { users[file] += 1 }
+  }
+
+  users
 }

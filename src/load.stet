@@ -58,6 +58,33 @@ pub fn Load.remove_last(edit self) {
   }
 }
 
+pub fn Load.clear(edit self) {
+  while not @chosen.is_empty() { @remove_last() }
+}
+
+pub fn Load.has_file(self, file: Size) -> Bool { @due[file] < @rooms.size }
+
+// Adds each of these wants that fits, starting with the cheapest for its worth. A file costs
+// nothing if the load has it, and otherwise its size is split among those of them that need it.
+pub fn Load.fill(edit self, wants: [Size]) {
+  users = @demand.users(wants)
+  var by_price = List<(F64, Size)>()
+  for want in wants {
+    var cost = 0.0
+    for file in @demand.wants[want].files {
+      if not @has_file(file) { cost += F64(@demand.sizes[file]) / F64(users[file]) }
+    }
+
+    by_price.push((cost / F64(@demand.wants[want].worth), want))
+  }
+
+  by_price.sort_by(((price, _)) => price)
+  @steps += users.size + wants.size * steps_to_sort_a_want
+  for (_, want) in by_price { _ = @try_add(want) }
+}
+
+const steps_to_sort_a_want = 50
+
 fn Load.set_due(edit self, file: Size, stage: Size) {
   @bytes_due[@due[file]] -= @demand.sizes[file]
   @bytes_due[stage] += @demand.sizes[file]

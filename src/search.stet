@@ -2,10 +2,12 @@
 //
 // That's a knapsack problem whose items overlap, so no method is always both exact and quick. The
 // search is limited by its steps and not by the clock, so the same demand gets the same answer.
+import random
 import ./demand { Demand }
 import ./load { Candidate, Load }
 
-pub const usual_effort = 200_000_000
+// The steps allowed to each of the two searches, which take about a second together.
+const usual_effort = 200_000_000
 
 pub data Choice {
   wants: List<Size>,  // in the demand's order
@@ -22,8 +24,13 @@ fn Best.consider(edit self, load: Load) {
 }
 
 pub fn choose(demand: Demand, effort: Int = usual_effort) -> Choice {
-  var best = Best {}
-  is_optimal = try_every_choice(demand, possible_wants(demand), effort, edit best)
+  wants = possible_wants(demand)
+  var load = Load.new(demand), best = Best {}
+  load.fill(wants)
+  best.consider(load)
+
+  is_optimal = best.chosen.size == wants.size or try_every_choice(demand, wants, effort, edit best)
+  if not is_optimal { improve(demand, wants, effort, edit best) }
   Choice { wants: best.chosen.sorted(), is_optimal }
 }
 
@@ -62,11 +69,7 @@ fn try_every_choice(demand: Demand, wants: [Size], effort: Int, edit best: Best)
 
 // Orders the wants as `Load.ceiling` needs. It compares exactly, since that has to be a true limit.
 fn rank(demand: Demand, wants: [Size]) -> List<Candidate> {
-  var users = List.filled(demand.sizes.size, 0)
-  for want in wants {
-    for file in demand.wants[want].files { users[file] += 1 }
-  }
-
+  users = demand.users(wants)
   var candidates = wants.map(want => Candidate {
     want,
     worth: demand.wants[want].worth,
@@ -79,4 +82,44 @@ fn rank(demand: Demand, wants: [Size]) -> List<Candidate> {
 
   candidates.sort_with((a, b) => i128(a.worth) * b.own_bytes > i128(b.worth) * a.own_bytes)
   candidates
+}
+
+// For a demand that's too large to try every choice. Again and again, it forces one want into the
+// current choice, drops a few others and fills the gaps, and keeps the result unless it's worse.
+fn improve(demand: Demand, wants: [Size], effort: Int, edit best: Best) {
+  var load = Load.new(demand), rng = random.new(1)
+  complete(edit load, best.chosen, wants)
+  best.consider(load)
+
+  var current = load.chosen, current_worth = load.worth
+  while load.steps < effort {
+    forced = wants[rng.below(wants.size)]
+    load.clear()
+    _ = load.try_add(forced)
+
+    var kept = Set.of(current.filter(_ => rng.below(current.size) >= usual_drops))
+    if rng.below(2) == 0 {
+      // A large shared file may only pay if several of its bundles come in together.
+      files = demand.wants[forced].files
+      shared = files[rng.below(files.size)]
+      kept.extend(wants.filter(want => demand.wants[want].files.has(shared)))
+    }
+
+    _ = kept.swap_remove(forced)
+    complete(edit load, kept.keys(), wants)
+    best.consider(load)
+    if load.worth >= current_worth {
+      current = load.chosen
+      current_worth = load.worth
+    }
+  }
+}
+
+const usual_drops = 2
+
+// Fills the load from the preferred wants, and then from all the others.
+fn complete(edit load: Load, preferred: [Size], wants: [Size]) {
+  load.fill(preferred)
+  chosen = Set.of(load.chosen)
+  load.fill(wants.filter(want => not chosen.has(want)))
 }

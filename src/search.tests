@@ -71,3 +71,23 @@ test "of two wants that are worth the same, the smaller is chosen" {
   wants = [Want { files: [0], worth: 5, room: 10 }, Want { files: [1], worth: 5, room: 10 }]
   expect choose(Demand { sizes: [9, 8], wants }).wants == [1]
 }
+
+test "a search that's cut short leaves out nothing that would still fit" (seed: u64, effort: u16) {
+  demand = random_demand(seed, 40, 60)
+  choice = choose(demand, effort)
+  _ = worth_of(demand, choice)
+  chosen = choice.wants.map(want => demand.wants[want])
+  for at, want in demand.wants {
+    expect choice.wants.has(at) or not is_feasible(demand, chosen + [want])
+  }
+}
+
+test "the search for large demands comes within 1% of the best on middling ones" {
+  demand = random_demand(u64(each(0..10)), 30, 60)
+  exact = choose(demand)
+  expect exact.is_optimal
+
+  var found = Best {}
+  improve(demand, possible_wants(demand), 2_000_000, edit found)
+  expect found.worth * 100 >= worth_of(demand, exact) * 99
+}
