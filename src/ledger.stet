@@ -1,4 +1,4 @@
-// What the ship remembers from one run to the next.
+// The record of how much of each night's allowance has been used.
 import json { Json }
 import time { Date }
 
@@ -11,7 +11,7 @@ pub type Ledger {
     every night: Date { @spent_on(night) >= (old self).spent_on(night) }
   }
 
-pub Ledger is Json { is_saved = true }
+pub Ledger is Json
 
 pub fn Ledger.new() -> Ledger { Ledger {} }
 

@@ -1,0 +1,111 @@
+// The part of the ship's folder that passengers don't see: its state, and the files that have
+// arrived or are on their way, each named by its checksum.
+import error
+import io
+import json { Json }
+import time { Date }
+import ./content { Content }
+import ./ledger { Ledger }
+
+const state_path = ".mirror/state.json"
+const stored_folder = ".mirror/files"
+const partial_folder = ".mirror/parts"
+
+pub fn stored_path(file: Content) -> Text { "{stored_folder}/{file.sha256}" }
+fn partial_path(file: Content) -> Text { "{partial_folder}/{file.sha256}" }
+
+// What the ship remembers from one run to the next.
+pub data State {
+  ledger: Ledger,
+
+  // How much of each partial file is safely on the disk, by its checksum. The file's own size can't
+  // say, since its end may be garbage after a power cut.
+  received: Map<Text, Size> = Map(),
+}
+
+State is Json { is_saved = true }
+
+pub type Ship { pub readonly folder: io.Folder, pub readonly state: State, _lock: io.Lock }
+
+pub fn Ship.open_to_read(path: Path) -> Ship { open(io.Folder.open_to_read(path), shared: true) }
+
+// The folder has to exist, or a mistyped name would be a new ship with a whole allowance to spend.
+pub fn Ship.open_to_edit(path: Path) -> Ship {
+  ship = open(io.Folder.open_to_edit(path), shared: false)
+  ship.folder.make_folders(stored_folder)
+  ship.folder.make_folders(partial_folder)
+  ship
+}
+
+fn open(take folder: io.Folder, shared: Bool) -> Ship {
+  lock = folder.lock(wait: 0s, shared: shared) catch io.Error { reason: :busy, .. } {
+    Log.line("shipmirror: waiting for another run on this ship")
+    folder.lock(shared: shared)
+  }
+
+  state = read_state(folder)
+  Ship { folder, state, _lock: lock }
+}
+
+fn read_state(folder: io.Folder) -> State {
+  saved = folder.read(state_path) catch io.Error { reason: :missing, .. } {
+    return State { ledger: Ledger.new() }
+  }
+
+  json.decode_saved<State>(saved) catch e {
+    fail error.other("{folder.name_of(state_path)} is damaged: {e}")
+  }
+}
+
+pub fn Ship.save_state(self) { @folder.save(state_path, json.encode(@state)) }
+
+// Charges bytes to a night, on the disk. Call it before they're read, so that a crash can waste
+// some of the allowance but can't overspend it.
+pub fn Ship.charge(edit self, night: Date, size: Size, allowance: Size) {
+  proved require @state.ledger.spent_on(night) + size <= allowance
+  claim @state.ledger.spent_on(night) == (old @state.ledger).spent_on(night) + size
+
+  @state.ledger.charge(night, size, allowance)
+  @save_state()
+}
+
+// The bytes of this file that are still to be copied. It's 0 only if the file is aboard and matches
+// its checksum, or is empty. A stored file is read again, as the library's files are links to it.
+pub fn Ship.lacking(self, file: Content) -> Size {
+  if file.size == 0 or @has_whole(file) { return 0 }
+  received = @state.received.get(file.sha256) else return file.size
+  partial = @folder.stat(partial_path(file)) else return file.size
+  if received <= partial.size and received < file.size { file.size - received } else { file.size }
+}
+
+fn Ship.has_whole(self, file: Content) -> Bool {
+  stored = @folder.open(stored_path(file)) catch io.Error { reason: :missing, .. } { return false }
+  content.of(stored) == file
+}
+
+// A file's last piece arrived, but the whole didn't match its checksum, so it was thrown away.
+pub data Damaged {}
+
+// Adds the piece that begins at `at` to a partial file, and stores the file if that completes it.
+// The progress is noted in the state, for its next save.
+pub fn Ship.receive(edit self, file: Content, at: Size, piece: [u8]) {
+  require at + piece.size <= file.size
+
+  partial = @folder.open_to_write(partial_path(file))
+  partial.resize(at)
+  partial.write_at(at, piece)
+  partial.sync()
+  if at + piece.size < file.size {
+    @state.received[file.sha256] = at + piece.size
+    return
+  }
+
+  _ = @state.received.swap_remove(file.sha256)
+  if content.of(partial) != file {
+    @folder.remove(partial_path(file))
+    fail Damaged {}
+  }
+
+  partial.close()
+  @folder.rename(partial_path(file), stored_path(file))
+}
