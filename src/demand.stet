@@ -23,3 +23,6 @@ pub fn Demand.users(self, wants: [Size]) -> List<Int> {
 
   users
 }
+
+// What a want would cost if no other were chosen.
+pub fn Demand.bytes_alone(self, want: Want) -> Int { want.files.sum(file => Int(@sizes[file])) }

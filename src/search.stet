@@ -38,7 +38,7 @@ pub fn choose(demand: Demand, effort: Int = usual_effort) -> Choice {
 fn possible_wants(demand: Demand) -> List<Size> {
   var possible = List<Size>()
   for at, want in demand.wants {
-    if want.files.sum(file => Int(demand.sizes[file])) <= want.room { possible.push(at) }
+    if demand.bytes_alone(want) <= want.room { possible.push(at) }
   }
 
   possible

@@ -1,0 +1,76 @@
+import ./helpers { january }
+import ./catalog
+
+// Files of one size have the same contents, so bundles share a file by naming the same size.
+fn offer(name: Str, value: Int, until: Int, sizes: [Int]) -> Offer {
+  parts = sizes.map(size => Part {
+    path: "{name}/{size}",
+    content: Content { sha256: size.zero_pad(64), size },
+  })
+
+  files = parts.map(part => part.path)
+  bundle = Bundle { name, value, files, from: none, until: january(until), port_call: none }
+  Offer { bundle, supply: :ready(parts) }
+}
+
+// It's the night of the 7th, each night allows 10 bytes, and nothing is aboard.
+fn empty_ship(offers: [Offer]) -> Situation {
+  var lacking = Map<Content, Size>()
+  for each_offer in offers {
+    :ready(parts) = each_offer.supply else continue
+    for part in parts { lacking[part.content] = part.content.size }
+  }
+
+  allowances = Allowances { nightly: 10 }
+  Situation { tonight: january(7), allowances, offers, lacking, ledger: Ledger.new(), begun: Set() }
+}
+
+fn outcomes(offers: [Offer]) -> List<Outcome> { make(empty_ship(offers)).outcomes }
+
+test "the most urgent bundle goes first, and a large one takes several nights" {
+  expect outcomes([offer("film", 9, 20, [25]), offer("paper", 1, 8, [10])])
+    == [:arrives(january(10), 25), :arrives(january(7), 10)]
+}
+
+test "a shared file counts once, even if a bundle has it under two paths" {
+  expect outcomes([offer("a", 2, 8, [7, 1, 7]), offer("b", 1, 8, [7, 2])])
+    == [:arrives(january(7), 8), :arrives(january(7), 2)]
+}
+
+test "a bundle arrives with its last file, whichever bundle brings that" {
+  expect outcomes([offer("a", 1, 9, [4, 16]), offer("b", 1, 20, [4])])
+    == [:arrives(january(8), 20), :arrives(january(7), 0)]
+}
+
+test "each bundle that misses out has its reason, and gets no bytes" {
+  plan = make(empty_ship([
+    offer("late", 9, 7, [1]),
+    offer("large", 9, 9, [21]),
+    offer("poor", 1, 8, [6]),
+    offer("rich", 2, 8, [5]),
+    Offer { ..offer("absent", 9, 9, [2]), supply: :held_up("gone") },
+  ]))
+  expect plan.outcomes
+    == [:too_late, :too_large(21, 20), :crowded_out(6), :arrives(january(7), 5), :held_up("gone")]
+  expect plan.shipments.map(shipment => (shipment.offer, shipment.bytes)) == [(3, 5)]
+}
+
+test "a guide has to arrive before its port, however long it's useful" {
+  var guide = offer("guide", 1, 30, [11])
+  guide.bundle.port_call = catalog.PortCall { name: "Lisbon", date: january(8) }
+  expect outcomes([guide]) == [:too_large(11, 10)]
+}
+
+test "only the bytes that aren't aboard are planned" {
+  var situation = empty_ship([offer("whole", 1, 7, [3]), offer("partial", 1, 8, [3, 90])])
+  situation.lacking.retain((file, _) => file.size == 90)
+  for _, edit bytes in situation.lacking { bytes = 10 }
+  expect make(situation).outcomes == [:aboard, :arrives(january(7), 10)]
+}
+
+test "a begun bundle is only given up for more than twice its value" {
+  (rival_value, winner) = each((19, 0), (21, 1))
+  var situation = empty_ship([offer("begun", 10, 8, [10]), offer("rival", rival_value, 8, [9])])
+  _ = situation.begun.add("begun")
+  expect make(situation).shipments.map(shipment => shipment.offer) == [winner]
+}
