@@ -1,15 +1,29 @@
 // shipmirror: copies the most valuable bundles to a ship, within each night's allowance.
 import cli
+import error
 import io
 import system
+import time { Date }
+import zone
 import ./catalog
-import ./shore
+import ./night
+import ./plan
+import ./report
+import ./ship { Ship }
+import ./shore { Shore }
+import ./survey
 
 // Copies the most valuable bundles from shore to ship, within each night's allowance.
 type Command =
-  | index(shore: cli.File)  // ashore: record the size and checksum of each file in the catalog
+  | index(shore: cli.File)  // record the checksums of the catalog's files (run this ashore)
+  | plan(shore: cli.File, ship: cli.File, Options)  // show what will arrive and what will miss out
+
+data Options {
+  night: Date?,  // act as on the night that begins on this date, whatever the clock says
+}
 
 Command is cli.Cli
+Options is cli.Cli { night as "--night DATE" }
 
 const exit_trouble: u8 = 1
 const exit_bad_input: u8 = 2
@@ -20,6 +34,8 @@ fn main() -> u8 {
     match failure {
       catalog.Invalid(e) => complain(exit_bad_input, e.message)
       io.Error(e) => complain(exit_trouble, e.unquoted())
+      error.Error(e) => complain(exit_trouble, "{e}")
+      zone.UnknownZone(e) => complain(exit_bad_input, "{e}")
     }
   }
 }
@@ -27,6 +43,7 @@ fn main() -> u8 {
 fn run(command: Command) -> u8 {
   match command {
     :index(folder) => index(folder.path())
+    :plan(from, to, options) => preview(from.path(), to.path(), options)
   }
 }
 
@@ -35,6 +52,16 @@ fn index(folder: Path) -> u8 {
   Console.print("Indexed {summary.file_count.with_noun("file", "files")}.")
   for e in summary.left_out { warn("not indexed: {e.unquoted()}") }
   if summary.left_out.is_empty() { 0 } else { exit_trouble }
+}
+
+fn preview(from: Path, to: Path, options: Options) -> u8 {
+  // A preview changes no file.
+  claim never uses files except [files.read, io.Folder.lock]
+
+  vessel = Ship.open_to_read(to)
+  situation = survey.look(Shore.open(from), vessel, options.night else night.by_the_clock())
+  io.write_stdout(report.preview(situation, plan.make(situation)))
+  0
 }
 
 fn warn(message: Str) { Log.line("shipmirror: {system.unquoted_line(message)}") }

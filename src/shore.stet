@@ -19,6 +19,44 @@ fn read_catalog(folder: io.Folder) -> Catalog {
   }
 }
 
+// The shore as the ship sees it.
+pub type Shore { pub readonly catalog: Catalog, folder: io.Folder, index: Index }
+
+pub fn Shore.open(path: Path) -> Shore {
+  folder = io.Folder.open_to_read(path)
+  offered = read_catalog(folder)
+  index = read_index(folder)
+  Shore { catalog: offered, folder, index }
+}
+
+fn read_index(folder: io.Folder) -> Index {
+  name = folder.name_of(index_name)
+  saved = folder.read(index_name) catch io.Error { reason: :missing, .. } {
+    fail Invalid { message: "{name} is missing. Run `shipmirror index` ashore first" }
+  }
+
+  json.decode_saved<Index>(saved) catch e {
+    fail Invalid { message: "{name} is damaged, so run `shipmirror index` again: {e}" }
+  }
+}
+
+pub data Unavailable { reason: Text }
+
+// An open file that's still as the index describes it.
+pub type ShoreFile { pub readonly content: Content, file: io.File }
+
+// This reads none of the file's bytes.
+pub fn Shore.open_file(self, path: Str) -> ShoreFile {
+  file = @folder.open(path) catch e { fail Unavailable { reason: e.unquoted() } }
+  stat = file.stat() catch e { fail Unavailable { reason: e.unquoted() } }
+  indexed = @index.files.get(path) else fail Unavailable { reason: "{file.name}: not indexed yet" }
+  if stat.size != indexed.content.size or stat.modified != indexed.modified {
+    fail Unavailable { reason: "{file.name}: changed since it was indexed" }
+  }
+
+  ShoreFile { content: indexed.content, file }
+}
+
 pub data IndexSummary { file_count: Size, left_out: List<io.Error> }
 
 // Indexes each file that the catalog lists, apart from those that can't be read.
