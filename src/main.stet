@@ -5,6 +5,7 @@ import io
 import system
 import time { Date }
 import zone
+import ./amount
 import ./catalog
 import ./night
 import ./plan
@@ -12,11 +13,13 @@ import ./report
 import ./ship { Ship }
 import ./shore { Shore }
 import ./survey
+import ./transfer
 
 // Copies the most valuable bundles from shore to ship, within each night's allowance.
 type Command =
   | index(shore: cli.File)  // record the checksums of the catalog's files (run this ashore)
   | plan(shore: cli.File, ship: cli.File, Options)  // show what will arrive and what will miss out
+  | run(shore: cli.File, ship: cli.File, Options)  // show the plan, and copy tonight's portion
 
 data Options {
   night: Date?,  // act as on the night that begins on this date, whatever the clock says
@@ -30,20 +33,23 @@ const exit_bad_input: u8 = 2
 
 fn main() -> u8 {
   command = cli.read<Command>("shipmirror") catch e { return cli.report(e) }
-  run(command) catch failure {
+  dispatch(command) catch failure {
     match failure {
       catalog.Invalid(e) => complain(exit_bad_input, e.message)
       io.Error(e) => complain(exit_trouble, e.unquoted())
+      shore.Unavailable(e) => complain(exit_trouble, e.reason)
+      ship.Damaged(_) => complain(exit_trouble, "a file doesn't match its checksum")
       error.Error(e) => complain(exit_trouble, "{e}")
       zone.UnknownZone(e) => complain(exit_bad_input, "{e}")
     }
   }
 }
 
-fn run(command: Command) -> u8 {
+fn dispatch(command: Command) -> u8 {
   match command {
     :index(folder) => index(folder.path())
     :plan(from, to, options) => preview(from.path(), to.path(), options)
+    :run(from, to, options) => run(from.path(), to.path(), options)
   }
 }
 
@@ -61,6 +67,24 @@ fn preview(from: Path, to: Path, options: Options) -> u8 {
   vessel = Ship.open_to_read(to)
   situation = survey.look(Shore.open(from), vessel, options.night else night.by_the_clock())
   io.write_stdout(report.preview(situation, plan.make(situation)))
+  0
+}
+
+fn run(from: Path, to: Path, options: Options) -> u8 {
+  // The ship comes first, since the night and the catalog may change while we wait for its lock.
+  var vessel = Ship.open_to_edit(to)
+  source = Shore.open(from)
+  tonight = options.night else night.by_the_clock()
+  spent_before = vessel.state.ledger.spent_on(tonight)
+
+  var situation = survey.look(source, vessel, tonight)
+  planned = plan.make(situation)
+  io.write_stdout(report.preview(situation, planned) + "\n")
+  transfer.run(source, edit vessel, edit situation, planned)
+
+  used = vessel.state.ledger.spent_on(tonight) - spent_before
+  left = vessel.state.ledger.left_on(tonight, source.catalog.allowances.on(tonight))
+  Console.print("Used {amount.show(used)} of tonight's allowance, and {amount.show(left)} is left.")
   0
 }
 

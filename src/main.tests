@@ -1,5 +1,7 @@
 // These tests run the real main on a simulated machine.
-import server/scenarios { CommandResult, read_file, remove_file, run_command, write_file }
+import server/scenarios {
+  CommandResult, main_host, read_file, remove_file, run_command, write_file,
+}
 
 // A bundle's entry in the catalog. Its dates are in January 2027.
 fn entry(name: Str, value: Int, until: Int, files: [Str], more: Str = "") -> Text {
@@ -142,5 +144,84 @@ test "a bundle misses out if a file of its isn't ready ashore" with scenarios {
       d                  1  shore/d: not indexed yet
 
       """)
+  })
+}
+
+// The ship's files below a folder, by their paths from there.
+fn files_below(folder: Str) -> Map<Text, Text> {
+  main_host().run_function(() => {
+    var files = Map<Text, Text>()
+    vessel = io.Folder.open_to_read("ship")
+    for found in vessel.walk("", _ => true) {
+      if found.stat.kind is :file and found.name.strip_prefix(folder) is some(path) {
+        files[path] = vessel.read_text(found.name)
+      }
+    }
+
+    files
+  })
+}
+
+// What has crossed the link and is still aboard: the whole files, and then the partial ones.
+fn copied() -> List<Text> {
+  files_below(".mirror/files/").values().sorted() + files_below(".mirror/parts/").values().sorted()
+}
+
+test "a run shows the plan, and a file carries on from night to night" with scenarios {
+  with_shore([("a", "0123456789")], () => {
+    write_catalog(4, [entry("one", 1, 10, ["a"])])
+    index_shore()
+    plan_shown = on_night(7, "plan").stdout
+    expect files_below("").keys() == ["keep"]
+    expect on_night(7, "run") == CommandResult {
+      stdout: "{plan_shown}\nUsed 4 B of tonight's allowance, and 0 B is left.\n",
+    }
+
+    expect copied() == ["0123"]
+    _ = on_night(8, "run")
+    expect copied() == ["01234567"]
+    expect on_night(9, "run").stdout
+      .ends_with("Used 2 B of tonight's allowance, and 2 B is left.\n")
+    expect copied() == ["0123456789"]
+  })
+}
+
+test "the runs of one night share its allowance, even if that changes" with scenarios {
+  with_shore([("a", "0123456789")], () => {
+    for (allowance, expected) in [(4, "0123"), (4, "0123"), (3, "0123"), (6, "012345")] {
+      write_catalog(allowance, [entry("one", 1, 20, ["a"])])
+      index_shore()
+      expect on_night(7, "run").exit_code == 0
+      expect copied() == [expected]
+    }
+  })
+}
+
+test "no more goes to a bundle once a missed night has made it too late" with scenarios {
+  with_shore([("a", "0123456789"), ("b", "bb")], () => {
+    write_catalog(4, [entry("one", 9, 10, ["a"]), entry("two", 1, 20, ["b"])])
+    index_shore()
+    _ = on_night(7, "run")
+    expect on_night(9, "run").stdout.contains("needs 6 B, which is 2 B too much before 2027-01-10")
+    expect copied() == ["bb", "0123"]
+  })
+}
+
+test "a begun bundle holds its place against a slightly better newcomer" with scenarios {
+  with_shore([("a", "01234567"), ("b", "bbbb")], () => {
+    write_catalog(4, [entry("one", 10, 9, ["a"])])
+    index_shore()
+    _ = on_night(7, "run")
+    write_catalog(4, [entry("one", 10, 9, ["a"]), entry("two", 15, 9, ["b"])])
+    index_shore()
+    _ = on_night(8, "run")
+    expect copied() == ["01234567"]
+  })
+}
+
+test "a ship's folder has to exist" with scenarios {
+  with_shore([], () => {
+    expect run_command("run shore sihp")
+      == CommandResult { exit_code: 1, stderr: "shipmirror: sihp: no such file or folder\n" }
   })
 }

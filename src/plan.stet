@@ -22,6 +22,10 @@ pub data Situation {
   begun: Set<Text>,  // the bundles that some allowance has already gone to
 }
 
+pub fn Situation.is_aboard(self, offer: Offer) -> Bool {
+  offer.supply is :ready(parts) and not parts.any(part => @lacking.has(part.content))
+}
+
 pub type Outcome =
   | aboard
   | arrives(night: Date, bytes: Int)  // The bytes leave out files that an earlier bundle brings.
@@ -86,7 +90,7 @@ pub fn make(situation: Situation) -> Plan {
 fn settled_outcome(offer: Offer, situation: Situation) -> Outcome? {
   match offer.supply {
     :held_up(reason) => :held_up(reason)
-    :ready(parts) if not parts.any(part => situation.lacking.has(part.content)) => :aboard
+    :ready(_) if situation.is_aboard(offer) => :aboard
     :ready(_) if offer.bundle.nights_left(situation.tonight) == 0 => :too_late
     :ready(_) => none
   }

@@ -21,6 +21,8 @@ pub data State {
   // How much of each partial file is safely on the disk, by its checksum. The file's own size can't
   // say, since its end may be garbage after a power cut.
   received: Map<Text, Size> = Map(),
+
+  begun: Set<Text> = Set(),  // the unfinished bundles that some allowance has gone to
 }
 
 State is Json { is_saved = true }
@@ -58,6 +60,13 @@ fn read_state(folder: io.Folder) -> State {
 }
 
 pub fn Ship.save_state(self) { @folder.save(state_path, json.encode(@state)) }
+
+// These two take effect on the disk with the next save.
+pub fn Ship.note_begun(edit self, bundle: Str) { _ = @state.begun.add(bundle) }
+
+pub fn Ship.retain_begun(edit self, bundles: Set<Text>) {
+  @state.begun.retain(name => bundles.has(name))
+}
 
 // Charges bytes to a night, on the disk. Call it before they're read, so that a crash can waste
 // some of the allowance but can't overspend it.

@@ -57,6 +57,14 @@ pub fn Shore.open_file(self, path: Str) -> ShoreFile {
   ShoreFile { content: indexed.content, file }
 }
 
+pub fn ShoreFile.read(self, at: Size, size: Size) -> List<u8> {
+  claim if succeeds { result.size == size }
+
+  @file.fail_if_changed(() => @file.read_exact(at, size) else fail @file.error(:changed)) catch e {
+    fail Unavailable { reason: e.unquoted() }
+  }
+}
+
 pub data IndexSummary { file_count: Size, left_out: List<io.Error> }
 
 // Indexes each file that the catalog lists, apart from those that can't be read.

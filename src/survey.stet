@@ -29,7 +29,7 @@ pub fn look(source: Shore, vessel: Ship, tonight: Date) -> Situation {
     offers,
     lacking,
     ledger: vessel.state.ledger,
-    begun: Set(),
+    begun: vessel.state.begun,
   }
 }
 
