@@ -225,3 +225,91 @@ test "a ship's folder has to exist" with scenarios {
       == CommandResult { exit_code: 1, stderr: "shipmirror: sihp: no such file or folder\n" }
   })
 }
+
+// What passengers see, as a line such as "times/front=text" for each file.
+fn on_show() -> List<Text> {
+  files_below("library/").map((path, text) => "{path}={text}").sorted()
+}
+
+fn run_and_look(day: Int) -> List<Text> {
+  expect on_night(day, "run").exit_code == 0
+  on_show()
+}
+
+test "a bundle appears once all its files have arrived, on any kind of disk" with scenarios {
+  with_shore([("font", "ff"), ("a/1", "aaa"), ("a/empty", ""), ("b", "bbb"), ("c", "ff")], () => {
+    has_links = each(true, false)
+    main_host().edit_disk(disk => disk.supports_links = has_links)
+    write_catalog(4, [entry("a", 2, 9, ["font", "a/1", "a/empty"]), entry("b", 1, 9, ["c", "b"])])
+    index_shore()
+    expect run_and_look(7).is_empty()
+    expect on_night(8, "run").stdout.contains("Now in the library: a\nNow in the library: b\n")
+    expect on_show() == ["a/a/1=aaa", "a/a/empty=", "a/font=ff", "b/b=bbb", "b/c=ff"]
+    expect on_night(9, "run").stdout
+      .ends_with("Already aboard\na\nb\n\nUsed 0 B of tonight's allowance, and 4 B is left.\n")
+  })
+}
+
+test "a bundle is shown from the night before its first day until its last day is over"
+    with scenarios {
+  with_shore([("a", "a")], () => {
+    write_catalog(4, [entry("one", 1, 11, ["a"], `, "from": "2027-01-10"`)])
+    index_shore()
+    expect [7, 8, 9, 10, 11, 12].map(day => run_and_look(day).size) == [0, 0, 1, 1, 1, 0]
+  })
+}
+
+test "an edition stays until the next is whole, and a changed file isn't spliced" with scenarios {
+  with_shore([("a", "old"), ("b", "b")], () => {
+    has_swaps = each(true, false)
+    main_host().edit_disk(disk => disk.supports_swaps = has_swaps)
+    write_catalog(4, [entry("one", 1, 20, ["a", "b"])])
+    index_shore()
+    expect run_and_look(7) == ["one/a=old", "one/b=b"]
+
+    write_catalog(4, [entry("one", 1, 20, ["a"])])
+    for (day, edition) in [(8, "second"), (9, "third!")] {
+      write_file("shore/a", edition)
+      index_shore()
+      expect run_and_look(day) == ["one/a=old", "one/b=b"]
+    }
+
+    expect run_and_look(10) == ["one/a=third!"]
+  })
+}
+
+test "a bundle that leaves the catalog is taken out, and costs nothing to put back" with scenarios {
+  with_shore([("a", "aaaa")], () => {
+    for count in [1, 0, 1] {
+      write_catalog(4, List.filled(count, entry("one", 1, 9, ["a"])))
+      index_shore()
+      expect run_and_look(7).size == count
+    }
+  })
+}
+
+test "what someone else put in the library is left alone" with scenarios {
+  with_shore([("a", "a")], () => {
+    write_file("ship/library/menus/lunch", "soup")
+    write_catalog(4, [entry("menus", 1, 9, ["a"])])
+    index_shore()
+    expect on_night(7, "run").stdout.contains("something else in the library has its name")
+    expect run_and_look(10) == ["menus/lunch=soup"] and copied().is_empty()
+  })
+}
+
+test "a bundle that loses a file aboard is put right" with scenarios {
+  with_shore([("a", "aa"), ("b", "bb")], () => {
+    write_catalog(4, [entry("one", 1, 20, ["a", "b"])])
+    index_shore()
+    whole = run_and_look(7)
+    main_host().run_function(() => io.remove("ship/library/one/a"))
+    expect run_and_look(7) == whole
+
+    // This also damages the stored file, and tonight has no allowance left to copy it again.
+    main_host().edit_disk(disk => disk.ignores_modes = true)
+    main_host().run_function(() => io.open_to_write("ship/library/one/a").write_at(0, "#"))
+    expect run_and_look(7).is_empty()
+    expect run_and_look(8) == whole
+  })
+}

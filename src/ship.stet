@@ -22,7 +22,8 @@ pub data State {
   // say, since its end may be garbage after a power cut.
   received: Map<Text, Size> = Map(),
 
-  begun: Set<Text> = Set(),  // the unfinished bundles that some allowance has gone to
+  begun: Set<Text> = Set(),    // the unfinished bundles that some allowance has gone to
+  shelved: Set<Text> = Set(),  // the names in the library that are ours
 }
 
 State is Json { is_saved = true }
@@ -66,6 +67,17 @@ pub fn Ship.note_begun(edit self, bundle: Str) { _ = @state.begun.add(bundle) }
 
 pub fn Ship.retain_begun(edit self, bundles: Set<Text>) {
   @state.begun.retain(name => bundles.has(name))
+}
+
+// A name is marked before its folder appears, and unmarked after it has gone.
+pub fn Ship.mark_shelved(edit self, bundle: Str) {
+  _ = @state.shelved.add(bundle)
+  @save_state()
+}
+
+pub fn Ship.unmark_shelved(edit self, bundle: Str) {
+  _ = @state.shelved.swap_remove(bundle)
+  @save_state()
 }
 
 // Charges bytes to a night, on the disk. Call it before they're read, so that a crash can waste

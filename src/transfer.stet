@@ -1,5 +1,6 @@
 // Carries out tonight's portion of a plan.
 import time { Date }
+import ./library
 import ./plan { Plan, Shipment, Situation }
 import ./ship { Ship }
 import ./shore { Shore, ShoreFile }
@@ -10,13 +11,32 @@ const max_piece_bytes = 1_000_000
 // Copies the plan's files in order until tonight's allowance is used up. It keeps the situation's
 // `lacking` up to date.
 pub fn run(source: Shore, edit vessel: Ship, edit situation: Situation, plan: Plan) {
-  for shipment in plan.shipments {
+  update_library(edit vessel, situation)
+  for at, shipment in plan.shipments {
     if not copy_file(source, edit vessel, edit situation, shipment) { break }
+
+    // A bundle goes up as soon as it's whole, in case the run is cut off later.
+    if plan.shipments.get(at + 1)?.offer != shipment.offer {
+      offer = situation.offers[shipment.offer]
+      library.update(edit vessel, offer.bundle.name, offer, situation)
+    }
   }
 
+  update_library(edit vessel, situation)
   unfinished = situation.offers.filter(offer => not situation.is_aboard(offer))
   vessel.retain_begun(Set.of(unfinished.map(offer => Text(offer.bundle.name))))
   vessel.save_state()
+}
+
+fn update_library(edit vessel: Ship, situation: Situation) {
+  listed = Set.of(situation.offers.map(offer => Text(offer.bundle.name)))
+  for name in vessel.state.shelved.difference(listed) {
+    library.update(edit vessel, name, none, situation)
+  }
+
+  for offer in situation.offers {
+    library.update(edit vessel, offer.bundle.name, offer, situation)
+  }
 }
 
 // Returns whether the file is now whole.
