@@ -2,18 +2,18 @@
 import cli
 import error
 import io
-import system
 import time { Date }
 import zone
 import ./amount
 import ./catalog
+import ./complaints { warn }
 import ./night
 import ./plan
 import ./report
 import ./ship { Ship }
 import ./shore { Shore }
 import ./survey
-import ./transfer
+import ./transfer { Transfer }
 
 // Copies the most valuable bundles from shore to ship, within each night's allowance.
 type Command =
@@ -37,8 +37,6 @@ fn main() -> u8 {
     match failure {
       catalog.Invalid(e) => complain(exit_bad_input, e.message)
       io.Error(e) => complain(exit_trouble, e.unquoted())
-      shore.Unavailable(e) => complain(exit_trouble, e.reason)
-      ship.Damaged(_) => complain(exit_trouble, "a file doesn't match its checksum")
       error.Error(e) => complain(exit_trouble, "{e}")
       zone.UnknownZone(e) => complain(exit_bad_input, "{e}")
     }
@@ -72,23 +70,24 @@ fn preview(from: Path, to: Path, options: Options) -> u8 {
 
 fn run(from: Path, to: Path, options: Options) -> u8 {
   // The ship comes first, since the night and the catalog may change while we wait for its lock.
-  var vessel = Ship.open_to_edit(to)
+  vessel = Ship.open_to_edit(to)
   source = Shore.open(from)
   tonight = options.night else night.by_the_clock()
+  allowance = source.catalog.allowances.on(tonight)
   spent_before = vessel.state.ledger.spent_on(tonight)
 
-  var situation = survey.look(source, vessel, tonight)
+  situation = survey.look(source, vessel, tonight)
   planned = plan.make(situation)
   io.write_stdout(report.preview(situation, planned) + "\n")
-  transfer.run(source, edit vessel, edit situation, planned)
+  var copying = Transfer.new(source, vessel, situation)
+  copying.run(planned)
 
-  used = vessel.state.ledger.spent_on(tonight) - spent_before
-  left = vessel.state.ledger.left_on(tonight, source.catalog.allowances.on(tonight))
-  Console.print("Used {amount.show(used)} of tonight's allowance, and {amount.show(left)} is left.")
-  0
+  ledger = copying.vessel.state.ledger
+  used = amount.show(ledger.spent_on(tonight) - spent_before)
+  left = amount.show(ledger.left_on(tonight, allowance))
+  Console.print("Used {used} of tonight's allowance, and {left} is left.")
+  if copying.had_trouble { exit_trouble } else { 0 }
 }
-
-fn warn(message: Str) { Log.line("shipmirror: {system.unquoted_line(message)}") }
 
 fn complain(exit_code: u8, message: Str) -> u8 {
   warn(message)

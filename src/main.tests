@@ -1,4 +1,5 @@
 // These tests run the real main on a simulated machine.
+import file_details
 import server/scenarios {
   CommandResult, main_host, read_file, remove_file, run_command, write_file,
 }
@@ -311,5 +312,38 @@ test "a bundle that loses a file aboard is put right" with scenarios {
     main_host().run_function(() => io.open_to_write("ship/library/one/a").write_at(0, "#"))
     expect run_and_look(7).is_empty()
     expect run_and_look(8) == whole
+  })
+}
+
+test "once a file fails its checksum, its bundle's share goes to another" with scenarios {
+  with_shore([("a", "aaaa"), ("rest", "rrrr"), ("b", "bbb")], () => {
+    write_catalog(8, [entry("one", 9, 8, ["a", "rest"]), entry("two", 1, 8, ["b"])])
+    index_shore()
+    main_host().run_function(() => {
+      modified = io.open("shore/a").stat().modified
+      io.save("shore/a", "a#aa")
+      file_details.set_times("shore/a", modified, modified)
+    })
+
+    result = on_night(7, "run")
+    expect result.exit_code == 1
+    expect result.stderr
+      == "shipmirror: a: its copy doesn't match the index's checksum; planning again without it\n"
+    expect on_show() == ["two/b=bbb"] and copied() == ["bbb"]
+  })
+}
+
+test "a bundle that can't be put in the library doesn't hold up the others" with scenarios {
+  with_shore([("a", "a"), ("b", "b"), ("c", "c")], () => {
+    write_catalog(8, [entry("one", 1, 8, ["a"]), entry("two", 1, 9, ["b"])])
+    index_shore()
+    _ = on_night(6, "run")
+    write_catalog(8, [entry("one", 1, 8, ["c"]), entry("two", 1, 9, ["a", "b"])])
+    index_shore()
+    main_host().run_function(() => file_details.chmod("ship/library/one", 0))
+
+    result = on_night(7, "run")
+    expect result.exit_code == 1 and result.stderr.contains("can't update one in the library")
+    expect read_file("ship/library/two/a") == "a"
   })
 }

@@ -4,6 +4,7 @@ import error
 import io
 import json { Json }
 import time { Date }
+import ./complaints
 import ./content { Content }
 import ./ledger { Ledger }
 
@@ -42,7 +43,7 @@ pub fn Ship.open_to_edit(path: Path) -> Ship {
 
 fn open(take folder: io.Folder, shared: Bool) -> Ship {
   lock = folder.lock(wait: 0s, shared: shared) catch io.Error { reason: :busy, .. } {
-    Log.line("shipmirror: waiting for another run on this ship")
+    complaints.warn("waiting for another run on this ship")
     folder.lock(shared: shared)
   }
 

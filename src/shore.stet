@@ -20,7 +20,12 @@ fn read_catalog(folder: io.Folder) -> Catalog {
 }
 
 // The shore as the ship sees it.
-pub type Shore { pub readonly catalog: Catalog, folder: io.Folder, index: Index }
+pub type Shore {
+  pub readonly catalog: Catalog,
+  folder: io.Folder,
+  index: Index,
+  ruled_out: Map<Text, Text> = Map(),  // the files that have failed in this run, and why
+}
 
 pub fn Shore.open(path: Path) -> Shore {
   folder = io.Folder.open_to_read(path)
@@ -45,8 +50,11 @@ pub data Unavailable { reason: Text }
 // An open file that's still as the index describes it.
 pub type ShoreFile { pub readonly content: Content, file: io.File }
 
+pub fn Shore.rule_out(edit self, path: Str, reason: Str) { @ruled_out[path] = reason }
+
 // This reads none of the file's bytes.
 pub fn Shore.open_file(self, path: Str) -> ShoreFile {
+  if @ruled_out.get(path) is some(reason) { fail Unavailable { reason } }
   file = @folder.open(path) catch e { fail Unavailable { reason: e.unquoted() } }
   stat = file.stat() catch e { fail Unavailable { reason: e.unquoted() } }
   indexed = @index.files.get(path) else fail Unavailable { reason: "{file.name}: not indexed yet" }

@@ -1,67 +1,91 @@
 // Carries out tonight's portion of a plan.
+import io
 import time { Date }
+import ./complaints
 import ./library
-import ./plan { Plan, Shipment, Situation }
+import ./plan { Offer, Plan, Shipment, Situation }
 import ./ship { Ship }
 import ./shore { Shore, ShoreFile }
+import ./survey
 
 // Each piece is charged before it's read, so this is the most allowance that a crash can waste.
 const max_piece_bytes = 1_000_000
 
-// Copies the plan's files in order until tonight's allowance is used up. It keeps the situation's
-// `lacking` up to date.
-pub fn run(source: Shore, edit vessel: Ship, edit situation: Situation, plan: Plan) {
-  update_library(edit vessel, situation)
+pub type Transfer {
+  source: Shore,
+  pub readonly vessel: Ship,
+  situation: Situation,  // Its `lacking` is kept up to date as files arrive.
+  pub readonly had_trouble: Bool = false,
+}
+
+pub fn Transfer.new(take source: Shore, take vessel: Ship, take situation: Situation) -> Transfer {
+  Transfer { source, vessel, situation }
+}
+
+// A file can't be had tonight after all.
+type Setback { path: Text, reason: Text }
+
+// Copies the plan's files in order until tonight's allowance is used up.
+pub fn Transfer.run(edit self, take first_plan: Plan) {
+  @update_library()
+  var current = first_plan
+  while @follow(current) is some(setback) {
+    // The bundles that need this file can't be finished now, so the rest goes to others.
+    @complain("{setback.reason}; planning again without it")
+    @source.rule_out(setback.path, setback.reason)
+    @situation = survey.look(@source, @vessel, @situation.tonight)
+    current = plan.make(@situation)
+  }
+
+  @update_library()
+  unfinished = @situation.offers.filter(offer => not @situation.is_aboard(offer))
+  @vessel.retain_begun(Set.of(unfinished.map(offer => Text(offer.bundle.name))))
+  @vessel.save_state()
+}
+
+fn Transfer.follow(edit self, plan: Plan) -> Setback? {
   for at, shipment in plan.shipments {
-    if not copy_file(source, edit vessel, edit situation, shipment) { break }
+    path = shipment.part.path
+    is_whole = @copy_file(shipment) catch failure {
+      reason: Text = match failure {
+        shore.Unavailable(e) => e.reason
+        ship.Damaged(_) => "{path}: its copy doesn't match the index's checksum"
+        io.Error(e) => fail e
+      }
+
+      return Setback { path, reason }
+    }
+
+    if not is_whole { break }
 
     // A bundle goes up as soon as it's whole, in case the run is cut off later.
     if plan.shipments.get(at + 1)?.offer != shipment.offer {
-      offer = situation.offers[shipment.offer]
-      library.update(edit vessel, offer.bundle.name, offer, situation)
+      offer = @situation.offers[shipment.offer]
+      @update_shelf(offer.bundle.name, offer)
     }
   }
 
-  update_library(edit vessel, situation)
-  unfinished = situation.offers.filter(offer => not situation.is_aboard(offer))
-  vessel.retain_begun(Set.of(unfinished.map(offer => Text(offer.bundle.name))))
-  vessel.save_state()
-}
-
-fn update_library(edit vessel: Ship, situation: Situation) {
-  listed = Set.of(situation.offers.map(offer => Text(offer.bundle.name)))
-  for name in vessel.state.shelved.difference(listed) {
-    library.update(edit vessel, name, none, situation)
-  }
-
-  for offer in situation.offers {
-    library.update(edit vessel, offer.bundle.name, offer, situation)
-  }
+  none
 }
 
 // Returns whether the file is now whole.
-fn copy_file(
-  source: Shore,
-  edit vessel: Ship,
-  edit situation: Situation,
-  shipment: Shipment,
-) -> Bool {
+fn Transfer.copy_file(edit self, shipment: Shipment) -> Bool {
   file = shipment.part.content
-  allowance = situation.allowances.on(situation.tonight)
+  tonight = @situation.tonight
+  allowance = @situation.allowances.on(tonight)
   var lacking = shipment.bytes
   while lacking > 0 {
-    size =
-      min(min(lacking, max_piece_bytes), vessel.state.ledger.left_on(situation.tonight, allowance))
+    size = min(min(lacking, max_piece_bytes), @vessel.state.ledger.left_on(tonight, allowance))
     if size == 0 { return false }
 
-    opened = source.open_file(shipment.part.path)
-    vessel.note_begun(situation.offers[shipment.offer].bundle.name)
-    copy_piece(opened, edit vessel, file.size - lacking, size, situation.tonight, allowance)
+    opened = @source.open_file(shipment.part.path)
+    @vessel.note_begun(@situation.offers[shipment.offer].bundle.name)
+    copy_piece(opened, edit @vessel, file.size - lacking, size, tonight, allowance)
     lacking -= size
-    situation.lacking[file] = lacking
+    @situation.lacking[file] = lacking
   }
 
-  _ = situation.lacking.swap_remove(file)
+  _ = @situation.lacking.swap_remove(file)
   true
 }
 
@@ -78,4 +102,23 @@ fn copy_piece(
 
   vessel.charge(tonight, size, allowance)
   vessel.receive(from.content, at, from.read(at, size))
+}
+
+fn Transfer.update_library(edit self) {
+  offers = copy @situation.offers
+  listed = Set.of(offers.map(offer => Text(offer.bundle.name)))
+  for name in @vessel.state.shelved.difference(listed) { @update_shelf(name, none) }
+  for offer in offers { @update_shelf(offer.bundle.name, offer) }
+}
+
+// Trouble with one bundle's folder shouldn't cost the others their night.
+fn Transfer.update_shelf(edit self, name: Str, offer: read Offer?) {
+  library.update(edit @vessel, name, offer, @situation) catch io.Error(e) {
+    @complain("can't update {name} in the library: {e.unquoted()}")
+  }
+}
+
+fn Transfer.complain(edit self, message: Str) {
+  @had_trouble = true
+  complaints.warn(message)
 }
