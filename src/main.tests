@@ -347,3 +347,13 @@ test "a bundle that can't be put in the library doesn't hold up the others" with
     expect read_file("ship/library/two/a") == "a"
   })
 }
+
+test "a bundle that was copied ahead needs nothing more from the shore's files" with scenarios {
+  with_shore([("a", "a")], () => {
+    write_catalog(4, [entry("one", 1, 11, ["a"], `, "from": "2027-01-10"`)])
+    index_shore()
+    expect run_and_look(7).is_empty()
+    remove_file("shore/a")
+    expect run_and_look(9) == ["one/a=a"]
+  })
+}

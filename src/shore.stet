@@ -52,6 +52,8 @@ pub type ShoreFile { pub readonly content: Content, file: io.File }
 
 pub fn Shore.rule_out(edit self, path: Str, reason: Str) { @ruled_out[path] = reason }
 
+pub fn Shore.indexed_content(self, path: Str) -> Content? { @index.files.get(path)?.content }
+
 // This reads none of the file's bytes.
 pub fn Shore.open_file(self, path: Str) -> ShoreFile {
   if @ruled_out.get(path) is some(reason) { fail Unavailable { reason } }

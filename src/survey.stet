@@ -9,21 +9,13 @@ import ./shore { Shore }
 
 // Bundles that are past their last useful day are left out.
 pub fn look(source: Shore, vessel: Ship, tonight: Date) -> Situation {
-  var offers = List<Offer>(), lacking = Map<Content, Size>(), seen = Set<Content>()
+  var offers = List<Offer>(), lacking = Map<Content, Size>()
   for bundle in source.catalog.bundles {
     if bundle.until < tonight { continue }
-    supply = supply_of(bundle, source, vessel)
-    if supply is :ready(parts) {
-      for part in parts {
-        if not seen.add(part.content) { continue }
-        bytes = vessel.lacking(part.content)
-        if bytes > 0 { lacking[part.content] = bytes }
-      }
-    }
-
-    offers.push(Offer { bundle, supply })
+    offers.push(Offer { bundle, supply: supply_of(bundle, source, vessel, edit lacking) })
   }
 
+  lacking.retain((_, bytes) => bytes > 0)
   Situation {
     tonight,
     allowances: source.catalog.allowances,
@@ -34,17 +26,27 @@ pub fn look(source: Shore, vessel: Ship, tonight: Date) -> Situation {
   }
 }
 
-// A bundle can't be finished unless every one of its files is ready ashore, and it has a place
-// aboard.
-fn supply_of(bundle: Bundle, source: Shore, vessel: Ship) -> Supply {
+// A bundle can't be finished unless it has a place in the library, and each of its files is either
+// aboard or ready ashore. `lacking` saves checking a shared file again for each of its bundles.
+fn supply_of(
+  bundle: Bundle,
+  source: Shore,
+  vessel: Ship,
+  edit lacking: Map<Content, Size>,
+) -> Supply {
   if library.is_name_taken(vessel, bundle.name) {
     return :held_up("something else in the library has its name")
   }
 
   var parts = List<Part>()
   for path in bundle.files {
-    file = source.open_file(path) catch e { return :held_up(e.reason) }
-    parts.push(Part { path, content: file.content })
+    if source.indexed_content(path) is some(file)
+        and lacking.get_or_insert_by(file, () => vessel.lacking(file)) == 0 {
+      parts.push(Part { path, content: file })
+    } else {
+      opened = source.open_file(path) catch e { return :held_up(e.reason) }
+      parts.push(Part { path, content: opened.content })
+    }
   }
 
   :ready(parts)
