@@ -7,7 +7,7 @@ import zone
 import ./amount
 import ./catalog
 import ./complaints { warn }
-import ./night
+import ./night { Night }
 import ./plan
 import ./report
 import ./ship { Ship }
@@ -63,7 +63,7 @@ fn preview(from: Path, to: Path, options: Options) -> u8 {
   claim never uses files except [files.read, io.Folder.lock]
 
   vessel = Ship.open_to_read(to)
-  situation = survey.look(Shore.open(from), vessel, options.night else night.by_the_clock())
+  situation = survey.look(Shore.open(from), vessel, Night.new(options.night).date)
   io.write_stdout(report.preview(situation, plan.make(situation)))
   0
 }
@@ -72,14 +72,15 @@ fn run(from: Path, to: Path, options: Options) -> u8 {
   // The ship comes first, since the night and the catalog may change while we wait for its lock.
   vessel = Ship.open_to_edit(to)
   source = Shore.open(from)
-  tonight = options.night else night.by_the_clock()
+  this_night = Night.new(options.night)
+  tonight = this_night.date
   allowance = source.catalog.allowances.on(tonight)
   spent_before = vessel.state.ledger.spent_on(tonight)
 
   situation = survey.look(source, vessel, tonight)
   planned = plan.make(situation)
   io.write_stdout(report.preview(situation, planned) + "\n")
-  var copying = Transfer.new(source, vessel, situation)
+  var copying = Transfer.new(source, vessel, this_night, situation)
   copying.run(planned)
 
   ledger = copying.vessel.state.ledger

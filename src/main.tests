@@ -1,7 +1,8 @@
 // These tests run the real main on a simulated machine.
 import file_details
 import server/scenarios {
-  CommandResult, main_host, read_file, remove_file, run_command, write_file,
+  CommandResult, main_host, move_clock, set_disk_fault, read_file, remove_file, run_command,
+  write_file,
 }
 
 // A bundle's entry in the catalog. Its dates are in January 2027.
@@ -355,5 +356,41 @@ test "a bundle that was copied ahead needs nothing more from the shore's files" 
     expect run_and_look(7).is_empty()
     remove_file("shore/a")
     expect run_and_look(9) == ["one/a=a"]
+  })
+}
+
+fn set_clock(time_text: Str) {
+  target = time.parse(time_text) else panic("that's a time")
+  move_clock(target - main_host().run_function(() => Clock.now()))
+}
+
+test "by the ship's clock, a night's allowance lasts past midnight until six" with scenarios {
+  with_shore([("a", "0123456789")], () => {
+    write_catalog(4, [entry("one", 1, 20, ["a"])])
+    index_shore()
+    for (clock, expected) in [
+      ("2027-01-07T23:00:00+09:00", "0123"),
+      ("2027-01-08T05:59:00+09:00", "0123"),
+      ("2027-01-08T06:01:00+09:00", "01234567"),
+      ("2027-01-08T05:00:00+09:00", "01234567"),
+    ] {
+      set_clock(clock)
+      expect run_command("TZ=JST-9 run shore ship").exit_code == 0
+      expect copied() == [expected]
+    }
+  })
+}
+
+test "a slow run stops in the morning, and leaves the next night's allowance alone" with scenarios {
+  with_shore([("a", "a"), ("b", "b")], () => {
+    write_catalog(4, [entry("one", 2, 20, ["a"]), entry("two", 1, 20, ["b"])])
+    index_shore()
+    set_clock("2027-01-08T05:59:50Z")
+    set_disk_fault(:slow(1s))
+    result = run_command("run shore ship")
+    expect result.exit_code == 1
+    expect result.stderr
+      == "shipmirror: the night of 2027-01-07 ended before its portion was copied\n"
+    expect on_show() == ["one/a=a"] and copied() == ["a"]
   })
 }

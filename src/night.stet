@@ -2,7 +2,7 @@
 // on either side of midnight share one allowance.
 import system
 import time { Date }
-import zone { LocalTime }
+import zone { LocalTime, Zone }
 
 const morning_hour = 6
 
@@ -11,8 +11,19 @@ fn night_at(local: LocalTime) -> Date {
   local.date.plus_days(-1) else panic("the clock is past the year 0")
 }
 
-pub fn by_the_clock() -> Date {
-  night_at(zone.local(system.time_zone()).to_local(Clock.now()))
+pub type Night {
+  pub readonly date: Date,
+  clock_zone: Zone?,  // none if the user named the night, so that the clock has no say
+}
+
+pub fn Night.new(named: Date?) -> Night {
+  if named is some(date) { return Night { date, clock_zone: none } }
+  here = zone.local(system.time_zone())
+  Night { date: night_at(here.to_local(Clock.now())), clock_zone: here }
+}
+
+pub fn Night.has_ended(self) -> Bool {
+  @clock_zone is some(here) and night_at(here.to_local(Clock.now())) != @date
 }
 
 test "a night lasts until six in the morning" {

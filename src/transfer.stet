@@ -3,6 +3,7 @@ import io
 import time { Date }
 import ./complaints
 import ./library
+import ./night { Night }
 import ./plan { Offer, Plan, Shipment, Situation }
 import ./ship { Ship }
 import ./shore { Shore, ShoreFile }
@@ -14,18 +15,24 @@ const max_piece_bytes = 1_000_000
 pub type Transfer {
   source: Shore,
   pub readonly vessel: Ship,
+  night: Night,
   situation: Situation,  // Its `lacking` is kept up to date as files arrive.
   pub readonly had_trouble: Bool = false,
 }
 
-pub fn Transfer.new(take source: Shore, take vessel: Ship, take situation: Situation) -> Transfer {
-  Transfer { source, vessel, situation }
+pub fn Transfer.new(
+  take source: Shore,
+  take vessel: Ship,
+  take night: Night,
+  take situation: Situation,
+) -> Transfer {
+  Transfer { source, vessel, night, situation }
 }
 
 // A file can't be had tonight after all.
 type Setback { path: Text, reason: Text }
 
-// Copies the plan's files in order until tonight's allowance is used up.
+// Copies the plan's files in order until tonight's allowance is used up, or morning comes.
 pub fn Transfer.run(edit self, take first_plan: Plan) {
   @update_library()
   var current = first_plan
@@ -77,6 +84,10 @@ fn Transfer.copy_file(edit self, shipment: Shipment) -> Bool {
   while lacking > 0 {
     size = min(min(lacking, max_piece_bytes), @vessel.state.ledger.left_on(tonight, allowance))
     if size == 0 { return false }
+    if @night.has_ended() {
+      @complain("the night of {tonight} ended before its portion was copied")
+      return false
+    }
 
     opened = @source.open_file(shipment.part.path)
     @vessel.note_begun(@situation.offers[shipment.offer].bundle.name)
