@@ -1,9 +1,11 @@
 // These tests run the real main on a simulated machine.
 import file_details
+import random
 import server/scenarios {
-  CommandResult, main_host, move_clock, set_disk_fault, read_file, remove_file, run_command,
-  write_file,
+  CommandResult, check_concurrent, main_host, move_clock, set_disk_fault, read_file, remove_file,
+  run_command, write_file,
 }
+import ./helpers { january }
 
 // A bundle's entry in the catalog. Its dates are in January 2027.
 fn entry(name: Str, value: Int, until: Int, files: [Str], more: Str = "") -> Text {
@@ -166,7 +168,12 @@ fn files_below(folder: Str) -> Map<Text, Text> {
 
 // What has crossed the link and is still aboard: the whole files, and then the partial ones.
 fn copied() -> List<Text> {
-  files_below(".mirror/files/").values().sorted() + files_below(".mirror/parts/").values().sorted()
+  whole = files_below(".mirror/files/")
+
+  // A power cut during a move can leave one file under both of its names.
+  var partial = files_below(".mirror/parts/")
+  partial.retain((checksum, text) => whole.get(checksum) != text)
+  whole.values().sorted() + partial.values().sorted()
 }
 
 test "a run shows the plan, and a file carries on from night to night" with scenarios {
@@ -392,5 +399,150 @@ test "a slow run stops in the morning, and leaves the next night's allowance alo
     expect result.stderr
       == "shipmirror: the night of 2027-01-07 ended before its portion was copied\n"
     expect on_show() == ["one/a=a"] and copied() == ["a"]
+  })
+}
+
+// A bundle in the model. Each of its files is a run of one letter, and is named by its contents.
+data Model { name: Text, value: Int, due: Int, is_guide: Bool, files: List<Text> }
+
+fn bytes_of(bundles: [Model]) -> Int {
+  Set.of(bundles.flat_map(bundle => bundle.files)).keys().sum(text => text.size)
+}
+
+// The most value that any voyage could deliver, where allowances[0] is for the night of the 7th.
+fn best_value(bundles: [Model], allowances: [Int]) -> Int {
+  var best = 0
+  for subset in 0..1 << bundles.size {
+    var chosen = List<Model>()
+    for at, bundle in bundles {
+      if ((subset >> at) & 1) == 1 { chosen.push(bundle) }
+    }
+
+    fits = chosen.all(
+      last => bytes_of(chosen.filter(bundle => bundle.due <= last.due))
+        <= allowances[..last.due - 7].sum()
+    )
+    if fits { best = max(best, chosen.sum(bundle => bundle.value)) }
+  }
+
+  best
+}
+
+fn write_voyage(bundles: [Model], allowances: [Int]) {
+  nights = List.filled_by(allowances.size, n => "\"{january(7 + n)}\": {allowances[n]}").join(", ")
+  ports = bundles.map(bundle => "\"{bundle.name}\": \"{january(bundle.due)}\"").join(", ")
+  entries = bundles.map(bundle => {
+    paths = bundle.files.map(text => text[..])
+    if bundle.is_guide {
+      entry(bundle.name, bundle.value, 20, paths, ", \"port\": \"{bundle.name}\"")
+    } else {
+      entry(bundle.name, bundle.value, bundle.due, paths)
+    }
+  })
+
+  write_catalog(0, entries, ", \"nights\": \{{nights}}, \"ports\": \{{ports}}")
+}
+
+fn bytes_copied() -> Int { copied().sum(text => text.size) }
+
+test "a voyage keeps every rule, wastes no byte and delivers the most value" (seed: u64)
+    with scenarios {
+  set_time_limit(120s)
+  var rng = random.new(seed)
+  texts = ["a", "b", "c", "d", "e", "f"].map(letter => letter.repeat(1 + rng.below(9)))
+  allowances = List.filled_by(3, _ => rng.below(12))
+  bundles = List.filled_by(5, n => Model {
+    name: "bundle{n}",
+    value: 1 + rng.below(9),
+    due: 7 + rng.below(4),
+    is_guide: rng.below(2) == 0,
+    files: Set.of(List.filled_by(1 + rng.below(3), _ => texts[rng.below(texts.size)])).keys(),
+  })
+
+  with_shore(texts.map(text => (text, text)), () => {
+    write_voyage(bundles, allowances)
+    index_shore()
+    var on_time = List<Model>()
+    for n, allowance in allowances {
+      before = bytes_copied()
+      result = on_night(7 + n, "run")
+      expect result.exit_code == 0 and bytes_copied() - before <= allowance
+
+      shown = on_show()
+      for bundle in bundles {
+        its_files = shown.filter(line => line.starts_with("{bundle.name}/"))
+        expect its_files.is_empty()
+          or its_files == bundle.files.map(text => "{bundle.name}/{text}={text}").sorted()
+        is_new = not its_files.is_empty() and 7 + n < bundle.due and not on_time.has(bundle)
+        if is_new { on_time.push(bundle) }
+
+        // What the preview promised for tonight is what arrived.
+        expect is_new == result.stdout.lines()
+          .any(line => line.starts_with(bundle.name) and line.contains(" B  {january(7 + n)}"))
+      }
+    }
+
+    expect on_time.sum(bundle => bundle.value) == best_value(bundles, allowances)
+    expect bytes_copied() == bytes_of(on_time)
+  })
+}
+
+// On the night of the 8th, this ship has a bundle to take out, one to replace, a partial file to
+// finish and another to begin. 9 bytes are aboard, and each night allows 16 more.
+fn with_busy_night(scene: fn()) {
+  with_shore([("gone", "g"), ("font", "ff"), ("news", "old"), ("film", "0123456789ab")], () => {
+    entries = [
+      entry("gone", 1, 7, ["gone"]),
+      entry("paper", 1, 12, ["font", "news"]),
+      entry("film", 1, 20, ["film"]),
+    ]
+    write_catalog(9, entries)
+    index_shore()
+    expect on_night(6, "run").exit_code == 0 and bytes_copied() == 9
+
+    write_file("shore/news", "newer")
+    write_file("shore/film2", "ABCDEFGH")
+    write_catalog(16, entries + [entry("sequel", 1, 21, ["font", "film2"])])
+    index_shore()
+    scene()
+  })
+}
+
+test "whatever fails, no night is overspent and no bundle is seen in part" with scenarios {
+  set_time_limit(120s)
+  with_busy_night(() => {
+    _ = simulate(() => on_night(8, "run"))
+    whole_bundles = [
+      "film/film=0123456789ab",
+      "gone/gone=g",
+      "paper/font=ff paper/news=old",
+      "paper/font=ff paper/news=newer",
+      "sequel/film2=ABCDEFGH sequel/font=ff",  // This takes the film's turn if that can't be read.
+    ]
+    for _, lines in on_show().group_by(line => Text(line.cut('/').0)) {
+      expect whole_bundles.has(lines.join(" "))
+    }
+
+    expect on_night(8, "run").exit_code == 0
+    expect bytes_copied() <= 9 + 16
+    _ = run_and_look(9)
+    expect run_and_look(10) == [
+      "film/film=0123456789ab",
+      "paper/font=ff",
+      "paper/news=newer",
+      "sequel/film2=ABCDEFGH",
+      "sequel/font=ff",
+    ]
+  })
+}
+
+test "two commands at once act as if one ran after the other" with scenarios {
+  set_time_limit(120s)
+  (first, second) = each(("run", "run"), ("run", "plan"), ("plan", "run"))
+  arguments = "shore ship --night 2027-01-08"
+  with_shore([("a", "aa"), ("b", "bbbb")], () => {
+    write_catalog(4, [entry("one", 1, 9, ["a"]), entry("two", 1, 20, ["b"])])
+    index_shore()
+    check_concurrent("{first} {arguments}", "{second} {arguments}")
   })
 }

@@ -36,8 +36,14 @@ pub fn Ship.open_to_read(path: Path) -> Ship { open(io.Folder.open_to_read(path)
 // The folder has to exist, or a mistyped name would be a new ship with a whole allowance to spend.
 pub fn Ship.open_to_edit(path: Path) -> Ship {
   ship = open(io.Folder.open_to_edit(path), shared: false)
-  ship.folder.make_folders(stored_folder)
-  ship.folder.make_folders(partial_folder)
+  for folder in [stored_folder, partial_folder] {
+    ship.folder.make_folders(folder)
+
+    // The last run may have ended before its move of a file was durable. If the library linked to
+    // that file, a power cut could then turn it back into a partial one.
+    ship.folder.sync(folder)
+  }
+
   ship
 }
 
@@ -113,6 +119,8 @@ pub data Damaged {}
 pub fn Ship.receive(edit self, file: Content, at: Size, piece: [u8]) {
   require at + piece.size <= file.size
 
+  // After a power cut, the partial name may still lead to a stored file, which mustn't be written.
+  if at == 0 { @folder.remove(partial_path(file), durable: false) }
   partial = @folder.open_to_write(partial_path(file))
   partial.resize(at)
   partial.write_at(at, piece)

@@ -1,4 +1,5 @@
 import codec
+import file_details
 import sha256
 import system { FakeDisk }
 import ./helpers { january }
@@ -60,4 +61,12 @@ test "a file that doesn't match its checksum hasn't arrived" {
 test "a damaged state isn't taken for an empty one" {
   open_ship().folder.save(state_path, "\{")
   expect open_ship() fails error.Error { .. }
+}
+
+test "a stored file that kept its partial name isn't written through that name" {
+  var ship = open_ship()
+  ship.folder.save(stored_path(paper), "all the mews", mode: 0o444)
+  file_details.make_hard_link_in(ship.folder, stored_path(paper), partial_path(paper))
+  ship.receive(paper, 0, "all the")
+  expect ship.folder.read_text(stored_path(paper)) == "all the mews"
 }
