@@ -303,6 +303,7 @@ test "what someone else put in the library is left alone" with scenarios {
     write_catalog(4, [entry("menus", 1, 9, ["a"])])
     index_shore()
     expect on_night(7, "run").stdout.contains("something else in the library has its name")
+    expect on_show() == ["menus/lunch=soup"]
     expect run_and_look(10) == ["menus/lunch=soup"] and copied().is_empty()
   })
 }
@@ -320,6 +321,18 @@ test "a bundle that loses a file aboard is put right" with scenarios {
     main_host().run_function(() => io.open_to_write("ship/library/one/a").write_at(0, "#"))
     expect run_and_look(7).is_empty()
     expect run_and_look(8) == whole
+  })
+}
+
+test "a run copies the rest, but exits with 1 if a bundle is held up" with scenarios {
+  with_shore([("a", "a"), ("b", "b"), ("c", "c")], () => {
+    write_catalog(4, [entry("one", 1, 9, ["a", "b"]), entry("two", 1, 9, ["c"])])
+    index_shore()
+    remove_file("shore/b")
+    result = on_night(7, "run")
+    expect result.exit_code == 1
+    expect result.stderr == "shipmirror: one is held up: shore/b: no such file or folder\n"
+    expect on_show() == ["two/c=c"] and copied() == ["c"]
   })
 }
 

@@ -34,6 +34,10 @@ type Setback { path: Text, reason: Text }
 
 // Copies the plan's files in order until tonight's allowance is used up, or morning comes.
 pub fn Transfer.run(edit self, take first_plan: Plan) {
+  for offer in copy @situation.offers {
+    if offer.supply is :held_up(reason) { @complain("{offer.bundle.name} is held up: {reason}") }
+  }
+
   @update_library()
   var current = first_plan
   while @follow(current) is some(setback) {
