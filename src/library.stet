@@ -70,6 +70,13 @@ fn shows_damage(vessel: Ship, name: Str, parts: [Part], situation: Situation) ->
 }
 
 fn put_up(edit vessel: Ship, name: Str, parts: [Part]) {
+  // The draft only becomes visible once it has been found to hold all of the bundle's files.
+  claim before reveal_draft(_, _) {
+    last holds_exactly(_, folder, checked) returned true
+      and folder == draft_folder
+      and checked == parts
+  }
+
   vessel.folder.remove_tree(draft_folder)
   for part in parts { add_to_draft(vessel, part) }
   vessel.folder.sync_tree(draft_folder)

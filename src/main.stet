@@ -7,6 +7,7 @@ import zone
 import ./amount
 import ./catalog
 import ./complaints { warn }
+import ./library
 import ./night { Night }
 import ./plan
 import ./report
@@ -27,6 +28,10 @@ data Options {
 
 Command is cli.Cli
 Options is cli.Cli { night as "--night DATE" }
+
+// There's one way for bytes to cross the link, and one for a bundle to reach the passengers.
+claim never uses shore.ShoreFile.read except [transfer.copy_piece]
+claim never uses library.reveal_draft except [library.put_up]
 
 const exit_trouble: u8 = 1
 const exit_bad_input: u8 = 2

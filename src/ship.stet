@@ -92,6 +92,11 @@ pub fn Ship.unmark_shelved(edit self, bundle: Str) {
 pub fn Ship.charge(edit self, night: Date, size: Size, allowance: Size) {
   proved require @state.ledger.spent_on(night) + size <= allowance
   claim @state.ledger.spent_on(night) == (old @state.ledger).spent_on(night) + size
+  claim before Ship.save_state(saved) {
+    saved.state.ledger.spent_on(night) == (old @state.ledger).spent_on(night) + size
+  }
+
+  claim if succeeds { Ship.save_state returned _ }
 
   @state.ledger.charge(night, size, allowance)
   @save_state()

@@ -81,6 +81,11 @@ fn Transfer.follow(edit self, plan: Plan) -> Setback? {
 
 // Returns whether the file is now whole.
 fn Transfer.copy_file(edit self, shipment: Shipment) -> Bool {
+  // The night that's charged is tonight, and the limit is the catalog's for that night.
+  claim before copy_piece(_, _, _, _, date, limit) {
+    date == old @situation.tonight and limit == (old @situation.allowances).on(date)
+  }
+
   file = shipment.part.content
   tonight = @situation.tonight
   allowance = @situation.allowances.on(tonight)
@@ -114,6 +119,10 @@ fn copy_piece(
   allowance: Size,
 ) {
   proved require vessel.state.ledger.spent_on(tonight) + size <= allowance
+
+  // Bytes are read once, and only after just that many have been charged to tonight.
+  claim before ShoreFile.read(_, _, wanted) { last Ship.charge(_, tonight, wanted, _) returned _ }
+  claim ShoreFile.read.calls.size <= 1
 
   vessel.charge(tonight, size, allowance)
   vessel.receive(from.content, at, from.read(at, size))
