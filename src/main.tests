@@ -228,6 +228,13 @@ test "a begun bundle holds its place against a slightly better newcomer" with sc
   })
 }
 
+test "a run with its folders swapped leaves nothing ashore" with scenarios {
+  with_shore([("a", "a")], () => {
+    expect run_command("run ship shore").exit_code == 1
+    expect main_host().run_function(() => io.list_names("shore")) == ["a"]
+  })
+}
+
 test "a ship's folder has to exist" with scenarios {
   with_shore([], () => {
     expect run_command("run shore sihp")

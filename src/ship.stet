@@ -34,17 +34,17 @@ pub type Ship { pub readonly folder: io.Folder, pub readonly state: State, _lock
 pub fn Ship.open_to_read(path: Path) -> Ship { open(io.Folder.open_to_read(path), shared: true) }
 
 // The folder has to exist, or a mistyped name would be a new ship with a whole allowance to spend.
-pub fn Ship.open_to_edit(path: Path) -> Ship {
-  ship = open(io.Folder.open_to_edit(path), shared: false)
+pub fn Ship.open_to_edit(path: Path) -> Ship { open(io.Folder.open_to_edit(path), shared: false) }
+
+// Call this before anything is saved or received.
+pub fn Ship.prepare(self) {
   for folder in [stored_folder, partial_folder] {
-    ship.folder.make_folders(folder)
+    @folder.make_folders(folder)
 
     // The last run may have ended before its move of a file was durable. If the library linked to
     // that file, a power cut could then turn it back into a partial one.
-    ship.folder.sync(folder)
+    @folder.sync(folder)
   }
-
-  ship
 }
 
 fn open(take folder: io.Folder, shared: Bool) -> Ship {

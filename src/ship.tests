@@ -10,7 +10,9 @@ const paper = Content { sha256: codec.hex(sha256.sha256("all the news")), size: 
 
 fn open_ship() -> Ship {
   io.make_folders("ship")
-  Ship.open_to_edit("ship")
+  ship = Ship.open_to_edit("ship")
+  ship.prepare()
+  ship
 }
 
 // Leaves the paper's first 7 bytes aboard.

@@ -38,6 +38,7 @@ pub fn Transfer.run(edit self, take first_plan: Plan) {
     if offer.supply is :held_up(reason) { @complain("{offer.bundle.name} is held up: {reason}") }
   }
 
+  @vessel.prepare()
   @update_library()
   var current = first_plan
   while @follow(current) is some(setback) {
