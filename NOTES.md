@@ -15,5 +15,27 @@
 2. Passengers see a bundle only when all its files have arrived, whole and undamaged.
 3. No allowance goes to a bundle that can't be finished before it stops being useful. For a port
    guide, that's before its port.
-4. Nothing is paid for twice: a shared file crosses once, and a partial transfer carries on.
+4. A shared file crosses the link once, and a partial transfer carries on where it stopped.
 5. A preview changes nothing, and tonight's copy does what the preview said.
+
+## Other rules
+- A bundle's value is the same whichever night it arrives, so long as it's in time. The most urgent
+  bundles are copied first, and then the most valuable.
+- Unused allowance doesn't carry over, and none is held back for bundles that aren't ashore yet.
+- A bundle is held up, and gets no allowance, while a file that it lacks is missing ashore, is a
+  symbolic link, or has changed since it was indexed. `run` then copies the rest and exits with 1.
+- A bundle may be copied ahead of its `from` date. It goes into the library on the night before.
+- A bundle is taken out by the first run after its last useful day, or after it leaves the catalog.
+- An old edition of a bundle stays in the library until the new one is whole.
+- A guide whose port has passed gets no allowance, but is still shown if all its files are aboard.
+- Whole and partial files are never cleared from `SHIP/.mirror/`, so a later bundle gets them free.
+- A file that fails its checksum is thrown away. On arrival, that makes the run plan again without
+  it, and the next run tries it again. If it's found damaged aboard, its bundles are taken out of the
+  library until it has been copied again.
+- A crash or a failed read can waste up to 1 MB of that night's allowance.
+- A run stops at 06:00, unless it was given `--night`. A second run on the same ship waits its turn.
+- The library's files are read-only. Anything added inside a bundle's folder is removed, but other
+  things in the library are left alone, and hold up a bundle of the same name.
+- SHIP has to exist already. One mistake in the catalog refuses all of it.
+- Bundle names have to differ by more than case, and can't begin with a dot. For two calls at one
+  port, list it under two names.
