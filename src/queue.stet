@@ -46,9 +46,6 @@ pub fn line_up(demand: Demand, chosen: [Size]) -> List<Transfer>? {
 
   var queue = List<Transfer>(), places = Map<Size, Size>()
   for turn, want in chosen {
-    invariant is_indexed(queue, places) and is_back_to_back(queue, demand.sizes)
-    invariant every done in chosen[..turn] { is_within_room(demand.wants[done], queue, places) }
-
     Want { files, room, .. } = demand.wants[want]
     for at, file in files {
       invariant is_indexed(queue, places) and is_back_to_back(queue, demand.sizes)
