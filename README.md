@@ -79,16 +79,17 @@ Passengers see `SHIP/library/NAME/`. `SHIP/.mirror/` has what's been spent and c
 **Proved**
 - A file's bytes are only read over the link after that many have been charged to tonight and the
   charge has been saved. No charge takes a night past its allowance in the catalog. That the record
-  outlasts crashes and overlapping runs, and telling which night it is, are only tested.
+  outlasts crashes and overlapping runs is only tested, as are reading the catalog and the clock.
 - `plan` changes no file.
 - A queue of files has no file twice, and none that isn't for a chosen bundle. Numbering the files
   so that equal contents count as one is only tested.
 
-**Checked on every run,** and it's proved that the check isn't skipped
-- Each chosen bundle's files fit in the bytes that can be copied before its deadline. Giving each
-  bundle the right number of bytes, and copying just what's in the queue, are only tested.
-- A bundle's folder is found to have all of its files before it's moved into the library. That
-  check, and the checksums that it relies on, are only tested.
+**Checked on every run**
+- Each chosen bundle's files fit in the bytes that can be copied before its deadline. It's proved that
+  no late queue passes this check. Working out those bytes for each bundle, and copying just what's
+  in the queue, are only tested.
+- A bundle's folder has all of its files before it's moved into the library. It's proved that this
+  check isn't skipped. The check itself, and the checksums that it relies on, are only tested.
 
 **Tested**
 - Small random voyages, against brute force: they deliver the most value possible, waste no byte, and

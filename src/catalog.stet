@@ -53,6 +53,7 @@ pub fn Bundle.deadline(self) -> Date {
 pub fn Bundle.nights_left(self, tonight: Date) -> Size {
   // The last of those nights ends by the morning of the deadline.
   claim result == 0 or tonight.day_number() + result == @deadline().day_number()
+  claim (result > 0) == (tonight.day_number() < @deadline().day_number())
 
   max(@deadline().day_number() - tonight.day_number(), 0)
 }
