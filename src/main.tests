@@ -1,11 +1,15 @@
 // These tests run the real main on a simulated machine.
 import file_details
 import random
+import tasks
 import server/scenarios {
   CommandResult, check_concurrent, main_host, move_clock, set_disk_fault, read_file, remove_file,
   run_command, write_file,
 }
 import ./helpers { january }
+import ./link { Meter, Tally, Tap }
+
+with Meter = Tally.new()
 
 // A bundle's entry in the catalog. Its dates are in January 2027.
 fn entry(name: Str, value: Int, until: Int, files: [Str], more: Str = "") -> Text {
@@ -19,9 +23,13 @@ fn write_catalog(allowance: Int, entries: [Text], more: Str = "") {
   write_file("shore/catalog.json", "\{\"allowance\": {allowance}, \"bundles\": [{bundles}]{more}}")
 }
 
+fn metered_main() -> u8 {
+  with Fs = Tap {}, Disk = Tap {} { main() }
+}
+
 // Runs a scene on a machine that has an empty ship, and these files ashore.
 fn with_shore(files: [(Text, Text)], scene: fn()) {
-  scenarios.run(main, autostart: false, files: [("ship/keep", "")], () => {
+  scenarios.run(metered_main, autostart: false, files: [("ship/keep", "")], () => {
     for (path, text) in files { write_file("shore/{path}", text) }
     scene()
   })
@@ -69,6 +77,13 @@ fn index_shore() { expect run_command("index shore").exit_code == 0 }
 
 fn on_night(day: Int, command: Str) -> CommandResult {
   run_command("{command} shore ship --night 2027-01-{day.zero_pad(2)}")
+}
+
+// The bytes of the shore's files that are read while this goes on.
+fn read_ashore(work: fn()) -> Int {
+  before = Meter.total()
+  work()
+  Meter.total() - before
 }
 
 test "the preview shows each night, what will arrive and what will miss out" with scenarios {
@@ -192,6 +207,33 @@ test "a run shows the plan, and a file carries on from night to night" with scen
     expect on_night(9, "run").stdout
       .ends_with("Used 2 B of tonight's allowance, and 2 B is left.\n")
     expect copied() == ["0123456789"]
+  })
+}
+
+test "only tonight's portion is read ashore, and a preview reads none" with scenarios {
+  files: List<(Text, Text)> = [("font", "fff"), ("twin", "fff"), ("a/1", "aaaaaa"), ("b", "bb")]
+  with_shore(files + [("film", "x".repeat(99))], () => {
+    write_catalog(4, [
+      entry("one", 2, 20, ["font", "a/1"]),
+      entry("two", 1, 20, ["twin", "font", "b"]),
+      entry("film", 9, 20, ["film"]),
+    ])
+    expect read_ashore(index_shore) == 3 + 3 + 6 + 2 + 99  // The meter sees whole files too.
+    for (day, portion) in [(7, 4), (7, 0), (8, 4), (9, 3), (10, 0)] {
+      expect read_ashore(() => expect on_night(day, "plan").exit_code == 0) == 0
+      expect read_ashore(() => expect on_night(day, "run").exit_code == 0) == portion
+    }
+  })
+}
+
+test "a file of several pieces is read once, and no further than the allowance" with scenarios {
+  film = "0123456".repeat(300_000)
+  with_shore([("film", film)], () => {
+    write_catalog(1_000_001, [entry("film", 1, 20, ["film"])])
+    index_shore()
+    expect [7, 8, 9].map(day => read_ashore(() => expect on_night(day, "run").exit_code == 0))
+      == [1_000_001, 1_000_001, 99_998]
+    expect read_file("ship/library/film/film") == film
   })
 }
 
@@ -353,8 +395,10 @@ test "once a file fails its checksum, its bundle's share goes to another" with s
       file_details.set_times("shore/a", modified, modified)
     })
 
+    read_before = Meter.total()
     result = on_night(7, "run")
     expect result.exit_code == 1
+    expect Meter.total() - read_before == 4 + 3
     expect result.stderr
       == "shipmirror: a: its copy doesn't match the index's checksum; planning again without it\n"
     expect on_show() == ["two/b=bbb"] and copied() == ["bbb"]
@@ -482,11 +526,13 @@ test "a voyage keeps every rule, wastes no byte and delivers the most value" (se
   with_shore(texts.map(text => (text, text)), () => {
     write_voyage(bundles, allowances)
     index_shore()
+    read_before = Meter.total()
     var on_time = List<Model>()
     for n, allowance in allowances {
       before = bytes_copied()
       result = on_night(7 + n, "run")
       expect result.exit_code == 0 and bytes_copied() - before <= allowance
+      expect Meter.total() - read_before == bytes_copied()
 
       shown = on_show()
       for bundle in bundles {
@@ -531,6 +577,7 @@ fn with_busy_night(scene: fn()) {
 test "whatever fails, no night is overspent and no bundle is seen in part" with scenarios {
   set_time_limit(120s)
   with_busy_night(() => {
+    read_before = Meter.total()
     _ = simulate(() => on_night(8, "run"))
     whole_bundles = [
       "film/film=0123456789ab",
@@ -545,6 +592,7 @@ test "whatever fails, no night is overspent and no bundle is seen in part" with 
 
     expect on_night(8, "run").exit_code == 0
     expect bytes_copied() <= 9 + 16
+    expect Meter.total() - read_before <= 16
     _ = run_and_look(9)
     expect run_and_look(10) == [
       "film/film=0123456789ab",
@@ -564,5 +612,17 @@ test "two commands at once act as if one ran after the other" with scenarios {
     write_catalog(4, [entry("one", 1, 9, ["a"]), entry("two", 1, 20, ["b"])])
     index_shore()
     check_concurrent("{first} {arguments}", "{second} {arguments}")
+  })
+}
+
+test "three runs at once read one allowance between them" with scenarios {
+  set_time_limit(120s)
+  with_shore([("a", "aa"), ("b", "bbbbbbbb")], () => {
+    write_catalog(4, [entry("one", 1, 9, ["a"]), entry("two", 1, 20, ["b"])])
+    index_shore()
+    read_before = Meter.total()
+    results = simulate(only: [], () => tasks.map_index(3, _ => on_night(8, "run")))
+    expect results.all(result => result.exit_code == 0)
+    expect Meter.total() - read_before == 4 and on_show() == ["one/a=aa"]
   })
 }
