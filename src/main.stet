@@ -2,6 +2,7 @@
 import cli
 import error
 import io
+import system
 import time { Date }
 import zone
 import ./amount
@@ -29,8 +30,25 @@ data Options {
 Command is cli.Cli
 Options is cli.Cli { night as "--night DATE" }
 
+// Only these read any file's bytes. The first four are given the shore, and the next five the ship.
+claim never uses Fs.read except [
+  shore.write_index,
+  shore.read_catalog,
+  shore.read_index,
+  shore.ShoreFile.read,
+  ship.read_state,
+  Ship.has_whole,
+  Ship.receive,
+  library.holds_exactly,
+  library.add_to_draft,
+  system.time_zone,
+]
+
+claim never uses Disk.copy_range except [library.add_to_draft]
+
 // There's one way for bytes to cross the link, and one for a bundle to reach the passengers.
 claim never uses shore.ShoreFile.read except [transfer.copy_piece]
+claim never uses shore.write_index except [index]
 claim never uses library.reveal_draft except [library.put_up]
 
 const exit_trouble: u8 = 1
@@ -64,8 +82,9 @@ fn index(folder: Path) -> u8 {
 }
 
 fn preview(from: Path, to: Path, options: Options) -> u8 {
-  // A preview changes no file.
+  // A preview changes no file, and copies nothing.
   claim never uses files except [files.read, io.Folder.lock]
+  claim never uses transfer.copy_piece
 
   vessel = Ship.open_to_read(to)
   situation = survey.look(Shore.open(from), vessel, Night.new(options.night).date)
@@ -74,6 +93,10 @@ fn preview(from: Path, to: Path, options: Options) -> u8 {
 }
 
 fn run(from: Path, to: Path, options: Options) -> u8 {
+  // The shore's folder isn't taken for the ship's, whose files are free to read.
+  claim before Ship.open_to_edit(path) { path == to }
+  claim before Shore.open(path) { path == from }
+
   // The ship comes first, since the night and the catalog may change while we wait for its lock.
   vessel = Ship.open_to_edit(to)
   source = Shore.open(from)

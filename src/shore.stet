@@ -14,6 +14,9 @@ data Indexed { content: Content, modified: FileTime }
 Index is Json { is_saved = true }
 
 fn read_catalog(folder: io.Folder) -> Catalog {
+  claim never uses files except [io.Folder.read]
+  claim before io.Folder.read(_, name, _) { name == catalog_name }
+
   catalog.parse(folder.read(catalog_name)) catch Invalid(e) {
     fail Invalid { message: "{folder.name_of(catalog_name)}: {e.message}" }
   }
@@ -35,6 +38,9 @@ pub fn Shore.open(path: Path) -> Shore {
 }
 
 fn read_index(folder: io.Folder) -> Index {
+  claim never uses files except [io.Folder.read]
+  claim before io.Folder.read(_, name, _) { name == index_name }
+
   name = folder.name_of(index_name)
   saved = folder.read(index_name) catch io.Error { reason: :missing, .. } {
     fail Invalid { message: "{name} is missing. Run `shipmirror index` ashore first" }
@@ -54,8 +60,10 @@ pub fn Shore.rule_out(edit self, path: Str, reason: Str) { @ruled_out[path] = re
 
 pub fn Shore.indexed_content(self, path: Str) -> Content? { @index.files.get(path)?.content }
 
-// This reads none of the file's bytes.
 pub fn Shore.open_file(self, path: Str) -> ShoreFile {
+  // This reads none of the file's bytes.
+  claim never uses files except [io.Folder.open, io.File.stat]
+
   if @ruled_out.get(path) is some(reason) { fail Unavailable { reason } }
   file = @folder.open(path) catch e { fail Unavailable { reason: e.unquoted() } }
   stat = file.stat() catch e { fail Unavailable { reason: e.unquoted() } }
@@ -69,6 +77,11 @@ pub fn Shore.open_file(self, path: Str) -> ShoreFile {
 
 pub fn ShoreFile.read(self, at: Size, size: Size) -> List<u8> {
   claim if succeeds { result.size == size }
+
+  // It reads just the bytes that were asked for, once.
+  claim never uses files except [io.File.read_exact, io.File.fail_if_changed]
+  claim before io.File.read_exact(_, from, count) { from == at and count == size }
+  claim io.File.read_exact.calls.size <= 1
 
   @file.fail_if_changed(() => @file.read_exact(at, size) else fail @file.error(:changed)) catch e {
     fail Unavailable { reason: e.unquoted() }
