@@ -60,7 +60,11 @@ pub fn Bundle.nights_left(self, tonight: Date) -> Size {
 
 pub data Allowances { nightly: Size, exceptions: Map<Date, Size> = Map() }
 
-pub fn Allowances.on(self, night: Date) -> Size { @exceptions.get(night) else @nightly }
+pub fn Allowances.on(self, night: Date) -> Size {
+  claim result == if @exceptions.has(night) { @exceptions[night] } else { @nightly }
+
+  @exceptions.get(night) else @nightly
+}
 
 pub data Catalog { allowances: Allowances, bundles: List<Bundle> }
 
@@ -87,6 +91,11 @@ Document is Json
 Entry is Json { port_name as "port" }
 
 pub fn parse(source: [u8]) -> Catalog {
+  claim if succeeds {
+    last json.decode_strict<Document> returned document
+      and identical(result.allowances, document.allowances())
+  }
+
   document = json.decode_strict<Document>(source) catch e { fail Invalid { message: "{e}" } }
 
   // Some disks take "Times" and "times" for the same folder.
@@ -96,9 +105,18 @@ pub fn parse(source: [u8]) -> Catalog {
     bundles.push(entry.to_bundle(document.ports))
   }
 
-  var allowances = Allowances { nightly: document.allowance.bytes }
-  for night, allowance in document.nights { allowances.exceptions[night] = allowance.bytes }
-  Catalog { allowances, bundles }
+  Catalog { allowances: document.allowances(), bundles }
+}
+
+fn Document.allowances(self) -> Allowances {
+  // A night has the allowance that's written for it, or else the usual one.
+  claim every night: Date {
+    result.on(night) == (@nights.get(night) else @allowance).bytes
+  }
+
+  var allowances = Allowances { nightly: @allowance.bytes }
+  for night, allowance in @nights { allowances.exceptions[night] = allowance.bytes }
+  allowances
 }
 
 fn Entry.to_bundle(self, ports: Map<Text, Date>) -> Bundle {

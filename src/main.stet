@@ -51,6 +51,14 @@ claim never uses shore.ShoreFile.read except [transfer.copy_piece]
 claim never uses shore.write_index except [index]
 claim never uses library.reveal_draft except [library.put_up]
 
+// Each charge is to tonight, and keeps it within the allowance in the catalog that was read.
+claim before Ship.charge(vessel, charged, size, _) {
+  last Night.new returned tonight
+    and charged == tonight.date
+    and last catalog.parse returned listed
+    and vessel.state.ledger.spent_on(charged) + size <= listed.allowances.on(charged)
+}
+
 const exit_trouble: u8 = 1
 const exit_bad_input: u8 = 2
 

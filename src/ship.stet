@@ -30,6 +30,12 @@ pub data State {
 State is Json { is_saved = true }
 
 pub type Ship { pub readonly folder: io.Folder, pub readonly state: State, _lock: io.Lock }
+  // Nothing that's done to a ship refunds a charge.
+  claim every method {
+    every night: Date {
+      @state.ledger.spent_on(night) >= (old @state.ledger).spent_on(night)
+    }
+  }
 
 pub fn Ship.open_to_read(path: Path) -> Ship { open(io.Folder.open_to_read(path), shared: true) }
 
@@ -48,6 +54,12 @@ pub fn Ship.prepare(self) {
 }
 
 fn open(take folder: io.Folder, shared: Bool) -> Ship {
+  // A run starts from the state on the disk, and reads that only once it's its turn.
+  claim before read_state(_) { io.Folder.lock(shared: shared) returned _ }
+  claim if succeeds {
+    last read_state returned saved and identical(result.state, saved)
+  }
+
   lock = folder.lock(wait: 0s, shared: shared) catch io.Error { reason: :busy, .. } {
     complaints.warn("waiting for another run on this ship")
     folder.lock(shared: shared)
@@ -67,7 +79,16 @@ fn read_state(folder: io.Folder) -> State {
   }
 }
 
-pub fn Ship.save_state(self) { @folder.save(state_path, json.encode(@state)) }
+pub fn Ship.save_state(self) {
+  claim if succeeds {
+    last io.Folder.save(_, path, saved, _, is_durable) returned _
+      and path == state_path
+      and saved == json.encode(@state).bytes
+      and is_durable
+  }
+
+  @folder.save(state_path, json.encode(@state))
+}
 
 // These two take effect on the disk with the next save.
 pub fn Ship.note_begun(edit self, bundle: Str) { _ = @state.begun.add(bundle) }

@@ -9,6 +9,12 @@ import ./shore { Shore }
 
 // Bundles that are past their last useful day are left out.
 pub fn look(source: Shore, vessel: Ship, tonight: Date) -> Situation {
+  claim if succeeds {
+    result.tonight == tonight
+      and identical(result.allowances, source.catalog.allowances)
+      and identical(result.ledger, vessel.state.ledger)
+  }
+
   var offers = List<Offer>(), lacking = Map<Content, Size>()
   for bundle in source.catalog.bundles {
     if bundle.until < tonight { continue }

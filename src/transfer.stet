@@ -19,6 +19,12 @@ pub type Transfer {
   situation: Situation,  // Its `lacking` is kept up to date as files arrive.
   pub readonly had_trouble: Bool = false,
 }
+  // Plans and charges go by the night and the catalog that the transfer began with.
+  claim @situation.tonight == @night.date
+  claim identical(@situation.allowances, @source.catalog.allowances)
+  claim every method {
+    @night.date == old @night.date and identical(@source.catalog, old @source.catalog)
+  }
 
 pub fn Transfer.new(
   take source: Shore,
@@ -26,7 +32,16 @@ pub fn Transfer.new(
   take night: Night,
   take situation: Situation,
 ) -> Transfer {
+  proved require situation.tonight == night.date
+  proved require identical(situation.allowances, source.catalog.allowances)
+
   Transfer { source, vessel, night, situation }
+}
+
+// Whether a charge is to tonight, and keeps it within its allowance in the catalog.
+spec fn Transfer.allows(self, vessel: Ship, date: Date, size: Int) -> Bool {
+  date == @night.date
+    and vessel.state.ledger.spent_on(date) + size <= @source.catalog.allowances.on(date)
 }
 
 // A file can't be had tonight after all.
@@ -34,6 +49,8 @@ type Setback { path: Text, reason: Text }
 
 // Copies the plan's files in order until tonight's allowance is used up, or morning comes.
 pub fn Transfer.run(edit self, take first_plan: Plan) {
+  claim before Ship.charge(vessel, date, size, _) { (old self).allows(vessel, date, size) }
+
   for offer in copy @situation.offers {
     if offer.supply is :held_up(reason) { @complain("{offer.bundle.name} is held up: {reason}") }
   }
@@ -56,6 +73,8 @@ pub fn Transfer.run(edit self, take first_plan: Plan) {
 }
 
 fn Transfer.follow(edit self, plan: Plan) -> Setback? {
+  claim before Ship.charge(vessel, date, size, _) { (old self).allows(vessel, date, size) }
+
   for at, shipment in plan.shipments {
     path = shipment.part.path
     is_whole = @copy_file(shipment) catch failure {
@@ -82,6 +101,8 @@ fn Transfer.follow(edit self, plan: Plan) -> Setback? {
 
 // Returns whether the file is now whole.
 fn Transfer.copy_file(edit self, shipment: Shipment) -> Bool {
+  claim before Ship.charge(vessel, date, size, _) { (old self).allows(vessel, date, size) }
+
   // The night that's charged is tonight, and the limit is the catalog's for that night.
   claim before copy_piece(_, _, _, _, date, limit) {
     date == old @situation.tonight and limit == (old @situation.allowances).on(date)
