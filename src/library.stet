@@ -4,6 +4,7 @@ import file_details
 import time { Date }
 import ./catalog { Bundle }
 import ./content
+import ./editions { Edition }
 import ./plan { Offer, Part, Situation }
 import ./ship { Ship }
 
@@ -20,19 +21,47 @@ pub fn is_name_taken(vessel: Ship, name: Str) -> Bool {
 }
 
 // Makes the library right for one name, whose offer is none if it has expired or left the catalog.
-// An earlier edition stays up while a new one is on its way.
+// An earlier edition stays up while a new one is on its way, so long as it's whole.
 pub fn update(edit vessel: Ship, name: Str, offer: read Offer?, situation: Situation) {
   if offer is some(current) and is_current(current.bundle, situation.tonight) {
-    :ready(parts) = current.supply else return
-    if situation.is_aboard(current) {
-      if not holds_exactly(vessel, shelf_of(name), parts) { put_up(edit vessel, name, parts) }
-      return
-    }
+    show_whole(edit vessel, name, edition_aboard(current, situation))
+  } else if vessel.state.shelved.has(name) {
+    take_down(edit vessel, name)
+  }
+}
 
-    if not shows_damage(vessel, name, parts, situation) { return }
+// Shows the latest edition if that has arrived, or else the one that was there, or else nothing.
+fn show_whole(edit vessel: Ship, name: Str, latest: Edition?) {
+  is_ours = vessel.state.shelved.has(name)
+  known = if is_ours { editions.read(vessel, name) } else { [] }
+  if latest is some(edition) and holds_exactly(vessel, shelf_of(name), edition.parts, :trust) {
+    if known != [edition] { editions.save(vessel, name, [edition]) }
+    return
   }
 
-  if vessel.state.shelved.has(name) { take_down(edit vessel, name) }
+  // What isn't whole comes down first, since putting it right may fail.
+  shown = known.first_where(edition => holds_exactly(vessel, shelf_of(name), edition.parts, :read))
+  if is_ours and shown is none { take_down(edit vessel, name) }
+
+  if latest is some(edition) {
+    put_up(edit vessel, name, edition, shown)
+  } else if shown is none
+      and known.first_where(edition => is_stored(vessel, edition)) is some(edition) {
+    put_up(edit vessel, name, edition, none)
+  }
+}
+
+// The catalog's edition of a bundle, if all of its files have arrived.
+fn edition_aboard(offer: Offer, situation: Situation) -> Edition? {
+  if offer.supply is :ready(parts) and situation.is_aboard(offer) {
+    Edition { parts }
+  } else {
+    none
+  }
+}
+
+fn is_stored(vessel: Ship, edition: Edition) -> Bool {
+  edition.parts.all(part => vessel.lacking(part.content) == 0)
 }
 
 // Tonight's run sets out the library for the rest of today and for tomorrow.
@@ -41,15 +70,18 @@ fn is_current(bundle: Bundle, tonight: Date) -> Bool {
   has_started and tonight <= bundle.until
 }
 
-// Whether the folder has each of these files and no others. The stored files have been checked
-// against their checksums in this run, so a link to one needn't be read.
-fn holds_exactly(vessel: Ship, folder: Str, parts: [Part]) -> Bool {
+// A link to a stored file needn't be read if that has been checked against its checksum in this
+// run.
+type Links = trust | read
+
+// Whether the folder has each of these files and no others.
+fn holds_exactly(vessel: Ship, folder: Str, parts: [Part], links: Links) -> Bool {
   if vessel.folder.stat(folder)?.kind != :folder { return false }
   found = vessel.folder.walk(folder, _ => true)
   if found.count(entry => entry.stat.kind is not :folder) != parts.size { return false }
   parts.all(part => {
     path = "{folder}/{part.path}"
-    is_link_to_stored(vessel, path, part)
+    (links is :trust and is_link_to_stored(vessel, path, part))
       or (vessel.folder.stat(path)?.kind == :file
         and content.of(vessel.folder.open(path)) == part.content)
   })
@@ -61,33 +93,33 @@ fn is_link_to_stored(vessel: Ship, path: Str, part: Part) -> Bool {
   shown.is_same_file(stored)
 }
 
-// A file that's stored but still lacking has failed its checksum.
-fn shows_damage(vessel: Ship, name: Str, parts: [Part], situation: Situation) -> Bool {
-  parts.any(
-    part => situation.lacking.has(part.content)
-      and is_link_to_stored(vessel, "{shelf_of(name)}/{part.path}", part)
-  )
-}
-
-fn put_up(edit vessel: Ship, name: Str, parts: [Part]) {
+fn put_up(edit vessel: Ship, name: Str, edition: Edition, replacing: read Edition?) {
   // The draft only becomes visible once it has been found to hold all of the bundle's files.
   claim before reveal_draft(_, _) {
-    last holds_exactly(_, folder, checked) returned true
+    last holds_exactly(_, folder, checked, _) returned true
       and folder == draft_folder
-      and checked == parts
+      and checked == edition.parts
   }
 
   vessel.folder.remove_tree(draft_folder)
-  for part in parts { add_to_draft(vessel, part) }
+  for part in edition.parts { add_to_draft(vessel, part) }
   vessel.folder.sync_tree(draft_folder)
-  if not holds_exactly(vessel, draft_folder, parts) {
+  if not holds_exactly(vessel, draft_folder, edition.parts, :trust) {
     fail vessel.folder.error(draft_folder, :changed)
   }
 
   if is_name_taken(vessel, name) { fail vessel.folder.error(shelf_of(name), :exists) }
   vessel.mark_shelved(name)
+
+  // A crash may leave either edition on show.
+  editions.save(
+    vessel,
+    name,
+    if replacing is some(earlier) { [edition, earlier] } else { [edition] },
+  )
   reveal_draft(vessel, name)
   Console.print("Now in the library: {name}")
+  if replacing is not none { editions.save(vessel, name, [edition]) }
 }
 
 fn add_to_draft(vessel: Ship, part: Part) {
@@ -119,6 +151,7 @@ fn reveal_draft(vessel: Ship, name: Str) {
 
 fn take_down(edit vessel: Ship, name: Str) {
   clear_shelf(vessel, name)
+  editions.forget(vessel, name)
   vessel.unmark_shelved(name)
   Console.print("Taken out of the library: {name}")
 }

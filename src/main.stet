@@ -8,6 +8,7 @@ import zone
 import ./amount
 import ./catalog
 import ./complaints { warn }
+import ./editions
 import ./library
 import ./night { Night }
 import ./plan
@@ -30,13 +31,14 @@ data Options {
 Command is cli.Cli
 Options is cli.Cli { night as "--night DATE" }
 
-// Only these read any file's bytes. The first four are given the shore, and the next five the ship.
+// Only these read any file's bytes. The first four are given the shore, and the next six the ship.
 claim never uses Fs.read except [
   shore.write_index,
   shore.read_catalog,
   shore.read_index,
   shore.ShoreFile.read,
   ship.read_state,
+  editions.read,
   Ship.has_whole,
   Ship.receive,
   library.holds_exactly,

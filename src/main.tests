@@ -366,10 +366,108 @@ test "a bundle that loses a file aboard is put right" with scenarios {
     expect run_and_look(7) == whole
 
     // This also damages the stored file, and tonight has no allowance left to copy it again.
-    main_host().edit_disk(disk => disk.ignores_modes = true)
-    main_host().run_function(() => io.open_to_write("ship/library/one/a").write_at(0, "#"))
+    scribble_on("ship/library/one/a")
     expect run_and_look(7).is_empty()
     expect run_and_look(8) == whole
+  })
+}
+
+// This writes in place, so it damages the file under all of its names.
+fn scribble_on(path: Path) {
+  main_host().edit_disk(disk => disk.ignores_modes = true)
+  main_host().run_function(() => io.open_to_write(path).write_at(0, "#"))
+}
+
+fn remove_tree(path: Path) { main_host().run_function(() => io.remove_tree(path)) }
+
+// Why a bundle that's on show can't simply be put up afresh from the catalog.
+type Hitch = new_edition | held_up
+
+// Shows a bundle of the files a and b on the night of the 7th, which then has no allowance left.
+fn with_bundle_on_show(hitch: Hitch?, scene: fn()) {
+  with_shore([("a", "aa"), ("b", "bb")], () => {
+    has_links = each(true, false)
+    main_host().edit_disk(disk => disk.supports_links = has_links)
+    write_catalog(4, [entry("one", 1, 20, ["a", "b"])])
+    index_shore()
+    expect run_and_look(7) == ["one/a=aa", "one/b=bb"]
+    match hitch {
+      none => {}
+      some(:new_edition) => write_file("shore/a", "newer")
+      some(:held_up) => remove_file("shore/b")
+    }
+
+    _ = run_command("index shore")
+    scene()
+  })
+}
+
+test "a bundle that can't be made whole again is taken out, whatever else is amiss" with scenarios {
+  with_bundle_on_show(each(none, some(Hitch.new_edition), some(Hitch.held_up)), () => {
+    if each(true, false) {
+      scribble_on("ship/library/one/a")
+    } else {
+      remove_tree("ship/library/one/a")
+    }
+
+    remove_tree("ship/.mirror/files")
+    expect on_night(7, "run").stdout.contains("Taken out of the library: one\n")
+    expect on_show().is_empty()
+  })
+}
+
+test "the edition on show is put right while the catalog's can't be had" with scenarios {
+  with_bundle_on_show(each(Hitch.all), () => {
+    write_file("ship/library/one/note", "hello")
+    if each(true, false) { remove_tree("ship/library/one/a") }
+    _ = on_night(7, "run")
+    expect on_show() == ["one/a=aa", "one/b=bb"]
+  })
+}
+
+test "a whole bundle stays on show though its stored files are lost" with scenarios {
+  with_bundle_on_show(each(none, some(Hitch.new_edition), some(Hitch.held_up)), () => {
+    remove_tree("ship/.mirror/files")
+    _ = on_night(7, "run")
+    expect on_show() == ["one/a=aa", "one/b=bb"]
+  })
+}
+
+test "a bundle that isn't whole is taken out even if putting it right fails" with scenarios {
+  with_bundle_on_show(none, () => {
+    remove_tree("ship/library/one/a")
+    main_host().edit_disk(disk => disk.denied = ["ship/.mirror/draft"])
+    expect on_night(7, "run").exit_code == 1
+    expect on_show().is_empty()
+  })
+}
+
+test "an edition that isn't on record only stays if it's the catalog's" with scenarios {
+  hitch = each(none, some(Hitch.new_edition))
+  with_bundle_on_show(hitch, () => {
+    if each(true, false) {
+      remove_tree("ship/.mirror/editions")
+    } else {
+      scribble_on("ship/.mirror/editions/one")
+    }
+
+    expected: List<Text> = if hitch is none { ["one/a=aa", "one/b=bb"] } else { [] }
+    expect run_and_look(7) == expected
+
+    // That run has put it on record.
+    write_file("shore/a", "newest")
+    index_shore()
+    expect run_and_look(7) == expected
+  })
+}
+
+test "a bundle can have the longest name that a disk allows" with scenarios {
+  with_shore([("a", "a")], () => {
+    name = "n".repeat(255)
+    write_catalog(4, [entry(name, 1, 7, ["a"]), entry("two", 1, 8, ["a"])])
+    index_shore()
+    expect run_and_look(7) == ["{name}/a=a", "two/a=a"]
+    expect run_and_look(8) == ["two/a=a"]
   })
 }
 

@@ -1,4 +1,5 @@
 // Decides what to copy on each of the coming nights, and what becomes of each bundle.
+import json { Json }
 import time { Date }
 import ./budget { Budget }
 import ./catalog { Allowances, Bundle, FilePath }
@@ -9,6 +10,8 @@ import ./queue
 import ./search
 
 pub data Part { path: FilePath, content: Content }
+pub Part is Json
+
 pub type Supply = ready(List<Part>) | held_up(reason: Text)
 pub data Offer { bundle: Bundle, supply: Supply }
 

@@ -40,7 +40,8 @@ catalog = {"allowance": ALLOWANCE, "bundles": list(bundles.values())}
 run("index", "shore")
 for n in range(3):
     run("run", "shore", "ship", "--night", str(FIRST_NIGHT + datetime.timedelta(n)))
-    copied = sum(file.stat().st_size for file in ship.glob(".mirror/*/*"))
+    arrived = [*ship.glob(".mirror/files/*"), *ship.glob(".mirror/parts/*")]
+    copied = sum(file.stat().st_size for file in arrived)
     assert copied == (n + 1) * ALLOWANCE, copied
 
 shelves = list((ship / "library").iterdir())
