@@ -1,6 +1,8 @@
 // These tests run the real main on a simulated machine.
+import codec
 import file_details
-import random
+import random { Rng }
+import sha256
 import tasks
 import server/scenarios {
   CommandResult, check_concurrent, main_host, move_clock, set_disk_fault, read_file, remove_file,
@@ -8,6 +10,7 @@ import server/scenarios {
 }
 import ./helpers { january }
 import ./link { Meter, Tally, Tap }
+import ./world { Aboard, Listing, World }
 
 with Meter = Tally.new()
 
@@ -649,6 +652,199 @@ test "a voyage keeps every rule, wastes no byte and delivers the most value" (se
     expect on_time.sum(bundle => bundle.value) == best_value(bundles, allowances)
     expect bytes_copied() == bytes_of(on_time)
   })
+}
+
+// What can happen between two runs of a rough voyage.
+type Event =
+  | new_listing
+  | withdrawal
+  | new_allowance
+  | new_contents
+  | lost_ashore
+  | missed_night
+  | damaged_on_show
+  | lost_on_show
+  | added_on_show
+  | lost_shelf
+  | damaged_in_store
+  | lost_from_store
+
+// Bundles and files have to be renewed more often than they're lost, or a voyage would soon be
+// idle.
+const rough_events: List<Event> =
+  Event.all[..] + [Event.new_listing, :new_listing, :new_contents, :new_contents]
+
+// There are few of each, so that bundles often share files and editions replace each other.
+const rough_names: List<Text> = ["times", "guide", "film", "quiz"]
+const rough_paths: List<Text> = ["a", "b", "c", "d/e", "d/f"]
+const rough_texts: List<Text> = ["", "g", "hh", "iii", "jjjj", "kkkkk", "lmnopq", "rstuvwxyz"]
+
+fn pick(edit rng: Rng, texts: [Text]) -> Text { rng.choice(texts) else panic("there's a choice") }
+
+fn draw_listing(edit rng: Rng, name: Str, today: Int) -> Listing {
+  until = today + rng.below(8)
+  port_day = if rng.below(3) == 0 { some(today + rng.below(5)) } else { none }
+  Listing {
+    name,
+    value: 1 + rng.below(9),
+    paths: Set.of(List.filled_by(1 + rng.below(3), _ => pick(edit rng, rough_paths))).keys(),
+    from: min(today - 2 + rng.below(5), min(until, port_day else until)),
+    until,
+    port_day,
+  }
+}
+
+fn write_world_catalog(model: World) {
+  nights = model.exceptions.map((day, bytes) => "\"{january(day)}\": {bytes}").join(", ")
+  var ports = List<Text>(), entries = List<Text>()
+  for listing in model.listings {
+    var more = ", \"from\": \"{january(listing.from)}\""
+    if listing.port_day is some(day) {
+      ports.push("\"{listing.name}\": \"{january(day)}\"")
+      more.add(", \"port\": \"{listing.name}\"")
+    }
+
+    entries.push(
+      entry(listing.name, listing.value, listing.until, listing.paths.map(path => path[..]), more)
+    )
+  }
+
+  write_catalog(
+    model.nightly,
+    entries,
+    ", \"nights\": \{{nights}}, \"ports\": \{{ports.join(", ")}}",
+  )
+}
+
+// Harms one of the ship's files below a folder, if there are any.
+fn harm_one(edit rng: Rng, folder: Str, harm: fn(Path)) {
+  name = rng.choice(files_below(folder).keys()) else return
+  vessel: Path = "ship"
+  harm(vessel.inside("{folder}{name}") else panic("it's aboard"))
+}
+
+fn happen(event: Event, edit model: World, edit rng: Rng) {
+  name = pick(edit rng, rough_names)
+  path = pick(edit rng, rough_paths)
+  match event {
+    :new_listing | :withdrawal => {
+      model.listings.retain(listing => listing.name != name)
+      if event is :new_listing { model.listings.push(draw_listing(edit rng, name, model.day)) }
+    }
+    :new_allowance => model.exceptions[model.day + rng.below(3)] = rng.below(8)
+    :new_contents => {
+      text = pick(edit rng, rough_texts)
+      write_file("shore/{path}", text)
+      model.ashore[path] = text
+      _ = model.changed.add(path)
+    }
+    :lost_ashore => if model.ashore.swap_remove(path) is not none {
+      remove_file("shore/{path}")
+      _ = model.changed.add(path)
+    }
+    :missed_night => model.day += 1
+    :damaged_on_show => harm_one(edit rng, "library/", scribble_on)
+    :lost_on_show => harm_one(edit rng, "library/", remove_tree)
+    :added_on_show => if model.shown.has(name) { write_file("ship/library/{name}/note", "hello") }
+    :lost_shelf => remove_tree("ship/library/{name}")
+    :damaged_in_store => harm_one(edit rng, ".mirror/files/", scribble_on)
+    :lost_from_store =>
+      harm_one(edit rng, ".mirror/{pick(edit rng, ["files", "parts"])}/", remove_tree)
+  }
+}
+
+const rough_checksums = Map.of(rough_texts, text => (codec.hex(sha256.sha256(text)), text))
+
+fn look_aboard() -> Aboard {
+  var aboard = Aboard { progress: Map(), library: Map() }
+  for path, held in files_below("") {
+    if path.strip_prefix("library/") is some(shown) and shown.cut('/') is (name, some(below)) {
+      aboard.library.get_or_insert(name, Map())[below] = held
+    } else if rough_checksums.get(path.cut_last('/').1 else "") is some(text)
+        and text.starts_with(held) {
+      aboard.progress[text] = max(held.size, aboard.progress.get(text) else 0)
+    }
+  }
+
+  aboard
+}
+
+// Runs on the model's night, and checks each of the rules in NOTES.md.
+fn run_and_check(edit model: World) {
+  before = look_aboard()
+  read_before = Meter.total()
+  result = on_night(model.day, "run")
+  bytes_read = Meter.total() - read_before
+  after = look_aboard()
+
+  unexpired = model.listings.filter(listing => listing.until >= model.day)
+  ready = unexpired.filter(listing => model.edition(listing, before) is not none)
+  expect result.exit_code == if ready == unexpired { 0 } else { 1 }
+
+  // The bundles that the preview promises can all be finished, and no other could be as well.
+  rows = result.stdout.lines().filter(line => line.contains(" B  2027-"))
+  promised = ready.filter(listing => rows.any(row => row.starts_with(listing.name)))
+  expect promised.size == rows.size and model.can_finish(promised, before, model.day)
+  for listing in ready {
+    is_aboard = model.texts([listing]).all(text => before.lacks(text) == 0)
+    expect is_aboard
+      or promised.has(listing)
+      or not model.can_finish(promised + [listing], before, model.day)
+  }
+
+  // Each byte that's read is within the allowance, is new, and is for one of those bundles.
+  needed = model.texts(promised)
+  expect bytes_read == min(model.left_on(model.day), needed.sum(text => before.lacks(text)))
+  expect bytes_read == needed.sum(text => before.lacks(text) - after.lacks(text))
+  expect rough_texts.all(text => needed.has(text) or after.lacks(text) == before.lacks(text))
+
+  // Tonight's share is done, so the later nights are enough for the rest.
+  expect model.can_finish(promised, after, model.day + 1)
+  for listing in promised {
+    expect model.texts([listing]).all(text => after.lacks(text) == 0)
+      == rows.any(row => row.starts_with(listing.name) and row.contains(" B  {january(model.day)}"))
+  }
+
+  expect after.library == model.library(before, after)
+  model.shown = after.library
+  model.spent.get_or_insert(model.day, 0) += bytes_read
+}
+
+fn sail_rough_voyage(seed: u64) {
+  var rng = random.new(seed), model = World { day: 3, nightly: 0 }
+  model.nightly = 2 + rng.below(6)
+  model.listings = rough_names.map(name => draw_listing(edit rng, name, 3))
+  for path in rough_paths { model.ashore[path] = pick(edit rng, rough_texts) }
+
+  with_shore(model.ashore.map((path, text) => (path, text)), () => {
+    (has_links, has_swaps) = (rng.below(4) > 0, rng.below(4) > 0)
+    main_host().edit_disk(disk => {
+      disk.supports_links = has_links
+      disk.supports_swaps = has_swaps
+    })
+
+    for turn in 0..16 {
+      for _ in 0..rng.below(6) {
+        event = rng.choice(rough_events) else panic("there are events")
+        if event is not :missed_night or model.day < 14 { happen(event, edit model, edit rng) }
+      }
+
+      write_world_catalog(model)
+      if turn == 0 or rng.below(3) > 0 {
+        _ = run_command("index shore")
+        model.index()
+      }
+
+      run_and_check(edit model)
+      model.day = min(model.day + rng.below(2), 24)
+    }
+  })
+}
+
+test "a voyage keeps every rule while the catalog changes and files are harmed" (seed: u64)
+    with scenarios {
+  set_time_limit(120s)
+  sail_rough_voyage(seed)
 }
 
 // On the night of the 8th, this ship has a bundle to take out, one to replace, a partial file to
