@@ -898,6 +898,29 @@ test "whatever fails, no night is overspent and no bundle is seen in part" with 
   })
 }
 
+test "whatever fails as an edition is replaced, one of the two stays on show" with scenarios {
+  set_time_limit(120s)
+  with_shore([("a", "old")], () => {
+    write_catalog(4, [entry("one", 1, 20, ["a"])])
+    index_shore()
+    expect run_and_look(7) == ["one/a=old"]
+    write_file("shore/a", "new")
+    index_shore()
+    _ = simulate(() => on_night(8, "run"))
+
+    // After a kill, the simulation cuts the power at the end of the next command, which is either
+    // this run or the index. That may undo a swap, so look at the library after it.
+    if each(true, false) { expect on_night(8, "run").exit_code == 0 }
+    write_file("shore/a", "newest")
+    index_shore()
+    left_on_show = on_show()
+    expect left_on_show == ["one/a=old"] or left_on_show == ["one/a=new"]
+
+    // Neither is the catalog's now, so only the ship's own record can vouch for it.
+    expect run_and_look(9) == left_on_show
+  })
+}
+
 test "two commands at once act as if one ran after the other" with scenarios {
   set_time_limit(120s)
   (first, second) = each(("run", "run"), ("run", "plan"), ("plan", "run"))
