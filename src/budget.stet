@@ -3,6 +3,19 @@ import time { Date, DayNumber }
 import ./catalog { Allowances }
 import ./ledger { Ledger }
 
+// What the nights from `first` up to `end` have left of their allowances, by their day numbers.
+pub spec fn left_between(allowances: Allowances, ledger: Ledger, first: Int, end: Int) -> Int {
+  range_list(first, end).sum(day => left_of(allowances, ledger, day))
+}
+
+pub spec fn left_of(allowances: Allowances, ledger: Ledger, day: Int) -> Int {
+  claim result >= 0
+
+  number = DayNumber.of(day) else return 0
+  night = Date.from_day_number(number)
+  max(allowances.on(night) - ledger.spent_on(night), 0)
+}
+
 pub type Budget {
   // totals[n] is what the first n nights have left of their allowances, counting from tonight.
   pub readonly totals: List<Int>,
@@ -25,8 +38,18 @@ pub fn Budget.new(
       and result.totals[n] == result.totals[n - 1] + left_on_day(allowances, ledger, day)
   }
 
+  // The budget never counts on more than the nights really have left.
+  claim every nights: Size {
+    first = tonight.day_number()
+    result.room(nights) <= left_between(allowances, ledger, first, first + nights)
+  }
+
   var totals: List<Int> = [0], total = 0
   for day in tonight.day_number()..last_day.day_number() {
+    invariant every n, sum in totals {
+      sum == left_between(allowances, ledger, tonight.day_number(), tonight.day_number() + n)
+    }
+
     if total >= enough { break }
     total += left_on_day(allowances, ledger, day)
     totals.push(total)
@@ -36,6 +59,8 @@ pub fn Budget.new(
 }
 
 fn left_on_day(allowances: Allowances, ledger: Ledger, day: DayNumber) -> Size {
+  claim result == left_of(allowances, ledger, day)
+
   night = Date.from_day_number(day)
   ledger.left_on(night, allowances.on(night))
 }

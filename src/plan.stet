@@ -1,4 +1,6 @@
 // Decides what to copy on each of the coming nights, and what becomes of each bundle.
+part proofs/plan
+
 import json { Json }
 import time { Date }
 import ./budget { Budget }
@@ -47,6 +49,42 @@ pub data Plan {
   is_optimal: Bool,
 }
 
+// The bytes that can be copied from tonight until the morning of a bundle's deadline.
+pub spec fn Situation.room_for(self, bundle: Bundle) -> Int {
+  budget.left_between(@allowances, @ledger, @tonight.day_number(), bundle.deadline().day_number())
+}
+
+// Whether these shipments, copied in order from tonight on, bring all that a bundle lacks before
+// its deadline.
+pub spec fn Situation.is_finished_by(self, offer: Offer, shipments: [Shipment]) -> Bool {
+  offer.supply is :ready(parts) and every part in parts {
+    if @lacking.has(part.content) {
+      arrives_within(@room_for(offer.bundle), part.content, shipments)
+    }
+  }
+}
+
+pub spec fn arrives_within(room: Int, file: Content, shipments: [Shipment]) -> Bool {
+  any at, shipment in shipments {
+    shipment.part.content == file and shipments[..at + 1].sum(ahead => Int(ahead.bytes)) <= room
+  }
+}
+
+pub spec fn Offer.has_file(self, file: Content) -> Bool {
+  @supply is :ready(parts) and any part in parts { part.content == file }
+}
+
+// No allowance goes to a bundle that can't be finished in time. Each shipment is just what's
+// lacking of a file in its bundle, and the shipments finish that bundle.
+pub spec fn Situation.is_well_spent_on(self, shipments: [Shipment]) -> Bool {
+  every shipment in shipments {
+    shipment.offer < @offers.size
+      and @offers[shipment.offer].has_file(shipment.part.content)
+      and @lacking.get(shipment.part.content) == shipment.bytes
+      and @is_finished_by(@offers[shipment.offer], shipments)
+  }
+}
+
 // A bundle that has been begun is only given up for more than this many times its value.
 const begun_weight = 2
 
@@ -54,6 +92,20 @@ const begun_weight = 2
 type Need { offer: Size, bundle: Bundle, files: List<Size> }
 
 pub fn make(situation: Situation) -> Plan {
+  claim situation.is_well_spent_on(result.shipments)
+
+  // A bundle is only said to arrive if the shipments finish it in time.
+  claim every at, offer in situation.offers {
+    if result.outcomes.get(at) is some(:arrives(_, _)) {
+      situation.is_finished_by(offer, result.shipments)
+    }
+  }
+
+  // Files with the same contents cross the link once, whatever their paths and bundles.
+  claim every at, shipment in result.shipments {
+    every ahead in result.shipments[..at] { ahead.part.content != shipment.part.content }
+  }
+
   var missing = Missing {}
   needs = find_needs(situation, edit missing)
   last_day = needs.last()?.bundle.deadline() else situation.tonight
@@ -72,6 +124,12 @@ pub fn make(situation: Situation) -> Plan {
   for want, outcome in outcomes_of_wants(
     demand, choice.wants, transfers, budget, situation.tonight,
   ) {
+    invariant every at, known in decided {
+      if known is :arrives(_, _) {
+        any chosen in choice.wants { chosen < needs.size and needs[chosen].offer == at }
+      }
+    }
+
     decided[needs[want].offer] = outcome
   }
 
@@ -80,13 +138,50 @@ pub fn make(situation: Situation) -> Plan {
     at => (decided.get(at) else settled_outcome(situation.offers[at], situation))
       else panic("an offer that isn't settled is a need"),
   )
+  shipments = to_shipments(transfers, needs, missing)
+  prove every transfer in transfers {
+    situation.offers[needs[transfer.want].offer].has_file(missing.parts[transfer.file].content)
+  } by {
+    prove needs[transfer.want].files.has(transfer.file)
+    prove needs[transfer.want].is_for(situation, missing.parts)
+  }
+
+  prove every want in choice.wants {
+    situation.is_finished_by(situation.offers[needs[want].offer], shipments)
+  } by {
+    on_time_is_finished(
+      situation,
+      needs[want],
+      demand.wants[want],
+      transfers,
+      missing.parts,
+      shipments,
+    )
+  }
+
+  Plan { outcomes, shipments, budget, is_optimal: choice.is_optimal }
+}
+
+fn to_shipments(transfers: [queue.Transfer], needs: [Need], missing: Missing) -> List<Shipment> {
+  proved require queue.is_back_to_back(transfers, missing.sizes)
+  claim carries(result, transfers, missing.parts)
+  claim every at, transfer in transfers {
+    transfer.want < needs.size
+      and result[at].offer == needs[transfer.want].offer
+      and result[at].bytes == missing.sizes[transfer.file]
+  }
+
   shipments = transfers.map(transfer => Shipment {
     offer: needs[transfer.want].offer,
     part: missing.parts[transfer.file],
-    bytes: demand.sizes[transfer.file],
+    bytes: missing.sizes[transfer.file],
   })
 
-  Plan { outcomes, shipments, budget, is_optimal: choice.is_optimal }
+  prove every at in 0..transfers.size {
+    shipments[..at + 1].sum(ahead => Int(ahead.bytes)) == transfers[at].end
+  }
+
+  shipments
 }
 
 // The outcome of an offer that no choice of ours can affect.
@@ -101,8 +196,15 @@ fn settled_outcome(offer: Offer, situation: Situation) -> Outcome? {
 
 // The most urgent come first, since copying in that order meets every deadline if any order does.
 fn find_needs(situation: Situation, edit missing: Missing) -> List<Need> {
+  proved require missing.is_for(situation.lacking)
+  claim missing.is_for(situation.lacking)
+  claim every need in result { need.is_for(situation, missing.parts) }
+
   var needs = List<Need>()
   for at, offer in situation.offers {
+    invariant missing.is_for(situation.lacking)
+    invariant every need in needs { need.is_for(situation, missing.parts) }
+
     if settled_outcome(offer, situation) is none and offer.supply is :ready(parts) {
       files = missing.add(parts, situation.lacking)
       needs.push(Need { offer: at, bundle: offer.bundle, files })
@@ -115,11 +217,35 @@ fn find_needs(situation: Situation, edit missing: Missing) -> List<Need> {
 
 // The files that aren't whole aboard, numbered so that equal contents get one number.
 type Missing { numbers: Map<Content, Size> = Map(), parts: List<Part> = [], sizes: List<Size> = [] }
+  claim @sizes.size == @parts.size
+  claim every number, part in @parts { @numbers.get(part.content) == number }
+  claim every file, number in @numbers { number < @parts.size and @parts[number].content == file }
 
 // Returns the numbers of the files that a bundle lacks.
 fn Missing.add(edit self, parts: [Part], lacking: Map<Content, Size>) -> List<Size> {
+  proved require @is_for(lacking)
+  claim @is_for(lacking) and (old @parts).is_prefix_of(@parts)
+  claim are_lacking(result, parts, lacking, @parts)
+
   var files = Set<Size>()
-  for part in parts {
+  for at, part in parts {
+    invariant @is_for(lacking) and (old @parts).is_prefix_of(@parts)
+    invariant @sizes.size == @parts.size
+    invariant every number, known in @parts { @numbers.get(known.content) == number }
+    invariant every file, number in @numbers {
+      number < @parts.size and @parts[number].content == file
+    }
+
+    invariant every file in files {
+      file < @parts.size and any done in parts { done.content == @parts[file].content }
+    }
+
+    invariant every done in parts[..at] {
+      if lacking.has(done.content) {
+        @numbers.get(done.content) is some(number) and files.has(number)
+      }
+    }
+
     bytes = lacking.get(part.content) else continue
     number = @numbers.get_or_insert(part.content, @parts.size)
     if number == @parts.size {
@@ -146,6 +272,10 @@ fn outcomes_of_wants(
   budget: Budget,
   tonight: Date,
 ) -> List<Outcome> {
+  claim every want, outcome in result {
+    if outcome is :arrives(_, _) { chosen.has(want) }
+  }
+
   var outcomes: List<Outcome> = demand.wants.map(want => {
     bytes = demand.bytes_alone(want)
     if bytes > want.room { :too_large(bytes, want.room) } else { :crowded_out(bytes) }

@@ -1,0 +1,57 @@
+// Why a plan keeps its claims: how the numbers in a demand stand for the bundles and their files.
+part of plan
+
+// Whether this is the need of one of the offers, with a number for just the files that it lacks.
+spec fn Need.is_for(self, situation: Situation, numbered: [Part]) -> Bool {
+  @offer < situation.offers.size
+    and @bundle == situation.offers[@offer].bundle
+    and @bundle.nights_left(situation.tonight) > 0
+    and situation.offers[@offer].supply is :ready(parts)
+    and are_lacking(@files, parts, situation.lacking, numbered)
+}
+
+spec fn are_lacking(
+  files: [Size],
+  parts: [Part],
+  lacking: Map<Content, Size>,
+  numbered: [Part],
+) -> Bool {
+  (every file in files {
+    file < numbered.size and any part in parts { part.content == numbered[file].content }
+  })
+    and every part in parts {
+      if lacking.has(part.content) {
+        any file in files {
+          file < numbered.size and numbered[file].content == part.content
+        }
+      }
+    }
+}
+
+spec fn Missing.is_for(self, lacking: Map<Content, Size>) -> Bool {
+  every number, part in @parts { lacking.get(part.content) == @sizes[number] }
+}
+
+// Whether each shipment is its transfer's file, and is complete when the queue says.
+spec fn carries(shipments: [Shipment], transfers: [queue.Transfer], numbered: [Part]) -> Bool {
+  shipments.size == transfers.size and every at, transfer in transfers {
+    transfer.file < numbered.size
+      and shipments[at].part == numbered[transfer.file]
+      and shipments[..at + 1].sum(ahead => Int(ahead.bytes)) == transfer.end
+  }
+}
+
+// What the queue says of a want's numbers and room holds for its bundle's files and deadline.
+proof fn on_time_is_finished(
+  situation: Situation,
+  need: Need,
+  want: Want,
+  transfers: [queue.Transfer],
+  numbered: [Part],
+  shipments: [Shipment],
+) {
+  require need.is_for(situation, numbered) and carries(shipments, transfers, numbered)
+  require want.files == need.files and want.room <= situation.room_for(need.bundle)
+  require queue.is_on_time(want, transfers)
+  claim situation.is_finished_by(situation.offers[need.offer], shipments)
+}
