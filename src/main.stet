@@ -50,6 +50,8 @@ claim never uses Disk.copy_range except [library.add_to_draft]
 
 // There's one way for bytes to cross the link, and one for a bundle to reach the passengers.
 claim never uses shore.ShoreFile.read except [transfer.copy_piece]
+claim never uses transfer.copy_piece except [Transfer.copy_file]
+claim never uses Transfer.copy_file except [Transfer.follow]
 claim never uses shore.write_index except [index]
 claim never uses library.reveal_draft except [library.put_up]
 

@@ -74,6 +74,10 @@ pub spec fn Offer.has_file(self, file: Content) -> Bool {
   @supply is :ready(parts) and any part in parts { part.content == file }
 }
 
+pub spec fn Situation.lists(self, part: Part) -> Bool {
+  any offer in @offers { offer.supply is :ready(parts) and parts.has(part) }
+}
+
 // No allowance goes to a bundle that can't be finished in time. Each shipment is just what's
 // lacking of a file in its bundle, and the shipments finish that bundle.
 pub spec fn Situation.is_well_spent_on(self, shipments: [Shipment]) -> Bool {
@@ -93,6 +97,7 @@ type Need { offer: Size, bundle: Bundle, files: List<Size> }
 
 pub fn make(situation: Situation) -> Plan {
   claim situation.is_well_spent_on(result.shipments)
+  claim every shipment in result.shipments { situation.lists(shipment.part) }
 
   // A bundle is only said to arrive if the shipments finish it in time.
   claim every at, offer in situation.offers {
@@ -197,12 +202,15 @@ fn settled_outcome(offer: Offer, situation: Situation) -> Outcome? {
 // The most urgent come first, since copying in that order meets every deadline if any order does.
 fn find_needs(situation: Situation, edit missing: Missing) -> List<Need> {
   proved require missing.is_for(situation.lacking)
+  proved require missing.parts.is_empty()
   claim missing.is_for(situation.lacking)
+  claim every part in missing.parts { situation.lists(part) }
   claim every need in result { need.is_for(situation, missing.parts) }
 
   var needs = List<Need>()
   for at, offer in situation.offers {
     invariant missing.is_for(situation.lacking)
+    invariant every part in missing.parts { situation.lists(part) }
     invariant every need in needs { need.is_for(situation, missing.parts) }
 
     if settled_outcome(offer, situation) is none and offer.supply is :ready(parts) {
@@ -226,11 +234,13 @@ fn Missing.add(edit self, parts: [Part], lacking: Map<Content, Size>) -> List<Si
   proved require @is_for(lacking)
   claim @is_for(lacking) and (old @parts).is_prefix_of(@parts)
   claim are_lacking(result, parts, lacking, @parts)
+  claim every part in @parts { (old @parts).has(part) or parts.has(part) }
 
   var files = Set<Size>()
   for at, part in parts {
     invariant @is_for(lacking) and (old @parts).is_prefix_of(@parts)
     invariant @sizes.size == @parts.size
+    invariant every known in @parts { (old @parts).has(known) or parts.has(known) }
     invariant every number, known in @parts { @numbers.get(known.content) == number }
     invariant every file, number in @numbers {
       number < @parts.size and @parts[number].content == file

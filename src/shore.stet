@@ -56,11 +56,18 @@ pub data Unavailable { reason: Text }
 // An open file that's still as the index describes it.
 pub type ShoreFile { pub readonly content: Content, file: io.File }
 
-pub fn Shore.rule_out(edit self, path: Str, reason: Str) { @ruled_out[path] = reason }
+pub fn Shore.rule_out(edit self, path: Str, reason: Str) {
+  claim identical(@catalog, old @catalog)
+  claim every other: Text { @indexed_content(other) == (old self).indexed_content(other) }
+
+  @ruled_out[path] = reason
+}
 
 pub fn Shore.indexed_content(self, path: Str) -> Content? { @index.files.get(path)?.content }
 
 pub fn Shore.open_file(self, path: Str) -> ShoreFile {
+  claim if succeeds { @indexed_content(path) == result.content }
+
   // This reads none of the file's bytes.
   claim never uses files except [io.Folder.open, io.File.stat]
 

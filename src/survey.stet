@@ -7,6 +7,18 @@ import ./plan { Offer, Part, Situation, Supply }
 import ./ship { Ship }
 import ./shore { Shore }
 
+// Whether an offer is one of the catalog's bundles, with a part for each of its files.
+pub spec fn is_from(offer: Offer, source: Shore) -> Bool {
+  source.catalog.bundles.has(offer.bundle)
+    and if offer.supply is :ready(parts) { are_files_of(offer.bundle, parts, source) }
+}
+
+pub spec fn are_files_of(bundle: Bundle, parts: [Part], source: Shore) -> Bool {
+  parts.size == bundle.files.size and every at, part in parts {
+    part.path == bundle.files[at] and source.indexed_content(part.path) == part.content
+  }
+}
+
 // Bundles that are past their last useful day are left out.
 pub fn look(source: Shore, vessel: Ship, tonight: Date) -> Situation {
   claim if succeeds {
@@ -15,8 +27,14 @@ pub fn look(source: Shore, vessel: Ship, tonight: Date) -> Situation {
       and identical(result.ledger, vessel.state.ledger)
   }
 
+  claim if succeeds {
+    every offer in result.offers { is_from(offer, source) }
+  }
+
   var offers = List<Offer>(), lacking = Map<Content, Size>()
   for bundle in source.catalog.bundles {
+    invariant every offer in offers { is_from(offer, source) }
+
     if bundle.until < tonight { continue }
     offers.push(Offer { bundle, supply: supply_of(bundle, source, vessel, edit lacking) })
   }
@@ -40,12 +58,19 @@ fn supply_of(
   vessel: Ship,
   edit lacking: Map<Content, Size>,
 ) -> Supply {
+  claim if succeeds and result is :ready(parts) { are_files_of(bundle, parts, source) }
+
   if library.is_name_taken(vessel, bundle.name) {
     return :held_up("something else in the library has its name")
   }
 
   var parts = List<Part>()
-  for path in bundle.files {
+  for done, path in bundle.files {
+    invariant parts.size == done
+    invariant every at, part in parts {
+      part.path == bundle.files[at] and source.indexed_content(part.path) == part.content
+    }
+
     if source.indexed_content(path) is some(file)
         and lacking.get_or_insert_by(file, () => vessel.lacking(file)) == 0 {
       parts.push(Part { path, content: file })

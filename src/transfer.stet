@@ -22,6 +22,7 @@ pub type Transfer {
   // Plans and charges go by the night and the catalog that the transfer began with.
   claim @situation.tonight == @night.date
   claim identical(@situation.allowances, @source.catalog.allowances)
+  claim every offer in @situation.offers { survey.is_from(offer, @source) }
   claim every method {
     @night.date == old @night.date and identical(@source.catalog, old @source.catalog)
   }
@@ -34,6 +35,7 @@ pub fn Transfer.new(
 ) -> Transfer {
   proved require situation.tonight == night.date
   proved require identical(situation.allowances, source.catalog.allowances)
+  proved require every offer in situation.offers { survey.is_from(offer, source) }
 
   Transfer { source, vessel, night, situation }
 }
@@ -44,11 +46,19 @@ spec fn Transfer.allows(self, vessel: Ship, date: Date, size: Int) -> Bool {
     and vessel.state.ledger.spent_on(date) + size <= @source.catalog.allowances.on(date)
 }
 
+// Whether a plan only spends on bundles that it finishes in time, given all that's been charged.
+pub spec fn Transfer.may_follow(self, plan: Plan) -> Bool {
+  identical(@situation.ledger, @vessel.state.ledger)
+    and @situation.is_well_spent_on(plan.shipments)
+    and every shipment in plan.shipments { @situation.lists(shipment.part) }
+}
+
 // A file can't be had tonight after all.
 type Setback { path: Text, reason: Text }
 
 // Copies the plan's files in order until tonight's allowance is used up, or morning comes.
 pub fn Transfer.run(edit self, take first_plan: Plan) {
+  proved require @may_follow(first_plan)
   claim before Ship.charge(vessel, date, size, _) { (old self).allows(vessel, date, size) }
 
   for offer in copy @situation.offers {
@@ -59,6 +69,8 @@ pub fn Transfer.run(edit self, take first_plan: Plan) {
   @update_library()
   var current = first_plan
   while @follow(current) is some(setback) {
+    invariant @may_follow(current)
+
     // The bundles that need this file can't be finished now, so the rest goes to others.
     @complain("{setback.reason}; planning again without it")
     @source.rule_out(setback.path, setback.reason)
@@ -73,9 +85,21 @@ pub fn Transfer.run(edit self, take first_plan: Plan) {
 }
 
 fn Transfer.follow(edit self, plan: Plan) -> Setback? {
+  proved require @may_follow(plan)
+
+  // The plan's files are copied in its order, and each is whole before the next is begun.
+  claim before Transfer.copy_file(_, shipment) {
+    plan.shipments.get(Transfer.copy_file.calls.size) == shipment
+      and Transfer.copy_file never failed
+      and Transfer.copy_file never returned false
+  }
+
   claim before Ship.charge(vessel, date, size, _) { (old self).allows(vessel, date, size) }
 
   for at, shipment in plan.shipments {
+    invariant identical(@situation.offers, old @situation.offers)
+    invariant Transfer.copy_file.calls.size == at
+
     path = shipment.part.path
     is_whole = @copy_file(shipment) catch failure {
       reason: Text = match failure {
@@ -101,6 +125,21 @@ fn Transfer.follow(edit self, plan: Plan) -> Setback? {
 
 // Returns whether the file is now whole.
 fn Transfer.copy_file(edit self, shipment: Shipment) -> Bool {
+  proved require @situation.lists(shipment.part)
+  claim identical(@situation.offers, old @situation.offers)
+
+  // It copies the shipment's file from where that had stopped, with no byte twice or left out.
+  claim before copy_piece(from, _, at, size, _, _) {
+    file = shipment.part.content
+    from.content == file
+      and at + size <= file.size
+      and if copy_piece called {
+        last copy_piece(_, _, last_at, last_size, _, _) returned _ and at == last_at + last_size
+      } else {
+        at == file.size - shipment.bytes
+      }
+  }
+
   claim before Ship.charge(vessel, date, size, _) { (old self).allows(vessel, date, size) }
 
   // The night that's charged is tonight, and the limit is the catalog's for that night.
@@ -108,11 +147,23 @@ fn Transfer.copy_file(edit self, shipment: Shipment) -> Bool {
     date == old @situation.tonight and limit == (old @situation.allowances).on(date)
   }
 
+  // It's only called whole once its last piece has been received.
+  claim if succeeds and result and shipment.bytes > 0 {
+    last copy_piece(_, _, at, size, _, _) returned _ and at + size == shipment.part.content.size
+  }
+
   file = shipment.part.content
   tonight = @situation.tonight
   allowance = @situation.allowances.on(tonight)
   var lacking = shipment.bytes
   while lacking > 0 {
+    invariant identical(@situation.offers, old @situation.offers)
+    invariant if copy_piece called {
+      last copy_piece(_, _, at, count, _, _) returned _ and at + count == file.size - lacking
+    } else {
+      lacking == shipment.bytes
+    }
+
     size = min(min(lacking, max_piece_bytes), @vessel.state.ledger.left_on(tonight, allowance))
     if size == 0 { return false }
     if @night.has_ended() {
@@ -145,12 +196,25 @@ fn copy_piece(
   // Bytes are read once, and only after just that many have been charged to tonight.
   claim before ShoreFile.read(_, _, wanted) { last Ship.charge(_, tonight, wanted, _) returned _ }
   claim ShoreFile.read.calls.size <= 1
+  claim before ShoreFile.read(file, start, wanted) {
+    file.content == from.content and start == at and wanted == size
+  }
+
+  claim if succeeds {
+    last Ship.receive(_, file, start, piece) returned _
+      and file == from.content
+      and start == at
+      and piece.size == size
+  }
 
   vessel.charge(tonight, size, allowance)
   vessel.receive(from.content, at, from.read(at, size))
 }
 
 fn Transfer.update_library(edit self) {
+  claim identical(@situation, old @situation)
+    and identical(@vessel.state.ledger, old @vessel.state.ledger)
+
   offers = copy @situation.offers
   listed = Set.of(offers.map(offer => Text(offer.bundle.name)))
   for name in @vessel.state.shelved.difference(listed) { @update_shelf(name, none) }
@@ -159,6 +223,9 @@ fn Transfer.update_library(edit self) {
 
 // Trouble with one bundle's folder shouldn't cost the others their night.
 fn Transfer.update_shelf(edit self, name: Str, offer: read Offer?) {
+  claim identical(@situation, old @situation)
+    and identical(@vessel.state.ledger, old @vessel.state.ledger)
+
   library.update(edit @vessel, name, offer, @situation) catch io.Error(e) {
     @complain("can't update {name} in the library: {e.unquoted()}")
   }
