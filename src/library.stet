@@ -23,6 +23,21 @@ pub fn is_name_taken(vessel: Ship, name: Str) -> Bool {
 // Makes the library right for one name, whose offer is none if it has expired or left the catalog.
 // An earlier edition stays up while a new one is on its way, so long as it's whole.
 pub fn update(edit vessel: Ship, name: Str, offer: read Offer?, situation: Situation) {
+  // The catalog's edition is only offered to the library once none of its files is lacking.
+  claim before show_whole(_, _, latest) {
+    if latest is some(edition) {
+      offer is some(current)
+        and current.supply is :ready(parts)
+        and edition.parts == parts
+        and every part in parts { not situation.lacking.has(part.content) }
+    }
+  }
+
+  // No folder of ours is passed over.
+  claim if succeeds and (old vessel.state.shelved).has(name) {
+    show_whole(_, name, _) returned _ or take_down(_, name) returned _
+  }
+
   if offer is some(current) and is_current(current.bundle, situation.tonight) {
     show_whole(edit vessel, name, edition_aboard(current, situation))
   } else if vessel.state.shelved.has(name) {
@@ -32,6 +47,19 @@ pub fn update(edit vessel: Ship, name: Str, offer: read Offer?, situation: Situa
 
 // Shows the latest edition if that has arrived, or else the one that was there, or else nothing.
 fn show_whole(edit vessel: Ship, name: Str, latest: Edition?) {
+  // A folder of ours is either found to hold an edition, or taken down.
+  claim if succeeds and (old vessel.state.shelved).has(name) {
+    take_down(_, name) returned _ or any holds_exactly(_, folder, parts, _) returned true {
+      folder == shelf_of(name) and is_edition(parts, latest)
+    }
+  }
+
+  // An edition is only put up, or trusted unread, if all of its files are stored whole.
+  claim before put_up(_, _, edition, _) { latest == edition or is_stored(_, edition) returned true }
+  claim before holds_exactly(_, folder, parts, links) {
+    links is :read or folder == draft_folder or latest?.parts == parts
+  }
+
   is_ours = vessel.state.shelved.has(name)
   known = if is_ours { editions.read(vessel, name) } else { [] }
   if latest is some(edition) and holds_exactly(vessel, shelf_of(name), edition.parts, :trust) {
@@ -51,6 +79,13 @@ fn show_whole(edit vessel: Ship, name: Str, latest: Edition?) {
   }
 }
 
+// Whether these are the files of the latest edition, or of one that's on record.
+spec fn is_edition(parts: [Part], latest: Edition?) -> Bool {
+  latest?.parts == parts or any editions.read(_, _) returned known {
+    any edition in known { edition.parts == parts }
+  }
+}
+
 // The catalog's edition of a bundle, if all of its files have arrived.
 fn edition_aboard(offer: Offer, situation: Situation) -> Edition? {
   if offer.supply is :ready(parts) and situation.is_aboard(offer) {
@@ -61,6 +96,10 @@ fn edition_aboard(offer: Offer, situation: Situation) -> Edition? {
 }
 
 fn is_stored(vessel: Ship, edition: Edition) -> Bool {
+  claim if succeeds and result {
+    every part in edition.parts { Ship.lacking(_, part.content) returned 0 }
+  }
+
   edition.parts.all(part => vessel.lacking(part.content) == 0)
 }
 

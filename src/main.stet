@@ -54,6 +54,7 @@ claim never uses transfer.copy_piece except [Transfer.copy_file]
 claim never uses Transfer.copy_file except [Transfer.follow]
 claim never uses shore.write_index except [index]
 claim never uses library.reveal_draft except [library.put_up]
+claim never uses library.put_up except [library.show_whole]
 
 // Each charge is to tonight, and keeps it within the allowance in the catalog that was read.
 claim before Ship.charge(vessel, charged, size, _) {

@@ -126,6 +126,9 @@ pub fn Ship.charge(edit self, night: Date, size: Size, allowance: Size) {
 // The bytes of this file that are still to be copied. It's 0 only if the file is aboard and matches
 // its checksum, or is empty. A stored file is read again, as the library's files are links to it.
 pub fn Ship.lacking(self, file: Content) -> Size {
+  claim if succeeds and result == 0 { file.size == 0 or last content.of returned file }
+  claim if succeeds { result <= file.size }
+
   if file.size == 0 or @has_whole(file) { return 0 }
   received = @state.received.get(file.sha256) else return file.size
   partial = @folder.stat(partial_path(file)) else return file.size
@@ -144,6 +147,10 @@ pub data Damaged {}
 // The progress is noted in the state, for its next save.
 pub fn Ship.receive(edit self, file: Content, at: Size, piece: [u8]) {
   require at + piece.size <= file.size
+
+  // A file is only stored once it has matched its checksum.
+  claim before io.Folder.rename(_, _, _, _, _) { last content.of returned file }
+  claim if succeeds and at + piece.size == file.size { io.Folder.rename returned _ }
 
   // After a power cut, the partial name may still lead to a stored file, which mustn't be written.
   if at == 0 { @folder.remove(partial_path(file), durable: false) }

@@ -31,9 +31,28 @@ pub fn look(source: Shore, vessel: Ship, tonight: Date) -> Situation {
     every offer in result.offers { is_from(offer, source) }
   }
 
+  // A bundle's file is taken to be lacking unless the ship has found it whole.
+  claim if succeeds {
+    every offer in result.offers {
+      if offer.supply is :ready(parts) {
+        every part in parts {
+          result.lacking.has(part.content) or Ship.lacking(_, part.content) returned 0
+        }
+      }
+    }
+  }
+
   var offers = List<Offer>(), lacking = Map<Content, Size>()
   for bundle in source.catalog.bundles {
     invariant every offer in offers { is_from(offer, source) }
+
+    invariant every offer in offers {
+      if offer.supply is :ready(parts) {
+        every part in parts { lacking.has(part.content) }
+      }
+    }
+
+    invariant every file, bytes in lacking { bytes > 0 or Ship.lacking(_, file) returned 0 }
 
     if bundle.until < tonight { continue }
     offers.push(Offer { bundle, supply: supply_of(bundle, source, vessel, edit lacking) })
@@ -60,6 +79,17 @@ fn supply_of(
 ) -> Supply {
   claim if succeeds and result is :ready(parts) { are_files_of(bundle, parts, source) }
 
+  claim if succeeds and result is :ready(parts) {
+    every part in parts { lacking.has(part.content) }
+  }
+
+  claim every file, bytes in old lacking { lacking.get(file) == bytes }
+  claim if succeeds {
+    every file, bytes in lacking {
+      bytes > 0 or (old lacking).has(file) or Ship.lacking(_, file) returned 0
+    }
+  }
+
   if library.is_name_taken(vessel, bundle.name) {
     return :held_up("something else in the library has its name")
   }
@@ -67,6 +97,12 @@ fn supply_of(
   var parts = List<Part>()
   for done, path in bundle.files {
     invariant parts.size == done
+    invariant every part in parts { lacking.has(part.content) }
+    invariant every file, bytes in old lacking { lacking.get(file) == bytes }
+    invariant every file, bytes in lacking {
+      bytes > 0 or (old lacking).has(file) or Ship.lacking(_, file) returned 0
+    }
+
     invariant every at, part in parts {
       part.path == bundle.files[at] and source.indexed_content(part.path) == part.content
     }
