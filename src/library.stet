@@ -113,17 +113,29 @@ fn is_current(bundle: Bundle, tonight: Date) -> Bool {
 // run.
 type Links = trust | read
 
-// Whether the folder has each of these files and no others.
+// Whether the folder has each of these files and nothing else.
 fn holds_exactly(vessel: Ship, folder: Str, parts: [Part], links: Links) -> Bool {
   if vessel.folder.stat(folder)?.kind != :folder { return false }
   found = vessel.folder.walk(folder, _ => true)
-  if found.count(entry => entry.stat.kind is not :folder) != parts.size { return false }
+  if found.any(entry => entry.stat.kind is not :file | :folder) { return false }
+  if found.size != parts.size + subfolder_count(parts) { return false }
   parts.all(part => {
     path = "{folder}/{part.path}"
     (links is :trust and is_link_to_stored(vessel, path, part))
       or (vessel.folder.stat(path)?.kind == :file
         and content.of(vessel.folder.open(path)) == part.content)
   })
+}
+
+fn subfolder_count(parts: [Part]) -> Size {
+  var folders = Set<Text>()
+  for part in parts {
+    for at, byte in part.path.bytes {
+      if byte == '/' { _ = folders.add(part.path[..at]) }
+    }
+  }
+
+  folders.size
 }
 
 fn is_link_to_stored(vessel: Ship, path: Str, part: Part) -> Bool {

@@ -428,6 +428,29 @@ test "the edition on show is put right while the catalog's can't be had" with sc
   })
 }
 
+test "a bundle is put right when its folders have been meddled with" with scenarios {
+  with_shore([("d/e", "e")], () => {
+    write_catalog(4, [entry("one", 1, 20, ["d/e"])])
+    index_shore()
+    _ = run_and_look(7)
+    meddled: Path =
+      each("ship/library/one", "ship/library/one/d", "ship/library/one/d/e", "ship/library/one/new")
+    (stand_in, adds_folder) = (each("file", "folder", "link"), each(false, true))
+    main_host().run_function(() => {
+      if adds_folder { io.make_folders("ship/library/one/extra") }
+      io.remove_tree(meddled)
+      match stand_in {
+        "file" => io.save(meddled, "e")
+        "folder" => io.make_folders(meddled)
+        else => file_details.make_symlink("nowhere", meddled)
+      }
+    })
+
+    expect run_and_look(7) == ["one/d/e=e"]
+    expect main_host().run_function(() => io.walk("ship/library/one", _ => true).size) == 2
+  })
+}
+
 test "a whole bundle stays on show though its stored files are lost" with scenarios {
   with_bundle_on_show(each(none, some(Hitch.new_edition), some(Hitch.held_up)), () => {
     remove_tree("ship/.mirror/files")
