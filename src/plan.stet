@@ -124,25 +124,11 @@ pub fn make(situation: Situation) -> Plan {
 
   choice = search.choose(demand)
   transfers = queue.line_up(demand, choice.wants) else panic("the search only chooses what fits")
+  prove demand.wants.size == needs.size
+  prove every want in choice.wants { want < needs.size }
 
-  var decided = Map<Size, Outcome>()
-  for want, outcome in outcomes_of_wants(
-    demand, choice.wants, transfers, budget, situation.tonight,
-  ) {
-    invariant every at, known in decided {
-      if known is :arrives(_, _) {
-        any chosen in choice.wants { chosen < needs.size and needs[chosen].offer == at }
-      }
-    }
-
-    decided[needs[want].offer] = outcome
-  }
-
-  outcomes = List.filled_by(
-    situation.offers.size,
-    at => (decided.get(at) else settled_outcome(situation.offers[at], situation))
-      else panic("an offer that isn't settled is a need"),
-  )
+  by_want = outcomes_of_wants(demand, choice.wants, transfers, budget, situation.tonight)
+  outcomes = outcomes_of_offers(situation, needs, by_want)
   shipments = to_shipments(transfers, needs, missing)
   prove every transfer in transfers {
     situation.offers[needs[transfer.want].offer].has_file(missing.parts[transfer.file].content)
@@ -187,6 +173,30 @@ fn to_shipments(transfers: [queue.Transfer], needs: [Need], missing: Missing) ->
   }
 
   shipments
+}
+
+fn outcomes_of_offers(situation: Situation, needs: [Need], by_want: [Outcome]) -> List<Outcome> {
+  require needs.size == by_want.size
+  claim every at, outcome in result {
+    if outcome is :arrives(_, _) {
+      any want, need in needs { need.offer == at and by_want[want] is :arrives(_, _) }
+    }
+  }
+
+  var decided = Map<Size, Outcome>()
+  for want, outcome in by_want {
+    invariant every at, known in decided {
+      any done, need in needs { need.offer == at and by_want[done] == known }
+    }
+
+    decided[needs[want].offer] = outcome
+  }
+
+  List.filled_by(
+    situation.offers.size,
+    at => (decided.get(at) else settled_outcome(situation.offers[at], situation))
+      else panic("an offer that isn't settled is a need"),
+  )
 }
 
 // The outcome of an offer that no choice of ours can affect.

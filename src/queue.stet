@@ -25,7 +25,9 @@ pub spec fn is_back_to_back(queue: [Transfer], sizes: [Size]) -> Bool {
 pub fn line_up(demand: Demand, chosen: [Size]) -> List<Transfer>? {
   // All of each chosen bundle's files are complete by its deadline.
   claim if result is some(queue) {
-    every want in chosen { is_on_time(demand.wants[want], queue) }
+    every want in chosen {
+      want < demand.wants.size and is_on_time(demand.wants[want], queue)
+    }
   }
 
   // Every file in the queue belongs to a chosen bundle.

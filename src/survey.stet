@@ -44,8 +44,6 @@ pub fn look(source: Shore, vessel: Ship, tonight: Date) -> Situation {
 
   var offers = List<Offer>(), lacking = Map<Content, Size>()
   for bundle in source.catalog.bundles {
-    invariant every offer in offers { is_from(offer, source) }
-
     invariant every offer in offers {
       if offer.supply is :ready(parts) {
         every part in parts { lacking.has(part.content) }
@@ -95,18 +93,7 @@ fn supply_of(
   }
 
   var parts = List<Part>()
-  for done, path in bundle.files {
-    invariant parts.size == done
-    invariant every part in parts { lacking.has(part.content) }
-    invariant every file, bytes in old lacking { lacking.get(file) == bytes }
-    invariant every file, bytes in lacking {
-      bytes > 0 or (old lacking).has(file) or Ship.lacking(_, file) returned 0
-    }
-
-    invariant every at, part in parts {
-      part.path == bundle.files[at] and source.indexed_content(part.path) == part.content
-    }
-
+  for path in bundle.files {
     if source.indexed_content(path) is some(file)
         and lacking.get_or_insert_by(file, () => vessel.lacking(file)) == 0 {
       parts.push(Part { path, content: file })

@@ -69,8 +69,6 @@ pub fn Transfer.run(edit self, take first_plan: Plan) {
   @update_library()
   var current = first_plan
   while @follow(current) is some(setback) {
-    invariant @may_follow(current)
-
     // The bundles that need this file can't be finished now, so the rest goes to others.
     @complain("{setback.reason}; planning again without it")
     @source.rule_out(setback.path, setback.reason)
@@ -97,7 +95,6 @@ fn Transfer.follow(edit self, plan: Plan) -> Setback? {
   claim before Ship.charge(vessel, date, size, _) { (old self).allows(vessel, date, size) }
 
   for at, shipment in plan.shipments {
-    invariant identical(@situation.offers, old @situation.offers)
     invariant Transfer.copy_file.calls.size == at
 
     path = shipment.part.path
@@ -157,7 +154,6 @@ fn Transfer.copy_file(edit self, shipment: Shipment) -> Bool {
   allowance = @situation.allowances.on(tonight)
   var lacking = shipment.bytes
   while lacking > 0 {
-    invariant identical(@situation.offers, old @situation.offers)
     invariant if copy_piece called {
       last copy_piece(_, _, at, count, _, _) returned _ and at + count == file.size - lacking
     } else {
