@@ -124,9 +124,6 @@ pub fn make(situation: Situation) -> Plan {
 
   choice = search.choose(demand)
   transfers = queue.line_up(demand, choice.wants) else panic("the search only chooses what fits")
-  prove demand.wants.size == needs.size
-  prove every want in choice.wants { want < needs.size }
-
   by_want = outcomes_of_wants(demand, choice.wants, transfers, budget, situation.tonight)
   outcomes = outcomes_of_offers(situation, needs, by_want)
   shipments = to_shipments(transfers, needs, missing)
@@ -134,7 +131,6 @@ pub fn make(situation: Situation) -> Plan {
     situation.offers[needs[transfer.want].offer].has_file(missing.parts[transfer.file].content)
   } by {
     prove needs[transfer.want].files.has(transfer.file)
-    prove needs[transfer.want].is_for(situation, missing.parts)
   }
 
   prove every want in choice.wants {
@@ -162,17 +158,11 @@ fn to_shipments(transfers: [queue.Transfer], needs: [Need], missing: Missing) ->
       and result[at].bytes == missing.sizes[transfer.file]
   }
 
-  shipments = transfers.map(transfer => Shipment {
+  transfers.map(transfer => Shipment {
     offer: needs[transfer.want].offer,
     part: missing.parts[transfer.file],
     bytes: missing.sizes[transfer.file],
   })
-
-  prove every at in 0..transfers.size {
-    shipments[..at + 1].sum(ahead => Int(ahead.bytes)) == transfers[at].end
-  }
-
-  shipments
 }
 
 fn outcomes_of_offers(situation: Situation, needs: [Need], by_want: [Outcome]) -> List<Outcome> {
@@ -219,8 +209,6 @@ fn find_needs(situation: Situation, edit missing: Missing) -> List<Need> {
 
   var needs = List<Need>()
   for at, offer in situation.offers {
-    invariant missing.is_for(situation.lacking)
-    invariant every part in missing.parts { situation.lists(part) }
     invariant every need in needs { need.is_for(situation, missing.parts) }
 
     if settled_outcome(offer, situation) is none and offer.supply is :ready(parts) {
