@@ -3,6 +3,7 @@ import codec
 import file_details
 import random { Rng }
 import sha256
+import sim
 import tasks
 import server/scenarios {
   CommandResult, check_concurrent, main_host, move_clock, set_disk_fault, read_file, remove_file,
@@ -248,6 +249,19 @@ test "the runs of one night share its allowance, even if that changes" with scen
       expect on_night(7, "run").exit_code == 0
       expect copied() == [expected]
     }
+  })
+}
+
+test "a damaged record of what's been spent doesn't give a new allowance" with scenarios {
+  with_shore([("a", "0123456789")], () => {
+    write_catalog(4, [entry("one", 1, 20, ["a"])])
+    index_shore()
+    _ = on_night(7, "run")
+    write_file(
+      "ship/.mirror/state.json",
+      each("", "\{}", `{"ledger": {"spent": {"2027-01-07": -4}}}`),
+    )
+    expect read_ashore(() => expect on_night(7, "run").exit_code == 1) == 0
   })
 }
 
@@ -941,6 +955,29 @@ test "whatever fails as an edition is replaced, one of the two stays on show" wi
 
     // Neither is the catalog's now, so only the ship's own record can vouch for it.
     expect run_and_look(9) == left_on_show
+  })
+}
+
+test "a file that changes ashore during a run gets no more bytes, and the change is never shown"
+    with scenarios {
+  set_time_limit(120s)
+  with_shore([("a", "aaaa"), ("rest", "rr"), ("b", "bbb")], () => {
+    write_catalog(6, [entry("one", 9, 8, ["a", "rest"]), entry("two", 1, 8, ["b"])])
+    index_shore()
+    read_before = Meter.total()
+    last_operation = 100
+    operation = each(1..=last_operation)
+    (result, _) = sim.pause_at_file_operation(
+      operation,
+      1m,
+      () => on_night(7, "run"),
+      _ => scribble_on("shore/a"),
+    )
+
+    // The change came too late to matter, or before the file was charged, or as it was being read.
+    outcome = (result.exit_code, Meter.total() - read_before, on_show().join(" "))
+    expect outcome is (0, 6, "one/a=aaaa one/rest=rr") | (1, 3, "two/b=bbb") | (1, 4, "")
+    if operation == last_operation { expect result.exit_code == 0 }
   })
 }
 
