@@ -106,6 +106,9 @@ fn preview(from: Path, to: Path, options: Options) -> u8 {
 }
 
 fn run(from: Path, to: Path, options: Options) -> u8 {
+  // Indexing reads every file uncharged, so it's only done ashore.
+  claim never uses shore.write_index
+
   // The shore's folder isn't taken for the ship's, whose files are free to read.
   claim before Ship.open_to_edit(path) { path == to }
   claim before Shore.open(path) { path == from }
