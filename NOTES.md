@@ -30,13 +30,13 @@
 - Harm that's done in the library is found by the next run that can read the catalog and the index,
   even in an old edition or a held-up bundle. The bundle is taken out, and put straight back if its
   stored files are whole. If they aren't, an old edition is gone for good.
-- A bundle that has no record in `SHIP/.mirror/editions/`, as when an earlier version put it up, only
-  stays if it's the catalog's edition.
+- A bundle that has no record in `SHIP/.mirror/editions/`, as when an earlier version put it up,
+  only stays if it's the catalog's edition.
 - A guide whose port has passed gets no allowance, but is still shown if all its files are aboard.
 - Whole and partial files are never cleared from `SHIP/.mirror/`, so a later bundle gets them free.
 - A file that fails its checksum is thrown away. On arrival, that makes the run plan again without
-  it, and the next run tries it again. If it's found damaged aboard, the bundles that show the damage
-  are taken out of the library until it has been copied again.
+  it, and the next run tries it again. If it's found damaged aboard, the bundles that show the
+  damage are taken out of the library until it has been copied again.
 - A crash or a failed read can waste up to 1 MB of that night's allowance.
 - A run stops at 06:00, unless it was given `--night`. A second run on the same ship waits its turn.
 - The library's files are read-only. Anything added inside a bundle's folder is removed, but other

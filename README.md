@@ -72,28 +72,47 @@ gave trouble, and 2 for a bad command line, catalog or index.
 - `value` is a whole number from 1 to a billion. The plan seeks the highest total.
 - `files` are paths below SHORE. Files with the same contents are shared, whatever their names.
 
-Passengers see `SHIP/library/NAME/`. `SHIP/.mirror/` has what's been spent and copied, so keep it.
+Passengers see `SHIP/library/NAME/`. `SHIP/.mirror/` has what's been spent, copied and shown, so
+keep it.
 
 ## How sure is it?
 
 **Proved**
-- A file's bytes are only read over the link after that many have been charged to tonight and the
-  charge has been saved. No charge takes a night past its allowance in the catalog. That the record
-  outlasts crashes and overlapping runs is only tested, as are reading the catalog and the clock.
-- `plan` changes no file.
-- A queue of files has no file twice, and none that isn't for a chosen bundle. Numbering the files
-  so that equal contents count as one is only tested.
+- `run` reads nothing through the shore's folder but the catalog, the index and pieces of files. A
+  piece is only read after just that many bytes have been charged to tonight and the charge has been
+  saved. The few functions that read the ship's files are let off, and it's only tested that they
+  read nothing else.
+- No charge takes tonight past the allowance that's written in the catalog, counting what the ship
+  had on record. Decoding the catalog and that record, and reading the clock, are only tested. So is
+  that the record outlasts crashes and overlapping runs.
+- `plan` changes no file, and copies nothing.
+- A plan has no file twice, whatever its paths and bundles, and has just the bytes that were found
+  to be lacking. Finding how much of a partial file is aboard is only tested.
+- `run` copies only its plan's files, in the plan's order, each from where it had stopped. A second
+  plan after a setback counts what the first one spent. That it goes on until the allowance is used
+  up is only tested.
 
 **Checked on every run**
-- Each chosen bundle's files fit in the bytes that can be copied before its deadline. It's proved that
-  no late queue passes this check. Working out those bytes for each bundle, and copying just what's
-  in the queue, are only tested.
-- A bundle's folder has all of its files before it's moved into the library. It's proved that this
-  check isn't skipped. The check itself, and the checksums that it relies on, are only tested.
+- No allowance goes to a bundle that can't be finished. It's proved that a plan only passes this
+  check if each of its files is for a bundle in the catalog, and it brings all that this bundle
+  lacks before its port and its last useful day, within what the nights have left. The same goes for
+  each bundle that it says will arrive. That supposes that no night is missed and nothing changes.
+  That the search's choice always passes, and the night that's shown for an arrival, are only
+  tested.
+- A file is only stored, or found to be aboard, if it matches its checksum. It's proved that this
+  check isn't skipped. Working out the checksum is only tested.
+- A bundle's folder is compared with its files before it's moved into the library, and again on each
+  run while it's there. It's proved that a folder only goes in if it passes, and that one which is
+  checked and holds no known edition is taken out, unless the disk fails. The comparison itself, the
+  record of editions, and that a run comes to every folder, are only tested.
 
 **Tested**
-- Small random voyages, against brute force: they deliver the most value possible, waste no byte, and
-  bring what the preview promised.
-- A night's run with kills, power cuts and disk errors, and two runs at once.
-- A voyage with 2,000 bundles. When there are too many choices to try them all, which can happen from
-  a few dozen bundles, the preview says so, and the plan is the best found in about a second.
+- The bytes that are really read ashore, by a meter between the program and its disk.
+- Small random voyages, against brute force: they deliver the most value possible, waste no byte,
+  and bring what the preview promised.
+- Rough random voyages, against a model, with several mishaps between runs: changes to the catalog
+  and the allowance, missed nights, new editions, held-up bundles and files harmed aboard.
+- A night's run with kills, power cuts and disk errors, or with a file that changes ashore, and up
+  to three runs at once.
+- A voyage with 2,000 bundles. When there are too many choices to try them all, which can happen
+  from a few dozen bundles, the preview says so, and the plan is the best found in about a second.
