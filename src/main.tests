@@ -568,6 +568,25 @@ test "a bundle that was copied ahead needs nothing more from the shore's files" 
   })
 }
 
+test "an earlier file that's aboard doesn't stand in for one that has changed ashore"
+    with scenarios {
+  with_shore([("today", each("monday", ""))], () => {
+    write_catalog(8, [entry("monday", 1, 8, ["today"])])
+    index_shore()
+    _ = run_and_look(7)
+
+    write_file("shore/today", "tuesday")
+    write_catalog(8, [entry("tuesday", 1, 9, ["today"])])
+    result = on_night(8, "run")
+    expect on_show().is_empty() and result.exit_code == 1
+    expect result.stderr
+      == "shipmirror: tuesday is held up: shore/today: changed since it was indexed\n"
+
+    index_shore()
+    expect run_and_look(8) == ["tuesday/today=tuesday"]
+  })
+}
+
 fn set_clock(time_text: Str) {
   target = time.parse(time_text) else panic("that's a time")
   move_clock(target - main_host().run_function(() => Clock.now()))
