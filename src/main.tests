@@ -861,6 +861,12 @@ fn run_and_check(edit model: World) {
       == rows.any(row => row.starts_with(listing.name) and row.contains(" B  {january(model.day)}"))
   }
 
+  // Whatever the index says, a new edition has no file that differs from the one ashore.
+  for name, files in after.library {
+    expect model.shown.get(name) == files
+      or files.all((path, text) => (model.ashore.get(path) else text) == text)
+  }
+
   expect after.library == model.library(before, after)
   model.shown = after.library
   model.spent.get_or_insert(model.day, 0) += bytes_read
