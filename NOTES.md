@@ -22,8 +22,9 @@
 - A bundle's value is the same whichever night it arrives, so long as it's in time. The most urgent
   bundles are copied first, and then the most valuable.
 - Unused allowance doesn't carry over, and none is held back for bundles that aren't ashore yet.
-- A bundle is held up, and gets no allowance, while a file that it lacks is missing ashore, is a
-  symbolic link, or has changed since it was indexed. `run` then copies the rest and exits with 1.
+- A bundle is held up, and gets no allowance, while a file that it lacks is missing ashore, or any of
+  its files there is a symbolic link or has changed since it was indexed. `run` then copies the rest
+  and exits with 1.
 - A bundle may be copied ahead of its `from` date. It goes into the library on the night before.
 - A bundle is taken out by the first run after its last useful day, or after it leaves the catalog.
 - An old edition of a bundle stays in the library until the new one is whole.

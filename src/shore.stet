@@ -2,7 +2,7 @@
 // what the files hold without pulling them over the link.
 import io
 import json { Json }
-import system { FileTime }
+import system { FileTime, Stat }
 import ./catalog { Catalog, Invalid }
 import ./content { Content }
 
@@ -12,6 +12,10 @@ const index_name = "index.json"
 data Index { files: Map<Text, Indexed> }
 data Indexed { content: Content, modified: FileTime }
 Index is Json { is_saved = true }
+
+fn Indexed.describes(self, stat: Stat) -> Bool {
+  stat.size == @content.size and stat.modified == @modified
+}
 
 fn read_catalog(folder: io.Folder) -> Catalog {
   claim never uses files except [io.Folder.read]
@@ -65,6 +69,13 @@ pub fn Shore.rule_out(edit self, path: Str, reason: Str) {
 
 pub fn Shore.indexed_content(self, path: Str) -> Content? { @index.files.get(path)?.content }
 
+// Whether the index still has the last word on this path. It has if the file is gone.
+pub fn Shore.is_index_current(self, path: Str) -> Bool {
+  found = @folder.stat(path) catch _ { return false }
+  stat = found else return true
+  @index.files.get(path) is some(indexed) and indexed.describes(stat)
+}
+
 pub fn Shore.open_file(self, path: Str) -> ShoreFile {
   claim if succeeds { @indexed_content(path) == result.content }
 
@@ -75,7 +86,7 @@ pub fn Shore.open_file(self, path: Str) -> ShoreFile {
   file = @folder.open(path) catch e { fail Unavailable { reason: e.unquoted() } }
   stat = file.stat() catch e { fail Unavailable { reason: e.unquoted() } }
   indexed = @index.files.get(path) else fail Unavailable { reason: "{file.name}: not indexed yet" }
-  if stat.size != indexed.content.size or stat.modified != indexed.modified {
+  if not indexed.describes(stat) {
     fail Unavailable { reason: "{file.name}: changed since it was indexed" }
   }
 

@@ -95,7 +95,8 @@ fn supply_of(
   var parts = List<Part>()
   for path in bundle.files {
     if source.indexed_content(path) is some(file)
-        and lacking.get_or_insert_by(file, () => vessel.lacking(file)) == 0 {
+        and lacking.get_or_insert_by(file, () => vessel.lacking(file)) == 0
+        and source.is_index_current(path) {
       parts.push(Part { path, content: file })
     } else {
       opened = source.open_file(path) catch e { return :held_up(e.reason) }

@@ -53,7 +53,7 @@ pub fn World.edition(self, listing: Listing, aboard: Aboard) -> Files? {
   var files: Files = Map()
   for path in listing.paths {
     text = try @indexed.get(path)
-    if @changed.has(path) and aboard.lacks(text) > 0 { return none }
+    if @changed.has(path) and (@ashore.has(path) or aboard.lacks(text) > 0) { return none }
     files[path] = text
   }
 
