@@ -523,15 +523,20 @@ test "a run copies the rest, but exits with 1 if a bundle is held up" with scena
   })
 }
 
+// Changes a file but not its date, as a bad disk or `cp -p` can.
+fn change_unseen(path: Path, text: Str) {
+  main_host().run_function(() => {
+    modified = io.open(path).stat().modified
+    io.save(path, text)
+    file_details.set_times(path, modified, modified)
+  })
+}
+
 test "once a file fails its checksum, its bundle's share goes to another" with scenarios {
   with_shore([("a", "aaaa"), ("rest", "rrrr"), ("b", "bbb")], () => {
     write_catalog(8, [entry("one", 9, 8, ["a", "rest"]), entry("two", 1, 8, ["b"])])
     index_shore()
-    main_host().run_function(() => {
-      modified = io.open("shore/a").stat().modified
-      io.save("shore/a", "a#aa")
-      file_details.set_times("shore/a", modified, modified)
-    })
+    change_unseen("shore/a", "a#aa")
 
     read_before = Meter.total()
     result = on_night(7, "run")
@@ -540,6 +545,20 @@ test "once a file fails its checksum, its bundle's share goes to another" with s
     expect result.stderr
       == "shipmirror: a: its copy doesn't match the index's checksum; planning again without it\n"
     expect on_show() == ["two/b=bbb"] and copied() == ["bbb"]
+  })
+}
+
+test "a file that has failed its checksum doesn't take the next night too" with scenarios {
+  with_shore([("a", "aaaa"), ("b", "bbb")], () => {
+    write_catalog(4, [entry("one", 9, 12, ["a"]), entry("two", 1, 12, ["b"])])
+    index_shore()
+    change_unseen("shore/a", "a#aa")
+    expect on_night(7, "run").exit_code == 1
+
+    result = on_night(8, "run")
+    expect on_show() == ["two/b=bbb"] and result.exit_code == 1
+    expect result.stderr
+      == "shipmirror: one is held up: a: its copy failed its checksum, so index the shore again\n"
   })
 }
 
