@@ -729,6 +729,47 @@ test "a voyage keeps every rule, wastes no byte and delivers the most value" (se
   })
 }
 
+test "whichever files have gone bad ashore, none crosses twice until it's indexed again" (seed: u64)
+    with scenarios {
+  set_time_limit(120s)
+  var rng = random.new(seed)
+  texts = ["a", "b", "c", "d", "e"].map(letter => letter.repeat(1 + rng.below(6)))
+  bad = texts.filter(_ => rng.below(3) == 0)
+  bundles = List.filled_by(4, n => Model {
+    name: "bundle{n}",
+    value: 1 + rng.below(9),
+    due: 31,
+    is_guide: false,
+    files: Set.of(List.filled_by(1 + rng.below(3), _ => texts[rng.below(texts.size)])).keys(),
+  })
+
+  // Six nights are enough for every file to cross once.
+  allowance = max(bytes_of(bundles).ceil_div(6), 1 + rng.below(9))
+  with_shore(texts.map(text => (text, text)), () => {
+    write_voyage(bundles, List.filled(24, allowance))
+    index_shore()
+    for text in bad { change_unseen("shore/{text}", "#".repeat(text.size)) }
+    expect read_ashore(() => sail(7, 13)) <= bytes_of(bundles)
+    expect on_show()
+      == lines_of(bundles.filter(bundle => not bad.any(text => bundle.files.has(text))))
+
+    // The index comes out the same as before, as it would if the link had done the damage.
+    for text in bad { change_unseen("shore/{text}", text) }
+    index_shore()
+    sail(13, 19)
+    expect on_show() == lines_of(bundles)
+  })
+}
+
+fn sail(first_night: Int, end: Int) {
+  for day in first_night..end { _ = on_night(day, "run") }
+}
+
+// What `on_show` gives if just these bundles are in the library.
+fn lines_of(bundles: [Model]) -> List<Text> {
+  bundles.flat_map(bundle => bundle.files.map(text => "{bundle.name}/{text}={text}")).sorted()
+}
+
 // What can happen between two runs of a rough voyage.
 type Event =
   | new_listing
