@@ -36,8 +36,8 @@
 - A guide whose port has passed gets no allowance, but is still shown if all its files are aboard.
 - Whole and partial files are never cleared from `SHIP/.mirror/`, so a later bundle gets them free.
 - A file that fails its checksum is thrown away. On arrival, that makes the run plan again without
-  it, and the next run tries it again. If it's found damaged aboard, the bundles that show the
-  damage are taken out of the library until it has been copied again.
+  it, and holds up its bundles until the shore is indexed again. If it's found damaged aboard, the
+  bundles that show the damage are taken out of the library until it has been copied again.
 - A crash or a failed read can waste up to 1 MB of that night's allowance.
 - A run stops at 06:00, unless it was given `--night`. A second run on the same ship waits its turn.
 - The library's files are read-only. Anything added inside a bundle's folder is removed, but other

@@ -3,6 +3,7 @@
 import error
 import io
 import json { Json }
+import system { FileTime }
 import time { Date }
 import ./complaints
 import ./content { Content }
@@ -25,6 +26,9 @@ pub data State {
 
   begun: Set<Text> = Set(),    // the unfinished bundles that some allowance has gone to
   shelved: Set<Text> = Set(),  // the names in the library that are ours
+
+  // The paths ashore whose copies didn't match the index, and when that index was made.
+  rejected: Map<Text, FileTime> = Map(),
 }
 
 State is Json { is_saved = true }
@@ -95,6 +99,17 @@ pub fn Ship.note_begun(edit self, bundle: Str) { _ = @state.begun.add(bundle) }
 
 pub fn Ship.retain_begun(edit self, bundles: Set<Text>) {
   @state.begun.retain(name => bundles.has(name))
+}
+
+// To copy the file again would most likely waste as much again, until there's a new index.
+pub fn Ship.reject(edit self, path: Str, indexed_at: FileTime) {
+  @state.rejected.retain((_, at) => at == indexed_at)
+  @state.rejected[path] = indexed_at
+  @save_state()
+}
+
+pub fn Ship.has_rejected(self, path: Str, indexed_at: FileTime) -> Bool {
+  @state.rejected.get(path) == indexed_at
 }
 
 // A name is marked before its folder appears, and unmarked after it has gone.

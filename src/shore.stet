@@ -29,6 +29,7 @@ fn read_catalog(folder: io.Folder) -> Catalog {
 // The shore as the ship sees it.
 pub type Shore {
   pub readonly catalog: Catalog,
+  pub readonly indexed_at: FileTime,
   folder: io.Folder,
   index: Index,
   ruled_out: Map<Text, Text> = Map(),  // the files that have failed in this run, and why
@@ -37,8 +38,12 @@ pub type Shore {
 pub fn Shore.open(path: Path) -> Shore {
   folder = io.Folder.open_to_read(path)
   offered = read_catalog(folder)
+
+  // The date comes first, so that a newer index is never blamed for this one's faults.
+  saved = folder.stat(index_name)
   index = read_index(folder)
-  Shore { catalog: offered, folder, index }
+  indexed_at = saved?.modified else fail folder.error(index_name, :changed)
+  Shore { catalog: offered, indexed_at, folder, index }
 }
 
 fn read_index(folder: io.Folder) -> Index {

@@ -98,6 +98,8 @@ fn supply_of(
         and lacking.get_or_insert_by(file, () => vessel.lacking(file)) == 0
         and source.is_index_current(path) {
       parts.push(Part { path, content: file })
+    } else if vessel.has_rejected(path, source.indexed_at) {
+      return :held_up("{path}: its copy failed its checksum, so index the shore again")
     } else {
       opened = source.open_file(path) catch e { return :held_up(e.reason) }
       parts.push(Part { path, content: opened.content })

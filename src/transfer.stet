@@ -101,7 +101,10 @@ fn Transfer.follow(edit self, plan: Plan) -> Setback? {
     is_whole = @copy_file(shipment) catch failure {
       reason: Text = match failure {
         shore.Unavailable(e) => e.reason
-        ship.Damaged(_) => "{path}: its copy doesn't match the index's checksum"
+        ship.Damaged(_) => {
+          @vessel.reject(path, @source.indexed_at)
+          "{path}: its copy doesn't match the index's checksum"
+        }
         io.Error(e) => fail e
       }
 
