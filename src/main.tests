@@ -265,6 +265,30 @@ test "a damaged record of what's been spent doesn't give a new allowance" with s
   })
 }
 
+test "a lost record gives no new allowance, and the voyage goes on the next night" with scenarios {
+  with_shore([("a", "aa"), ("b", "01234")], () => {
+    write_catalog(4, [entry("one", 9, 8, ["a"]), entry("two", 1, 20, ["b"])])
+    index_shore()
+    expect run_and_look(7) == ["one/a=aa"]
+    remove_file("ship/.mirror/state.json")
+
+    preview_shown = on_night(7, "plan").stdout
+    for _ in 0..2 {
+      read_before = Meter.total()
+      result = on_night(7, "run")
+      expect Meter.total() == read_before
+      expect result == CommandResult {
+        exit_code: 1,
+        stdout: "{preview_shown}\nUsed 0 B of tonight's allowance, and 0 B is left.\n",
+        stderr: "shipmirror: the ship's record was lost, so copying waits for the next night\n",
+      }
+    }
+
+    expect preview_shown.starts_with("Night of 2027-01-07: 4 B allowed, all taken to be used.\n")
+    expect read_ashore(() => expect run_and_look(9) == ["two/b=01234"]) == 3
+  })
+}
+
 test "no more goes to a bundle once a missed night has made it too late" with scenarios {
   with_shore([("a", "0123456789"), ("b", "bb")], () => {
     write_catalog(4, [entry("one", 9, 10, ["a"]), entry("two", 1, 20, ["b"])])
