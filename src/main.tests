@@ -1014,6 +1014,14 @@ fn with_busy_night(scene: fn()) {
   })
 }
 
+const after_busy_nights: List<Text> = [
+  "film/film=0123456789ab",
+  "paper/font=ff",
+  "paper/news=newer",
+  "sequel/film2=ABCDEFGH",
+  "sequel/font=ff",
+]
+
 test "whatever fails, no night is overspent and no bundle is seen in part" with scenarios {
   set_time_limit(120s)
   with_busy_night(() => {
@@ -1034,13 +1042,28 @@ test "whatever fails, no night is overspent and no bundle is seen in part" with 
     expect bytes_copied() <= 9 + 16
     expect Meter.total() - read_before <= 16
     _ = run_and_look(9)
-    expect run_and_look(10) == [
-      "film/film=0123456789ab",
-      "paper/font=ff",
-      "paper/news=newer",
-      "sequel/film2=ABCDEFGH",
-      "sequel/font=ff",
-    ]
+    expect run_and_look(10) == after_busy_nights
+  })
+}
+
+test "whichever one thing is lost from .mirror, no night is overspent and the voyage ends well"
+    with scenarios {
+  set_time_limit(120s)
+  with_busy_night(() => {
+    read_before = Meter.total()
+    if each(false, true) { _ = run_and_look(8) }
+    names =
+      main_host().run_function(() => io.walk("ship/.mirror", _ => true).map(found => found.name))
+    mirror: Path = "ship/.mirror"
+    remove_tree(mirror.inside(names[each(0..names.size)]) else panic("it's aboard"))
+
+    _ = on_night(8, "run")
+    expect Meter.total() - read_before <= 16
+    for day in 9..=10 {
+      expect read_ashore(() => expect on_night(day, "run").exit_code == 0) <= 16
+    }
+
+    expect on_show() == after_busy_nights
   })
 }
 
