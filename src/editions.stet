@@ -5,7 +5,7 @@ import json { Json }
 import ./plan { Part }
 import ./ship { Ship }
 
-const editions_folder = ".mirror/editions"
+pub const editions_folder = ".mirror/editions"
 
 fn path_of(name: Str) -> Text { "{editions_folder}/{name}" }
 

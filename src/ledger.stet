@@ -15,6 +15,19 @@ pub Ledger is Json
 
 pub fn Ledger.new() -> Ledger { Ledger {} }
 
+const any_allowance: Size = 1 << 56
+
+// Stands in for a ledger that was lost. Nobody can say what tonight has left, so it has nothing.
+pub fn Ledger.lost_on(night: Date) -> Ledger {
+  claim every allowance: Size { result.left_on(night, allowance) == 0 }
+
+  var ledger = Ledger {}
+  ledger.spent[night] = any_allowance
+  ledger
+}
+
+pub fn Ledger.was_lost_on(self, night: Date) -> Bool { @spent_on(night) == any_allowance }
+
 pub fn Ledger.spent_on(self, night: Date) -> Size { @spent.get(night) else 0 }
 
 // Nothing is left if the allowance has been cut to less than was already spent.

@@ -99,7 +99,7 @@ fn preview(from: Path, to: Path, options: Options) -> u8 {
   claim never uses files except [files.read, io.Folder.lock]
   claim never uses transfer.copy_piece
 
-  vessel = Ship.open_to_read(to)
+  vessel = Ship.open_to_read(to, options.night)
   situation = survey.look(Shore.open(from), vessel, Night.new(options.night).date)
   io.write_stdout(report.preview(situation, plan.make(situation)))
   0
@@ -110,11 +110,11 @@ fn run(from: Path, to: Path, options: Options) -> u8 {
   claim never uses shore.write_index
 
   // The shore's folder isn't taken for the ship's, whose files are free to read.
-  claim before Ship.open_to_edit(path) { path == to }
+  claim before Ship.open_to_edit(path, _) { path == to }
   claim before Shore.open(path) { path == from }
 
   // The ship comes first, since the night and the catalog may change while we wait for its lock.
-  vessel = Ship.open_to_edit(to)
+  vessel = Ship.open_to_edit(to, options.night)
   source = Shore.open(from)
   this_night = Night.new(options.night)
   tonight = this_night.date

@@ -53,7 +53,9 @@ pub fn preview(situation: Situation, plan: Plan) -> Text {
 fn heading(situation: Situation) -> Text {
   allowance = situation.allowances.on(situation.tonight)
   spent = situation.ledger.spent_on(situation.tonight)
-  "Night of {situation.tonight}: {show(allowance)} allowed, {show(spent)} used so far.\n"
+  is_lost = situation.ledger.was_lost_on(situation.tonight)
+  used = if is_lost { "all taken to be used" } else { "{show(spent)} used so far" }
+  "Night of {situation.tonight}: {show(allowance)} allowed, {used}.\n"
 }
 
 fn nights(situation: Situation, plan: Plan) -> Text {

@@ -7,7 +7,9 @@ import system { FileTime }
 import time { Date }
 import ./complaints
 import ./content { Content }
+import ./editions
 import ./ledger { Ledger }
+import ./night { Night }
 
 const state_path = ".mirror/state.json"
 const stored_folder = ".mirror/files"
@@ -41,10 +43,14 @@ pub type Ship { pub readonly folder: io.Folder, pub readonly state: State, _lock
     }
   }
 
-pub fn Ship.open_to_read(path: Path) -> Ship { open(io.Folder.open_to_read(path), shared: true) }
+pub fn Ship.open_to_read(path: Path, named_night: Date?) -> Ship {
+  open(io.Folder.open_to_read(path), named_night, shared: true)
+}
 
 // The folder has to exist, or a mistyped name would be a new ship with a whole allowance to spend.
-pub fn Ship.open_to_edit(path: Path) -> Ship { open(io.Folder.open_to_edit(path), shared: false) }
+pub fn Ship.open_to_edit(path: Path, named_night: Date?) -> Ship {
+  open(io.Folder.open_to_edit(path), named_night, shared: false)
+}
 
 // Call this before anything is saved or received.
 pub fn Ship.prepare(self) {
@@ -57,9 +63,9 @@ pub fn Ship.prepare(self) {
   }
 }
 
-fn open(take folder: io.Folder, shared: Bool) -> Ship {
+fn open(take folder: io.Folder, named_night: Date?, shared: Bool) -> Ship {
   // A run starts from the state on the disk, and reads that only once it's its turn.
-  claim before read_state(_) { io.Folder.lock(shared: shared) returned _ }
+  claim before read_state(_, _) { io.Folder.lock(shared: shared) returned _ }
   claim if succeeds {
     last read_state returned saved and identical(result.state, saved)
   }
@@ -69,18 +75,36 @@ fn open(take folder: io.Folder, shared: Bool) -> Ship {
     folder.lock(shared: shared)
   }
 
-  state = read_state(folder)
+  state = read_state(folder, named_night)
   Ship { folder, state, _lock: lock }
 }
 
-fn read_state(folder: io.Folder) -> State {
+fn read_state(folder: io.Folder, named_night: Date?) -> State {
   saved = folder.read(state_path) catch io.Error { reason: :missing, .. } {
-    return State { ledger: Ledger.new() }
+    return rebuild_state(folder, named_night)
   }
 
   json.decode_saved<State>(saved) catch e {
-    fail error.other("{folder.name_of(state_path)} is damaged: {e}")
+    fail error.other("{folder.name_of(state_path)} is damaged, so restore it or remove it: {e}")
   }
+}
+
+// The state is saved before anything is copied or shown, so a ship that has files but no state
+// isn't a new one, and has lost it.
+fn rebuild_state(folder: io.Folder, named_night: Date?) -> State {
+  partials = entries_in(folder, partial_folder)
+  shelved = Set.of(entries_in(folder, editions.editions_folder).map(entry => entry.name))
+  if partials.is_empty() and shelved.is_empty() and entries_in(folder, stored_folder).is_empty() {
+    return State { ledger: Ledger.new() }
+  }
+
+  // If a power cut did leave garbage in a partial file, its checksum will tell.
+  received = Map.of(partials, entry => (entry.name, Size(entry.stat.size)))
+  State { ledger: Ledger.lost_on(Night.new(named_night).date), received, shelved }
+}
+
+fn entries_in(folder: io.Folder, path: Str) -> List<io.Entry> {
+  folder.list(path) catch io.Error { reason: :missing, .. } { [] }
 }
 
 pub fn Ship.save_state(self) {

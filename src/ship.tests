@@ -10,7 +10,7 @@ const paper = Content { sha256: codec.hex(sha256.sha256("all the news")), size: 
 
 fn open_ship() -> Ship {
   io.make_folders("ship")
-  ship = Ship.open_to_edit("ship")
+  ship = Ship.open_to_edit("ship", january(7))
   ship.prepare()
   ship
 }

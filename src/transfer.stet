@@ -61,6 +61,10 @@ pub fn Transfer.run(edit self, take first_plan: Plan) {
   proved require @may_follow(first_plan)
   claim before Ship.charge(vessel, date, size, _) { (old self).allows(vessel, date, size) }
 
+  if @situation.ledger.was_lost_on(@night.date) {
+    @complain("the ship's record was lost, so copying waits for the next night")
+  }
+
   for offer in copy @situation.offers {
     if offer.supply is :held_up(reason) { @complain("{offer.bundle.name} is held up: {reason}") }
   }
