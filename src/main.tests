@@ -506,6 +506,21 @@ test "a bundle that isn't whole is taken out even if putting it right fails" wit
   })
 }
 
+test "a bundle that isn't whole is taken out while the shore can't be reached" with scenarios {
+  with_bundle_on_show(none, () => {
+    scribble_on("ship/library/one/a")
+    remove_tree("ship/.mirror/files")
+    remove_tree("shore")
+    expect on_night(8, "run") == CommandResult {
+      exit_code: 1,
+      stdout: "Taken out of the library: one\n",
+      stderr: "shipmirror: shore: no such file or folder\n",
+    }
+
+    expect on_show().is_empty()
+  })
+}
+
 test "an edition that isn't on record only stays if it's the catalog's" with scenarios {
   hitch = each(none, some(Hitch.new_edition))
   with_bundle_on_show(hitch, () => {
