@@ -971,6 +971,26 @@ fn run_and_check(edit model: World) {
   model.spent.get_or_insert(model.day, 0) += bytes_read
 }
 
+// A run that can't make a plan copies nothing, and leaves on show just what's whole or can be
+// mended.
+fn run_cut_off_and_check(edit model: World, edit rng: Rng) {
+  (needed, exit_code) = match rng.below(3) {
+    0 => ("shore", 1)
+    1 => ("shore/catalog.json", 1)
+    else => ("shore/index.json", 2)
+  }
+
+  here: Path = "."
+  path = here.inside(needed) else panic("it's ashore")
+  before = look_aboard()
+  main_host().run_function(() => io.rename(path, "away"))
+  expect on_night(model.day, "run").exit_code == exit_code
+  main_host().run_function(() => io.rename("away", path))
+
+  model.shown.retain((name, files) => before.library.get(name) == files or before.has_all(files))
+  expect look_aboard() == Aboard { progress: before.progress, library: model.shown }
+}
+
 fn sail_rough_voyage(seed: u64) {
   var rng = random.new(seed), model = World { day: 3, nightly: 0 }
   model.nightly = 2 + rng.below(6)
@@ -990,6 +1010,7 @@ fn sail_rough_voyage(seed: u64) {
         if event is not :missed_night or model.day < 14 { happen(event, edit model, edit rng) }
       }
 
+      if turn > 0 and rng.below(4) == 0 { run_cut_off_and_check(edit model, edit rng) }
       write_world_catalog(model)
       if turn == 0 or rng.below(3) > 0 {
         _ = run_command("index shore")
