@@ -28,9 +28,11 @@
 - A bundle may be copied ahead of its `from` date. It goes into the library on the night before.
 - A bundle is taken out by the first run after its last useful day, or after it leaves the catalog.
 - An old edition of a bundle stays in the library until the new one is whole.
-- Harm that's done in the library is found by the next run that can read the catalog and the index,
-  even in an old edition or a held-up bundle. The bundle is taken out, and put straight back if its
-  stored files are whole. If they aren't, an old edition is gone for good.
+- Harm that's done in the library is found by the next run, even in an old edition or a held-up
+  bundle. The bundle is taken out, and put straight back if its stored files are whole. If they
+  aren't, an old edition is gone for good.
+- A run that can't read the catalog or the index, or print its preview, copies nothing and takes out
+  no bundle for its age. It still looks for harm.
 - A bundle that has no record in `SHIP/.mirror/editions/`, as when an earlier version put it up,
   only stays if it's the catalog's edition.
 - A guide whose port has passed gets no allowance, but is still shown if all its files are aboard.

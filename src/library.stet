@@ -3,6 +3,7 @@
 import file_details
 import time { Date }
 import ./catalog { Bundle }
+import ./complaints
 import ./content
 import ./editions { Edition }
 import ./plan { Offer, Part, Situation }
@@ -42,6 +43,23 @@ pub fn update(edit vessel: Ship, name: Str, offer: read Offer?, situation: Situa
     show_whole(edit vessel, name, edition_aboard(current, situation))
   } else if vessel.state.shelved.has(name) {
     take_down(edit vessel, name)
+  }
+}
+
+// For a run that can't make a plan, as when the link is down. Each bundle keeps the edition that it
+// had, so long as that's whole.
+pub fn check_without_catalog(edit vessel: Ship) {
+  // No folder of ours is passed over.
+  claim if succeeds {
+    every name in old vessel.state.shelved { show_whole(_, name, _) called }
+  }
+
+  names = vessel.state.shelved.keys()
+  if not names.is_empty() { vessel.prepare() }
+  for name in names {
+    show_whole(edit vessel, name, none) catch e {
+      complaints.warn("can't update {name} in the library: {e.unquoted()}")
+    }
   }
 }
 

@@ -83,7 +83,7 @@ fn dispatch(command: Command) -> u8 {
   match command {
     :index(folder) => index(folder.path())
     :plan(from, to, options) => preview(from.path(), to.path(), options)
-    :run(from, to, options) => run(from.path(), to.path(), options)
+    :run(from, to, options) => run_or_check_library(from.path(), to.path(), options)
   }
 }
 
@@ -103,6 +103,21 @@ fn preview(from: Path, to: Path, options: Options) -> u8 {
   situation = survey.look(Shore.open(from), vessel, Night.new(options.night).date)
   io.write_stdout(report.preview(situation, plan.make(situation)))
   0
+}
+
+// Whatever stops a run, such as the link being down, passengers mustn't be left a broken bundle.
+fn run_or_check_library(from: Path, to: Path, options: Options) -> u8 {
+  claim before Ship.open_to_edit(path, _) { path == to }
+
+  run(from, to, options) catch failure {
+    // If the ship's own folder is the trouble, the run's failure already says so.
+    {
+      var vessel = Ship.open_to_edit(to, options.night)
+      library.check_without_catalog(edit vessel)
+    } catch _ {}
+
+    fail failure
+  }
 }
 
 fn run(from: Path, to: Path, options: Options) -> u8 {
