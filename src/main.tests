@@ -616,6 +616,56 @@ test "a bundle that can't be put in the library doesn't hold up the others" with
   })
 }
 
+// Ways in which a file or a folder aboard can be there, and yet be of no use.
+type Obstacle = no_access | folder | link
+
+fn obstruct(path: Path, obstacle: Obstacle) {
+  main_host().run_function(() => {
+    if obstacle is :no_access { return file_details.chmod(path, 0) }
+    io.remove_tree(path)
+    if obstacle is :folder { io.make_folders("{path}/inner") }
+    if obstacle is :link { file_details.make_symlink("nowhere", path) }
+  })
+}
+
+fn checksum(text: Str) -> Text { codec.hex(sha256.sha256(text)) }
+
+// After the night of the 7th, "one" is on show, "two" is begun and "three" is waiting.
+fn with_voyage_under_way(scene: fn()) {
+  with_shore([("a", "a"), ("d/b", "b"), ("film", "0123"), ("c", "c")], () => {
+    write_catalog(4, [
+      entry("one", 1, 18, ["a", "d/b"]),
+      entry("two", 1, 19, ["film"]),
+      entry("three", 1, 20, ["c"]),
+    ])
+    index_shore()
+    expect run_and_look(7) == ["one/a=a", "one/d/b=b"]
+    scene()
+  })
+}
+
+test "a stored or partial file that can't be opened doesn't stop the other bundles" with scenarios {
+  with_voyage_under_way(() => {
+    (folder, text) = each(("files", "a"), ("parts", "0123"))
+    obstruct("ship/.mirror/{folder}/{checksum(text)}", :no_access)
+    result = on_night(8, "run")
+    expect result.exit_code == 1 and result.stderr.contains(checksum(text))
+    expect read_file("ship/library/three/c") == "c"
+  })
+}
+
+test "a bundle that has lost a file isn't kept on show by a record or a folder that can't be read"
+    with scenarios {
+  with_voyage_under_way(() => {
+    remove_tree("ship/library/one/a")
+    remove_tree("ship/.mirror/files/{checksum("a")}")
+    remove_file("shore/a")
+    obstruct(each("ship/.mirror/editions/one", "ship/library/one/d"), :no_access)
+    _ = on_night(8, "run")
+    expect not main_host().run_function(() => io.exists("ship/library/one"))
+  })
+}
+
 test "a bundle that was copied ahead needs nothing more from the shore's files" with scenarios {
   with_shore([("a", "a")], () => {
     write_catalog(4, [entry("one", 1, 11, ["a"], `, "from": "2027-01-10"`)])
@@ -908,7 +958,7 @@ fn happen(event: Event, edit model: World, edit rng: Rng) {
   }
 }
 
-const rough_checksums = Map.of(rough_texts, text => (codec.hex(sha256.sha256(text)), text))
+const rough_checksums = Map.of(rough_texts, text => (checksum(text), text))
 
 fn look_aboard() -> Aboard {
   var aboard = Aboard { progress: Map(), library: Map() }
