@@ -617,11 +617,12 @@ test "a bundle that can't be put in the library doesn't hold up the others" with
 }
 
 // Ways in which a file or a folder aboard can be there, and yet be of no use.
-type Obstacle = no_access | folder | link
+type Obstacle = no_access | read_only | folder | link
 
 fn obstruct(path: Path, obstacle: Obstacle) {
   main_host().run_function(() => {
     if obstacle is :no_access { return file_details.chmod(path, 0) }
+    if obstacle is :read_only { return file_details.chmod(path, 0o555) }
     io.remove_tree(path)
     if obstacle is :folder { io.make_folders("{path}/inner") }
     if obstacle is :link { file_details.make_symlink("nowhere", path) }
@@ -663,6 +664,39 @@ test "a bundle that has lost a file isn't kept on show by a record or a folder t
     obstruct(each("ship/.mirror/editions/one", "ship/library/one/d"), :no_access)
     _ = on_night(8, "run")
     expect not main_host().run_function(() => io.exists("ship/library/one"))
+  })
+}
+
+// The files of the bundle "one" as a passenger finds them, or none if it isn't on show.
+fn open_one() -> List<Text>? {
+  main_host().run_function(() => {
+    vessel = io.Folder.open_to_read("ship")
+    if not vessel.exists("library/one") { return none }
+    ["a", "d/b"].map(path => vessel.read_text("library/one/{path}") catch _ { "unreadable" })
+  })
+}
+
+test "whichever file aboard is of no use, the other bundles arrive and none is seen in part"
+    with scenarios {
+  set_time_limit(120s)
+  with_voyage_under_way(() => {
+    names = files_below("").keys().filter(name => name.has('/') and name != ".mirror/state.json")
+    vessel: Path = "ship"
+    obstruct(
+      vessel.inside(names[each(0..names.size)]) else panic("it's aboard"),
+      each(Obstacle.all),
+    )
+    if each(false, true) { remove_tree("ship/library/one/a") }
+
+    read_before = Meter.total()
+    for day in 8..=10 {
+      _ = on_night(day, "run")
+      expect (open_one() else ["a", "b"]) == ["a", "b"]
+    }
+
+    // That's the most that "two" and "three" can need.
+    expect Meter.total() - read_before <= 4 + 1
+    expect read_file("ship/library/three/c") == "c"
   })
 }
 
