@@ -40,6 +40,8 @@
 - A file that fails its checksum is thrown away. On arrival, that makes the run plan again without
   it, and holds up its bundles until the shore is indexed again. If it's found damaged aboard, the
   bundles that show the damage are taken out of the library until it has been copied again.
+- A stored file that can't be read holds up its bundles, and so does a partial one that can't be
+  written, until someone mends or removes it. A bundle that may not be read counts as harmed.
 - If `SHIP/.mirror/state.json` is damaged, `plan` and `run` refuse to start. If it's missing from a
   ship that has files, it's rebuilt from them, and that night copies nothing more and exits with 1.
 - A crash or a failed read can waste up to 1 MB of that night's allowance.

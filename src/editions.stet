@@ -1,6 +1,5 @@
 // Remembers the files of each bundle in the library. The catalog only describes a bundle's latest
 // edition, so it can't say whether an earlier one that's still on show is whole.
-import io
 import json { Json }
 import ./plan { Part }
 import ./ship { Ship }
@@ -15,9 +14,13 @@ pub data Edition { parts: List<Part> }
 data Record { editions: List<Edition> }
 Record is Json { is_saved = true }
 
-// A record that's missing or damaged vouches for no edition.
+// A record that's missing, damaged or out of reach vouches for no edition.
 pub fn read(vessel: Ship, name: Str) -> List<Edition> {
-  saved = vessel.folder.read(path_of(name)) catch io.Error { reason: :missing, .. } { return [] }
+  saved = vessel.folder.read(path_of(name)) catch e {
+    if e.reason is :missing or ship.is_obstacle(e) { return [] }
+    fail e
+  }
+
   json.decode_saved<Record>(saved).editions catch _ { [] }
 }
 
@@ -26,4 +29,4 @@ pub fn save(vessel: Ship, name: Str, take editions: List<Edition>) {
   vessel.folder.save(path_of(name), json.encode(Record { editions }))
 }
 
-pub fn forget(vessel: Ship, name: Str) { vessel.folder.remove(path_of(name)) }
+pub fn forget(vessel: Ship, name: Str) { vessel.folder.remove_tree(path_of(name)) }

@@ -131,8 +131,16 @@ fn is_current(bundle: Bundle, tonight: Date) -> Bool {
 // run.
 type Links = trust | read
 
-// Whether the folder has each of these files and nothing else.
+// Whether the folder has each of these files and nothing else. What's out of reach isn't whole, but
+// a fault of the disk says nothing either way.
 fn holds_exactly(vessel: Ship, folder: Str, parts: [Part], links: Links) -> Bool {
+  compare(vessel, folder, parts, links) catch e {
+    if not ship.is_obstacle(e) { fail e }
+    false
+  }
+}
+
+fn compare(vessel: Ship, folder: Str, parts: [Part], links: Links) -> Bool {
   if vessel.folder.stat(folder)?.kind != :folder { return false }
   found = vessel.folder.walk(folder, _ => true)
   if found.any(entry => entry.stat.kind is not :file | :folder) { return false }

@@ -179,6 +179,21 @@ fn Ship.has_whole(self, file: Content) -> Bool {
   content.of(stored) == file
 }
 
+// Whether trying again won't help, because of what's at the path and not a fault of the disk.
+pub fn is_obstacle(e: io.Error) -> Bool {
+  e.reason is :denied | :link | :is_folder | :not_folder | :not_file
+}
+
+pub data Obstructed { reason: Text }
+
+// Call this before a piece is charged, so that none is paid for that has nowhere to go.
+pub fn Ship.check_can_resume(self, file: Content) {
+  _ = @folder.open_to_write(partial_path(file), create: false, durable: false) catch e {
+    if not is_obstacle(e) { fail e }
+    fail Obstructed { reason: e.unquoted() }
+  }
+}
+
 // A file's last piece arrived, but the whole didn't match its checksum, so it was thrown away.
 pub data Damaged {}
 
@@ -192,7 +207,7 @@ pub fn Ship.receive(edit self, file: Content, at: Size, piece: [u8]) {
   claim if succeeds and at + piece.size == file.size { io.Folder.rename returned _ }
 
   // After a power cut, the partial name may still lead to a stored file, which mustn't be written.
-  if at == 0 { @folder.remove(partial_path(file), durable: false) }
+  if at == 0 { @folder.remove_tree(partial_path(file), durable: false) }
   partial = @folder.open_to_write(partial_path(file))
   partial.resize(at)
   partial.write_at(at, piece)

@@ -53,7 +53,10 @@ pub fn look(source: Shore, vessel: Ship, tonight: Date) -> Situation {
     invariant every file, bytes in lacking { bytes > 0 or Ship.lacking(_, file) returned 0 }
 
     if bundle.until < tonight { continue }
-    offers.push(Offer { bundle, supply: supply_of(bundle, source, vessel, edit lacking) })
+
+    // A file aboard that can't be read only holds up the bundles that need it.
+    supply = supply_of(bundle, source, vessel, edit lacking) catch e { :held_up(e.unquoted()) }
+    offers.push(Offer { bundle, supply })
   }
 
   lacking.retain((_, bytes) => bytes > 0)
@@ -82,10 +85,8 @@ fn supply_of(
   }
 
   claim every file, bytes in old lacking { lacking.get(file) == bytes }
-  claim if succeeds {
-    every file, bytes in lacking {
-      bytes > 0 or (old lacking).has(file) or Ship.lacking(_, file) returned 0
-    }
+  claim every file, bytes in lacking {
+    bytes > 0 or (old lacking).has(file) or Ship.lacking(_, file) returned 0
   }
 
   if library.is_name_taken(vessel, bundle.name) {

@@ -105,6 +105,7 @@ fn Transfer.follow(edit self, plan: Plan) -> Setback? {
     is_whole = @copy_file(shipment) catch failure {
       reason: Text = match failure {
         shore.Unavailable(e) => e.reason
+        ship.Obstructed(e) => e.reason
         ship.Damaged(_) => {
           @vessel.reject(path, @source.indexed_at)
           "{path}: its copy doesn't match the index's checksum"
@@ -174,6 +175,7 @@ fn Transfer.copy_file(edit self, shipment: Shipment) -> Bool {
       return false
     }
 
+    if lacking < file.size { @vessel.check_can_resume(file) }
     opened = @source.open_file(shipment.part.path)
     @vessel.note_begun(@situation.offers[shipment.offer].bundle.name)
     copy_piece(opened, edit @vessel, file.size - lacking, size, tonight, allowance)
