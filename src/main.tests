@@ -700,6 +700,25 @@ test "whichever file aboard is of no use, the other bundles arrive and none is s
   })
 }
 
+test "a folder that can't be deleted doesn't keep other bundles in or out of the library"
+    with scenarios {
+  with_shore([("d/a", "a"), ("b", "b"), ("c", "c")], () => {
+    write_catalog(4, [entry("one", 1, 8, ["d/a"]), entry("two", 1, 9, ["b"])])
+    index_shore()
+    _ = run_and_look(7)
+    obstruct("ship/library/one/d", :read_only)
+
+    // The folder is either taken out for its age, or replaced by a new edition.
+    renewed = List.filled(each(0, 1), entry("one", 1, 9, ["c"]))
+    write_catalog(4, renewed + [entry("two", 1, 9, ["b"]), entry("three", 1, 20, ["c"])])
+    index_shore()
+    _ = on_night(8, "run")
+    result = on_night(10, "run")
+    expect on_show() == ["three/c=c"]
+    expect result.exit_code == 1 and result.stderr.contains("can't delete")
+  })
+}
+
 test "a bundle that was copied ahead needs nothing more from the shore's files" with scenarios {
   with_shore([("a", "a")], () => {
     write_catalog(4, [entry("one", 1, 11, ["a"], `, "from": "2027-01-10"`)])
