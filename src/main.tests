@@ -719,6 +719,30 @@ test "a folder that can't be deleted doesn't keep other bundles in or out of the
   })
 }
 
+test "whichever folder aboard is of no use, the other bundles still come and go" with scenarios {
+  set_time_limit(120s)
+  with_voyage_under_way(() => {
+    has_swaps = each(true, false)
+    main_host().edit_disk(disk => disk.supports_swaps = has_swaps)
+
+    // These last two are what an interrupted run leaves behind.
+    folder: Path = each(
+      "ship/library/one",
+      "ship/library/one/d",
+      "ship/.mirror/draft/d",
+      "ship/.mirror/discard/d",
+    )
+    write_file("{folder}/stray", "x")
+    obstruct(folder, each(Obstacle.all))
+
+    for (day, shown) in [(8, "two three"), (20, "three"), (21, "")] {
+      _ = on_night(day, "run")
+      names = main_host().run_function(() => io.list_names("ship/library"))
+      expect ["two", "three"].filter(name => names.has(name)).join(" ") == shown
+    }
+  })
+}
+
 test "a bundle that was copied ahead needs nothing more from the shore's files" with scenarios {
   with_shore([("a", "a")], () => {
     write_catalog(4, [entry("one", 1, 11, ["a"], `, "from": "2027-01-10"`)])
