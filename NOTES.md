@@ -42,6 +42,8 @@
   bundles that show the damage are taken out of the library until it has been copied again.
 - A stored file that can't be read holds up its bundles, and so does a partial one that can't be
   written, until someone mends or removes it. A bundle that may not be read counts as harmed.
+- What's taken out but can't be deleted stays in `SHIP/.mirror/discard/`, and a bundle's folder that
+  may not be moved stays on show. Each run reports these and exits with 1.
 - If `SHIP/.mirror/state.json` is damaged, `plan` and `run` refuse to start. If it's missing from a
   ship that has files, it's rebuilt from them, and that night copies nothing more and exits with 1.
 - A crash or a failed read can waste up to 1 MB of that night's allowance.

@@ -178,7 +178,7 @@ fn put_up(edit vessel: Ship, name: Str, edition: Edition, replacing: read Editio
       and checked == edition.parts
   }
 
-  vessel.folder.remove_tree(draft_folder)
+  discard(vessel, draft_folder)
   for part in edition.parts { add_to_draft(vessel, part) }
   vessel.folder.sync_tree(draft_folder)
   if not holds_exactly(vessel, draft_folder, edition.parts, :trust) {
@@ -219,23 +219,30 @@ fn reveal_draft(vessel: Ship, name: Str) {
   shelf = shelf_of(name)
   vessel.folder.make_folders(library_folder)
   if vessel.folder.exists(shelf) and vessel.folder.swap(draft_folder, shelf) {
-    return vessel.folder.remove_tree(draft_folder)
+    return discard(vessel, draft_folder)
   }
 
-  clear_shelf(vessel, name)
+  discard(vessel, shelf)
   vessel.folder.rename(draft_folder, shelf)
 }
 
 fn take_down(edit vessel: Ship, name: Str) {
-  clear_shelf(vessel, name)
+  discard(vessel, shelf_of(name))
   editions.forget(vessel, name)
   vessel.unmark_shelved(name)
   Console.print("Taken out of the library: {name}")
 }
 
-fn clear_shelf(vessel: Ship, name: Str) {
-  if not vessel.folder.exists(shelf_of(name)) { return }
-  vessel.folder.remove_tree(discard_folder)
-  vessel.folder.rename(shelf_of(name), discard_folder)
-  vessel.folder.remove_tree(discard_folder)
+// Frees a name in one step, even if what it holds can't be deleted.
+fn discard(vessel: Ship, path: Str) {
+  if not vessel.folder.exists(path) { return }
+  vessel.folder.make_folders(discard_folder)
+  var number = 0
+  while vessel.folder.exists("{discard_folder}/{number}") { number += 1 }
+
+  place = "{discard_folder}/{number}"
+  vessel.folder.rename(path, place)
+  vessel.folder.remove_tree(place) catch _ {}  // `delete_discards` tries again, and reports it.
 }
+
+pub fn delete_discards(vessel: Ship) { vessel.folder.remove_tree(discard_folder) }

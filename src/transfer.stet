@@ -84,6 +84,7 @@ pub fn Transfer.run(edit self, take first_plan: Plan) {
   unfinished = @situation.offers.filter(offer => not @situation.is_aboard(offer))
   @vessel.retain_begun(Set.of(unfinished.map(offer => Text(offer.bundle.name))))
   @vessel.save_state()
+  library.delete_discards(@vessel) catch e { @complain("can't delete {e.unquoted()}") }
 }
 
 fn Transfer.follow(edit self, plan: Plan) -> Setback? {
