@@ -550,6 +550,22 @@ test "a bundle can have the longest name that a disk allows" with scenarios {
   })
 }
 
+test "no allowance goes to a bundle whose paths a disk can't tell apart" with scenarios {
+  with_shore([], () => {
+    main_host().edit_disk(disk => disk.ignores_case = true)
+    write_file("shore/Maps/a", "a")
+    write_file("shore/maps/b", "b")
+    write_catalog(4, [entry("one", 1, 9, ["Maps/a", "maps/b"])])
+    indexing = run_command("index shore")
+    expect read_ashore(() => _ = on_night(7, "run")) == 0
+    expect indexing == CommandResult {
+      exit_code: 2,
+      stderr: "shipmirror: shore/catalog.json: bundle one has both Maps and maps, which some disks "
+        + "take for one name\n",
+    }
+  })
+}
+
 test "a run copies the rest, but exits with 1 if a bundle is held up" with scenarios {
   with_shore([("a", "a"), ("b", "b"), ("c", "c")], () => {
     write_catalog(4, [entry("one", 1, 9, ["a", "b"]), entry("two", 1, 9, ["c"])])
