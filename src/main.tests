@@ -566,6 +566,25 @@ test "no allowance goes to a bundle whose paths a disk can't tell apart" with sc
   })
 }
 
+test "on a disk that ignores case, any two paths are either refused or shown" with scenarios {
+  set_time_limit(120s)
+  paths: List<Text> = ["a", "A", "d/a", "d/A", "D/b", "é/a", "e\u{301}/b"]
+  first = each(0..paths.size - 1)
+  second = each(first + 1..paths.size)
+  clashes = (first, second) is (0, 1) | (2, 3) | (2, 4) | (3, 4) | (5, 6)
+  with_shore([], () => {
+    main_host().edit_disk(disk => disk.ignores_case = true)
+    for at in [first, second] { write_file("shore/{paths[at]}", "{at}") }
+    write_catalog(4, [entry("one", 1, 9, [paths[first], paths[second]])])
+    _ = run_command("index shore")
+
+    read_before = Meter.total()
+    exit_code = on_night(7, "run").exit_code
+    outcome = (exit_code, Meter.total() - read_before, on_show().size)
+    expect outcome == if clashes { (2, 0, 0) } else { (0, 2, 2) }
+  })
+}
+
 test "a run copies the rest, but exits with 1 if a bundle is held up" with scenarios {
   with_shore([("a", "a"), ("b", "b"), ("c", "c")], () => {
     write_catalog(4, [entry("one", 1, 9, ["a", "b"]), entry("two", 1, 9, ["c"])])
