@@ -51,5 +51,5 @@
 - The library's files are read-only. Anything added inside a bundle's folder is removed, but other
   things in the library are left alone, and hold up a bundle of the same name.
 - SHIP has to exist already. One mistake in the catalog refuses all of it.
-- Bundle names have to differ by more than case, and can't begin with a dot. For two calls at one
-  port, list it under two names.
+- Bundle names have to differ by more than case, and so do the files and folders within a bundle. A
+  bundle's name can't begin with a dot. For two calls at one port, list it under two names.

@@ -121,10 +121,7 @@ fn Document.allowances(self) -> Allowances {
 
 fn Entry.to_bundle(self, ports: Map<Text, Date>) -> Bundle {
   if @files.is_empty() { fail @invalid("has no files") }
-  var seen = Set<Text>()
-  for path in @files {
-    if not seen.add(path) { fail @invalid("lists {path} twice") }
-  }
+  @check_paths()
 
   var port_call: PortCall? = none
   if @port_name is some(name) {
@@ -139,6 +136,30 @@ fn Entry.to_bundle(self, ports: Map<Text, Date>) -> Bundle {
   }
 
   Bundle { name: @name, value: @value, files: @files, from: @from, until, port_call }
+}
+
+// Each file has to have a place of its own in the bundle's folder, on any disk.
+fn Entry.check_paths(self) {
+  var seen = Set<Text>(), spellings = Map<Text, Text>()
+  for path in @files {
+    if not seen.add(path) { fail @invalid("lists {path} twice") }
+    for name in folders_above(path) + [Text(path)] {
+      first = spellings.get_or_insert(unicode.name_key(name), name)
+      if first != name {
+        fail @invalid("has both {first} and {name}, which some disks take for one name")
+      }
+    }
+  }
+}
+
+// For a/b/c, these are a and a/b.
+pub fn folders_above(path: Str) -> List<Text> {
+  var folders = List<Text>()
+  for at, byte in path.bytes {
+    if byte == '/' { folders.push(path[..at]) }
+  }
+
+  folders
 }
 
 fn Entry.invalid(self, problem: Str) -> Invalid { Invalid { message: "bundle {@name} {problem}" } }

@@ -154,14 +154,7 @@ fn compare(vessel: Ship, folder: Str, parts: [Part], links: Links) -> Bool {
 }
 
 fn subfolder_count(parts: [Part]) -> Size {
-  var folders = Set<Text>()
-  for part in parts {
-    for at, byte in part.path.bytes {
-      if byte == '/' { _ = folders.add(part.path[..at]) }
-    }
-  }
-
-  folders.size
+  Set.of(parts.flat_map(part => catalog.folders_above(part.path))).size
 }
 
 fn is_link_to_stored(vessel: Ship, path: Str, part: Part) -> Bool {
