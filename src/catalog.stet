@@ -90,10 +90,22 @@ data Entry {
 Document is Json
 Entry is Json { port_name as "port" }
 
+// Whether a bundle has all of its entry's files, and is due by its port and its last useful day.
+spec fn Bundle.follows(self, entry: Entry, ports: Map<Text, Date>) -> Bool {
+  @name == entry.name
+    and @files == entry.files
+    and (if entry.until is some(day) { @deadline() <= day })
+    and if entry.port_name is some(name) { ports.get(name) is some(day) and @deadline() <= day }
+}
+
 pub fn parse(source: [u8]) -> Catalog {
   claim if succeeds {
     last json.decode_strict<Document> returned document
       and identical(result.allowances, document.allowances())
+      and result.bundles.size == document.bundles.size
+      and every at, bundle in result.bundles {
+        bundle.follows(document.bundles[at], document.ports)
+      }
   }
 
   document = json.decode_strict<Document>(source) catch e { fail Invalid { message: "{e}" } }
@@ -120,6 +132,8 @@ fn Document.allowances(self) -> Allowances {
 }
 
 fn Entry.to_bundle(self, ports: Map<Text, Date>) -> Bundle {
+  claim if succeeds { result.follows(self, ports) }
+
   if @files.is_empty() { fail @invalid("has no files") }
   @check_paths()
 
