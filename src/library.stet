@@ -1,6 +1,7 @@
 // The folder that passengers see. A bundle's folder is put together out of sight, and then moved in
 // or out in one step. Its files are hard links to the stored ones, so sharing saves disk space too.
 import file_details
+import io
 import time { Date }
 import ./catalog { Bundle }
 import ./complaints
@@ -220,6 +221,8 @@ fn reveal_draft(vessel: Ship, name: Str) {
 }
 
 fn take_down(edit vessel: Ship, name: Str) {
+  claim if succeeds { last discard(_, path) returned _ and path == shelf_of(name) }
+
   discard(vessel, shelf_of(name))
   editions.forget(vessel, name)
   vessel.unmark_shelved(name)
@@ -228,6 +231,12 @@ fn take_down(edit vessel: Ship, name: Str) {
 
 // Frees a name in one step, even if what it holds can't be deleted.
 fn discard(vessel: Ship, path: Str) {
+  claim if succeeds {
+    io.Folder.exists(_, path) returned false or io.Folder.rename(_, path, _, _, _) returned _
+  }
+
+  claim before io.Folder.rename(_, _, to, _, _) { to.starts_with(discard_folder) }
+
   if not vessel.folder.exists(path) { return }
   vessel.folder.make_folders(discard_folder)
   var number = 0

@@ -55,6 +55,8 @@ claim never uses Transfer.copy_file except [Transfer.follow]
 claim never uses shore.write_index except [index]
 claim never uses library.reveal_draft except [library.put_up]
 claim never uses library.put_up except [library.show_whole]
+claim never uses io.Folder.swap except [library.reveal_draft]
+claim never uses io.Folder.rename except [library.reveal_draft, library.discard, Ship.receive]
 
 // Each charge is to tonight, and keeps it within the allowance in the catalog that was read.
 claim before Ship.charge(vessel, charged, size, _) {
