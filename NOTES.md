@@ -2,12 +2,24 @@
 
 ## Open questions
 - **Does the catalog count against the allowance?** Here only the bundles' files count. Reading the
-  catalog and the index, and asking for a file's size and date, are taken to be free.
+  catalog and the index, and asking for a file's size and date, are taken to be free. Both are read
+  whole by every `plan` and `run`, and the index has about 200 bytes for each file.
 - **May a bundle that was begun be given up?** The spec only bars bundles that *can't* be finished.
   The plan is made afresh each night, so a later arrival in the catalog can push out a begun bundle,
   whose bytes were then spent for nothing. Never giving up would let one long program shut out a
   week of newspapers. So a begun bundle counts for twice its value.
-- **When does a night end?** Here at 06:00 by the ship's clock, which is taken to be before any port.
+- **When does a night end?** Here at 06:00 by the ship's clock, which is taken to be before any
+  port. Each date has one allowance, so a date that's skipped at the date line needs a 0 under
+  `nights`.
+- **Should `run --night` be allowed to spend another night's allowance?** Here it is, so two runs
+  that name different nights copy two allowances at once. The alternative is to allow it only for
+  `plan`.
+- **When may files be cleared from the ship?** Here never, so a later bundle gets them free, but the
+  disk fills in the end, and the plan doesn't look at free space. The alternative is to delete what
+  no bundle lists any more, and pay again if one does.
+- **Should a file that fails its checksum be tried again?** Here not until the shore is indexed
+  again, since the ship can't tell a bad file ashore from bad luck. Trying once more would mend bad
+  luck unattended, but could waste the file's size again.
 
 ## Rules that must always hold
 1. The bytes copied in a night never exceed its allowance, however often the command is run or
@@ -22,12 +34,17 @@
 - A bundle's value is the same whichever night it arrives, so long as it's in time. The most urgent
   bundles are copied first, and then the most valuable.
 - Unused allowance doesn't carry over, and none is held back for bundles that aren't ashore yet.
-- A bundle is held up, and gets no allowance, while a file that it lacks is missing ashore, or any of
-  its files there is a symbolic link or has changed since it was indexed. `run` then copies the rest
-  and exits with 1.
+- When there are too many choices to try them all, a later night's plan can drop a bundle that an
+  earlier preview promised, even if nothing has changed.
+- An allowance's unit is always bytes, so `5Mb` is five megabytes.
+- A bundle is held up, and gets no allowance, while a file that it lacks is missing ashore, or any
+  of its files there is a symbolic link or has changed since it was indexed. `run` then copies the
+  rest and exits with 1.
 - A bundle may be copied ahead of its `from` date. It goes into the library on the night before.
-- A bundle is taken out by the first run after its last useful day, or after it leaves the catalog.
-- An old edition of a bundle stays in the library until the new one is whole.
+- A bundle is taken out by the first run after the night of its last useful day, or after it leaves
+  the catalog.
+- An old edition of a bundle stays in the library until the new one is whole. It goes by the new
+  one's dates, so it's taken out if their `from` is still to come.
 - Harm that's done in the library is found by the next run, even in an old edition or a held-up
   bundle. The bundle is taken out, and put straight back if its stored files are whole. If they
   aren't, an old edition is gone for good.
@@ -36,12 +53,12 @@
 - A bundle that has no record in `SHIP/.mirror/editions/`, as when an earlier version put it up,
   only stays if it's the catalog's edition.
 - A guide whose port has passed gets no allowance, but is still shown if all its files are aboard.
-- Whole and partial files are never cleared from `SHIP/.mirror/`, so a later bundle gets them free.
 - A file that fails its checksum is thrown away. On arrival, that makes the run plan again without
   it, and holds up its bundles until the shore is indexed again. If it's found damaged aboard, the
   bundles that show the damage are taken out of the library until it has been copied again.
-- A stored file that can't be read holds up its bundles, and so does a partial one that can't be
-  written, until someone mends or removes it. A bundle that may not be read counts as harmed.
+- Until someone mends or removes it, a stored file that can't be read holds up its bundles, and a
+  partial one that can't be written makes each run plan again without it. A bundle that may not be
+  read counts as harmed.
 - What's taken out but can't be deleted stays in `SHIP/.mirror/discard/`, and a bundle's folder that
   may not be moved stays on show. Each run reports these and exits with 1.
 - If `SHIP/.mirror/state.json` is damaged, `plan` and `run` refuse to start. If it's missing from a

@@ -73,7 +73,8 @@ gave trouble, and 2 for a bad command line, catalog or index.
 - `files` are paths below SHORE. Files with the same contents are shared, whatever their names.
 
 Passengers see `SHIP/library/NAME/`. `SHIP/.mirror/` has what's been spent, copied and shown, so
-keep it.
+keep it. Without it, the ship counts as new: the night's allowance starts afresh, and the folders in
+the library are left alone as someone else's.
 
 ## How sure is it?
 
@@ -84,7 +85,7 @@ keep it.
   read nothing else.
 - No charge takes tonight past the allowance that's written in the catalog, counting what the ship
   had on record. Decoding the catalog and that record, and reading the clock, are only tested. So is
-  that the record outlasts crashes and overlapping runs.
+  that the record outlasts crashes and overlapping runs, and that its loss is noticed.
 - `plan` changes no file, and copies nothing.
 - A plan has no file twice, whatever its paths and bundles, and has just the bytes that were found
   to be lacking. Finding how much of a partial file is aboard is only tested.
@@ -96,22 +97,25 @@ keep it.
 - No allowance goes to a bundle that can't be finished. It's proved that a plan only passes this
   check if each of its files is for a bundle in the catalog, and it brings all that this bundle
   lacks before its port and its last useful day, within what the nights have left. The same goes for
-  each bundle that it says will arrive. That supposes that no night is missed and nothing changes.
-  That the search's choice always passes, and the night that's shown for an arrival, are only
-  tested.
+  each bundle that it says will arrive. That supposes that no night is missed, nothing changes, each
+  file is what the index says, and the ship's disk has room. That the search's choice always passes,
+  and the night that's shown for an arrival, are only tested.
 - A file is only stored, or found to be aboard, if it matches its checksum. It's proved that this
   check isn't skipped. Working out the checksum is only tested.
 - A bundle's folder is compared with its files before it's moved into the library, and again on each
-  run while it's there. It's proved that a folder only goes in if it passes, and that one which is
-  checked and holds no known edition is taken out, unless the disk fails. The comparison itself, the
-  record of editions, and that a run comes to every folder, are only tested.
+  run while it's there, even if the shore can't be reached. It's proved that a folder is only moved
+  in if it passes, and that one which is checked and holds no known edition is taken out, unless the
+  disk fails or refuses. The comparison itself, the record of editions, that a run comes to every
+  folder, and that files reach the library in no other way, are only tested.
 
 **Tested**
 - The bytes that are really read ashore, by a meter between the program and its disk.
 - Small random voyages, against brute force: they deliver the most value possible, waste no byte,
   and bring what the preview promised.
 - Rough random voyages, against a model, with several mishaps between runs: changes to the catalog
-  and the allowance, missed nights, new editions, held-up bundles and files harmed aboard.
+  and the allowance, missed nights, a link that's down, new editions, held-up bundles and files
+  harmed aboard.
+- Files that have gone bad ashore, and each of a small ship's files lost or made unusable in turn.
 - A night's run with kills, power cuts and disk errors, or with a file that changes ashore, and up
   to three runs at once.
 - A voyage with 2,000 bundles. When there are too many choices to try them all, which can happen
