@@ -1,25 +1,9 @@
 # Notes
 
 ## Open questions
-- **Does the catalog count against the allowance?** Here only the bundles' files count. Reading the
-  catalog and the index, and asking for a file's size and date, are taken to be free. Both are read
-  whole by every `plan` and `run`, and the index has about 200 bytes for each file.
-- **May a bundle that was begun be given up?** The spec only bars bundles that *can't* be finished.
-  The plan is made afresh each night, so a later arrival in the catalog can push out a begun bundle,
-  whose bytes were then spent for nothing. Never giving up would let one long program shut out a
-  week of newspapers. So a begun bundle counts for twice its value.
-- **When does a night end?** Here at 06:00 by the ship's clock, which is taken to be before any
-  port. Each date has one allowance, so a date that's skipped at the date line needs a 0 under
-  `nights`.
-- **Should `run --night` be allowed to spend another night's allowance?** Here it is, so two runs
-  that name different nights copy two allowances at once. The alternative is to allow it only for
-  `plan`.
-- **When may files be cleared from the ship?** Here never, so a later bundle gets them free, but the
-  disk fills in the end, and the plan doesn't look at free space. The alternative is to delete what
-  no bundle lists any more, and pay again if one does.
-- **Should a file that fails its checksum be tried again?** Here not until the shore is indexed
-  again, since the ship can't tell a bad file ashore from bad luck. Trying once more would mend bad
-  luck unattended, but could waste the file's size again.
+- **Should kept room bind the rest of its night?** Here it only binds the plan that keeps it, and
+  isn't saved. A later run, or a second plan after a file fails, chooses by value again, and may
+  spend it. The alternative is to hold it until morning, even against a better bundle.
 
 ## Rules that must always hold
 1. The bytes copied in a night never exceed its allowance, however often the command is run or
@@ -29,11 +13,19 @@
    guide, that's before its port.
 4. A shared file crosses the link once, and a partial transfer carries on where it stopped.
 5. A preview changes nothing, and tonight's copy does what the preview said.
+6. No run copies into the room that its plan keeps, and no night has more kept and planned than it
+   has left.
+7. No byte is copied for an awaited issue alone, and every bundle that gets allowance can be
+   finished in time without using kept room.
 
 ## Other rules
 - A bundle's value is the same whichever night it arrives, so long as it's in time. The most urgent
   bundles are copied first, and then the most valuable.
-- Unused allowance doesn't carry over, and none is held back for bundles that aren't ashore yet.
+- The plan is made afresh each night, and a begun bundle counts for twice its value. So it can be
+  given up, though its bytes were then spent for nothing.
+- Unused allowance doesn't carry over, and it's only held back for a daily's awaited issues.
+- Each date has one allowance, so a date that's skipped at the date line needs a 0 under `nights`.
+- Stored files are never cleared from the ship, and the plan doesn't look at its free space.
 - When there are too many choices to try them all, a later night's plan can drop a bundle that an
   earlier preview promised, even if nothing has changed.
 - An allowance's unit is always bytes, so `5Mb` is five megabytes.
@@ -70,3 +62,12 @@
 - SHIP has to exist already. One mistake in the catalog refuses all of it.
 - Bundle names have to differ by more than case, and so do the files and folders within a bundle. A
   bundle's name can't begin with a dot. For two calls at one port, list it under two names.
+- An awaited issue keeps all of `expect`, even if some of its dated files are ashore already.
+- An awaited issue that's held up gets no room, and still counts among its daily's awaited issues.
+  Something else of its name in the library holds it up on any night.
+- An undated file that's copied tonight for another bundle comes after the bundles that are due
+  tonight, and before all the rest.
+- An issue that never came is held up on its own day, so that night's `run` exits with 1.
+- "Too much" in the preview is measured against all that the nights have left, kept or not.
+- Weekdays in `skip` are in English, in full and with a capital. A date there may be outside the
+  daily's own. Two dailies may have one name if no day has an issue of both.
