@@ -2,7 +2,9 @@
 //
 // A night is named by the date on which it begins, so what arrives in it is first seen the next
 // day.
-import json { Json }
+part dailies
+
+import json { Json, RawJson }
 import time { Date }
 import unicode
 import ./amount { Amount }
@@ -37,6 +39,7 @@ pub data Bundle {
   from: Date?,  // its first useful day
   until: Date,  // its last useful day
   port_call: PortCall?,
+  issue: Issue? = none,
 }
 
 // The day by whose morning the bundle has to be aboard.
@@ -76,6 +79,7 @@ data Document {
   nights: Map<Date, Amount> = Map(),
   ports: Map<Text, Date> = Map(),
   bundles: List<Entry>,
+  dailies: List<RawJson> = [],  // Each is decoded alone, so that a mistake in it can name it.
 }
 
 data Entry {
@@ -94,6 +98,7 @@ Entry is Json { port_name as "port" }
 spec fn Bundle.follows(self, entry: Entry, ports: Map<Text, Date>) -> Bool {
   @name == entry.name
     and @files == entry.files
+    and @issue is none
     and (if entry.until is some(day) { @deadline() <= day })
     and if entry.port_name is some(name) { ports.get(name) is some(day) and @deadline() <= day }
 }
@@ -102,22 +107,34 @@ pub fn parse(source: [u8]) -> Catalog {
   claim if succeeds {
     last json.decode_strict<Document> returned document
       and identical(result.allowances, document.allowances())
-      and result.bundles.size == document.bundles.size
+      and result.bundles.size >= document.bundles.size
       and every at, bundle in result.bundles {
-        bundle.follows(document.bundles[at], document.ports)
+        if at < document.bundles.size {
+          bundle.follows(document.bundles[at], document.ports)
+        } else {
+          bundle.is_one_days_issue()
+        }
       }
   }
 
   document = json.decode_strict<Document>(source) catch e { fail Invalid { message: "{e}" } }
 
-  // Some disks take "Times" and "times" for the same folder.
   var names = Set<Text>(), bundles = List<Bundle>()
   for entry in document.bundles {
-    if not names.add(unicode.name_key(entry.name)) { fail entry.invalid("is listed twice") }
+    entry.take_name(edit names)
     bundles.push(entry.to_bundle(document.ports))
   }
 
+  for position, written in document.dailies {
+    bundles.append(read_daily(written, position).issues(position, edit names))
+  }
+
   Catalog { allowances: document.allowances(), bundles }
+}
+
+// Some disks take "Times" and "times" for the same folder.
+fn Entry.take_name(self, edit names: Set<Text>) {
+  if not names.add(unicode.name_key(@name)) { fail @invalid("is listed twice") }
 }
 
 fn Document.allowances(self) -> Allowances {

@@ -1333,3 +1333,34 @@ test "three runs at once read one allowance between them" with scenarios {
     expect Meter.total() - read_before == 4 and on_show() == ["one/a=aa"]
   })
 }
+
+// A daily's entry in the catalog. Its dated file is NAME/DATE, and its days are in January 2027.
+fn daily(name: Str, value: Int, from: Int, until: Int, bytes: Int, undated: [Str] = []) -> Text {
+  paths = (undated.map(path => "\"{path}\"") + ["\"{name}/\{date}\""]).join(", ")
+  dates = "\"from\": \"{january(from)}\", \"until\": \"{january(until)}\""
+  "\{\"name\": \"{name}\", \"value\": {value}, {dates}, \"expect\": {bytes}, \"files\": [{paths}]}"
+}
+
+fn write_dailies(allowance: Int, dailies: [Text], entries: [Text] = []) {
+  write_catalog(allowance, entries, ", \"dailies\": [{dailies.join(", ")}]")
+}
+
+test "the index has the dated files that exist, and says nothing of the others" with scenarios {
+  with_shore([("font", "f"), ("times/2027-01-09", "t"), ("post", "not a folder")], () => {
+    write_dailies(10, ["times", "post", "sun"].map(name => daily(name, 1, 8, 10, 4, ["font"])))
+    expect run_command("index shore") == CommandResult { stdout: "Indexed 2 files.\n" }
+  })
+}
+
+test "an undated file, another bundle's or one that can't be read is still reported"
+    with scenarios {
+  with_shore([("times/2027-01-09/inner", "t")], () => {
+    write_dailies(10, dailies: [daily("times", 1, 8, 10, 4, ["font"])], entries: [
+      entry("extra", 1, 9, ["times/2027-01-10"]),
+    ])
+    result = run_command("index shore")
+    expect result.exit_code == 1
+    expect result.stderr.lines().map(line => Text(line.split(':').get(2) else ""))
+      == [" shore/times/2027-01-10", " shore/font", " shore/times/2027-01-09"]
+  })
+}

@@ -113,14 +113,17 @@ pub fn ShoreFile.read(self, at: Size, size: Size) -> List<u8> {
 
 pub data IndexSummary { file_count: Size, left_out: List<io.Error> }
 
-// Indexes each file that the catalog lists, apart from those that can't be read.
+// Indexes each file that the catalog lists, apart from those that can't be read. It's no mistake
+// for an issue's dated file not to be there.
 pub fn write_index(path: Path) -> IndexSummary {
   folder = io.Folder.open_to_edit(path)
-  listed = Set.of(read_catalog(folder).bundles.flat_map(bundle => bundle.files))
+  bundles = read_catalog(folder).bundles
+  listed = Set.of(bundles.flat_map(bundle => bundle.files))
+  undated = Set.of(bundles.flat_map(bundle => bundle.undated_files()))
   var files = Map<Text, Indexed>(), left_out = List<io.Error>()
   for name in listed {
     files[name] = index_file(folder, name) catch e {
-      left_out.push(e)
+      if undated.has(name) or e.reason is not :missing | :not_folder { left_out.push(e) }
       continue
     }
   }
