@@ -7,11 +7,16 @@ pub data Want {
   files: Files,  // each file that it lacks, once, as a position in the demand's sizes
   worth: Int,
   room: Int,  // the bytes that can be copied before its deadline
+
+  // The one night that it can use, as a position in the demand's nights, if earlier ones are no use
+  // to it. Such a want shares no file.
+  night: Size? = none,
 }
 
 pub data Demand {
   sizes: List<Size>,  // the bytes of each file that are still to be copied
-  wants: List<Want>,  // the most urgent first, so no want has less room than an earlier one
+  wants: List<Want>,
+  nights: List<Int> = [],  // the bytes that can be copied in each night that a want is tied to
 }
 
 // For each file, how many of these wants need it.

@@ -1,15 +1,17 @@
 // A set of wants that can all arrive in time, for a search to add to and take from.
 //
 // Each distinct room is a stage, and a file is due at the earliest stage of the chosen wants that
-// need it. The set fits if, at every stage, all that's due by then fits in that stage's room.
+// need it. The set fits if, at every stage, all that's due by then fits in that stage's room, and
+// the wants that are tied to each night fit in that night.
 import ./demand { Demand }
 
 pub type Load {
   demand: read Demand,
-  rooms: List<Int>,      // by stage, rising
-  stages: List<Size>,    // by want
-  due: List<Size>,       // by file: its stage, or one past the last if no chosen want needs it
-  bytes_due: List<Int>,  // by stage, with one more for the files that aren't needed
+  rooms: List<Int>,         // by stage, rising
+  stages: List<Size>,       // by want
+  due: List<Size>,          // by file: its stage, or one past the last if no chosen want needs it
+  bytes_due: List<Int>,     // by stage, with one more for the files that aren't needed
+  nights_spare: List<Int>,  // by night: what's left once the wants that are tied to it are in
   moves: List<Move> = [],
   move_counts: List<Size> = [],  // how many moves there were before each chosen want's
   pub readonly chosen: List<Size> = [],
@@ -26,13 +28,20 @@ pub fn Load.new(demand: Demand) -> Load {
   due: List<Size> = List.filled(demand.sizes.size, rooms.size)
   var bytes_due = List.filled(rooms.size, 0)
   bytes_due.push(demand.sizes.sum(size => Int(size)))
-  Load { demand, rooms, stages, due, bytes_due }
+  Load { demand, rooms, stages, due, bytes_due, nights_spare: demand.nights }
 }
 
 pub fn Load.bytes(self) -> Int { @bytes_due[..@rooms.size].sum() }
 
 // Adds the want if everything then still fits, and returns whether it did.
 pub fn Load.try_add(edit self, want: Size) -> Bool {
+  if @demand.wants[want].night is some(night) {
+    @steps += 1
+    bytes = @demand.bytes_alone(@demand.wants[want])
+    if bytes > @nights_spare[night] { return false }
+    @nights_spare[night] -= bytes
+  }
+
   stage = @stages[want]
   @move_counts.push(@moves.size)
   @chosen.push(want)
@@ -53,6 +62,10 @@ pub fn Load.remove_last(edit self) {
   want = @chosen.pop() else panic("there's a want to remove")
   move_count = @move_counts.pop() else panic("each chosen want has a count")
   @worth -= @demand.wants[want].worth
+  if @demand.wants[want].night is some(night) {
+    @nights_spare[night] += @demand.bytes_alone(@demand.wants[want])
+  }
+
   while @moves.size > move_count and @moves.pop() is some(move) {
     @set_due(move.file, move.from_stage)
   }

@@ -38,7 +38,8 @@ pub fn choose(demand: Demand, effort: Int = usual_effort) -> Choice {
 fn possible_wants(demand: Demand) -> List<Size> {
   var possible = List<Size>()
   for at, want in demand.wants {
-    if demand.bytes_alone(want) <= want.room { possible.push(at) }
+    room = if want.night is some(night) { demand.nights[night] } else { want.room }
+    if demand.bytes_alone(want) <= room { possible.push(at) }
   }
 
   possible

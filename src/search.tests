@@ -16,7 +16,13 @@ fn random_demand(seed: u64, want_count: Size, file_count: Size) -> Demand {
 }
 
 // The model: by each chosen want's deadline, the files of all that are due by then have to fit.
+// Those that are tied to a night have to fit in it too.
 fn is_feasible(demand: Demand, chosen: [Want]) -> Bool {
+  for night, room in demand.nights {
+    files = chosen.filter(want => want.night == night).flat_map(want => want.files)
+    if files.sum(file => Int(demand.sizes[file])) > room { return false }
+  }
+
   chosen.all(last => {
     files = Set.of(chosen.filter(want => want.room <= last.room).flat_map(want => want.files))
     files.keys().sum(file => Int(demand.sizes[file])) <= last.room
@@ -40,7 +46,7 @@ fn best_by_brute_force(demand: Demand) -> Int {
 
 fn worth_of(demand: Demand, choice: Choice) -> Int {
   expect is_feasible(demand, choice.wants.map(want => demand.wants[want]))
-  expect queue.line_up(demand, choice.wants) is not none
+  expect queue.line_up(demand, choice.wants.sorted_by(want => demand.wants[want].room)) is not none
   choice.wants.sum(want => demand.wants[want].worth)
 }
 
@@ -90,4 +96,61 @@ test "the search for large demands comes within 1% of the best on middling ones"
   var found = Best {}
   improve(demand, possible_wants(demand), 2_000_000, edit found)
   expect found.worth * 100 >= worth_of(demand, exact) * 99
+}
+
+// A demand over a few nights, in which most wants are tied to one of them.
+fn random_tied_demand(seed: u64, want_count: Size, night_count: Size) -> Demand {
+  var rng = random.new(seed), wants = List<Want>()
+  var sizes: List<Size> = List.filled_by(6, _ => 1 + rng.below(40))
+  nights = List.filled_by(night_count, _ => if rng.below(6) == 0 { 0 } else { rng.below(50) })
+  for _ in 0..want_count {
+    night: Size = rng.below(night_count)
+    (worth, room) = (1 + rng.below(20), nights[..night + 1].sum())
+    if rng.below(3) == 0 {
+      files: List<Size> = List.filled_by(1 + rng.below(2), _ => rng.below(6))
+      wants.push(Want { files: Set.of(files).keys(), worth, room })
+    } else {
+      wants.push(Want { files: [sizes.size], worth, room, night })
+      sizes.push(1 + rng.below(30))
+    }
+  }
+
+  Demand { sizes, wants, nights }
+}
+
+type FewNights = Int where 1 <= it <= 4
+
+test "a want that's tied to a night gets nothing from an earlier one" {
+  wants = [
+    Want { files: [0], worth: 9, room: 20, night: 0 },
+    Want { files: [1], worth: 2, room: 20, night: 0 },
+    Want { files: [2], worth: 3, room: 20, night: 0 },
+    Want { files: [3], worth: 1, room: 20 },
+  ]
+  expect choose(Demand { sizes: [11, 6, 6, 14], wants, nights: [10] })
+    == Choice { wants: [2, 3], is_optimal: true }
+}
+
+test "a small choice is the best there is when wants are tied to nights" (
+  seed: u64,
+  want_count: FewWants,
+  night_count: FewNights,
+) {
+  demand = random_tied_demand(seed, want_count, night_count)
+  choice = choose(demand)
+  expect choice.is_optimal
+  expect worth_of(demand, choice) == best_by_brute_force(demand)
+}
+
+test "a search that's cut short leaves out no tied want that would still fit" (
+  seed: u64,
+  effort: u16,
+) {
+  demand = random_tied_demand(seed, 40, 8)
+  choice = choose(demand, effort)
+  _ = worth_of(demand, choice)
+  chosen = choice.wants.map(want => demand.wants[want])
+  for at, want in demand.wants {
+    expect choice.wants.has(at) or not is_feasible(demand, chosen + [want])
+  }
 }
