@@ -1,19 +1,27 @@
 // How many bytes can be copied by each of the coming mornings.
 import time { Date, DayNumber }
 import ./catalog { Allowances }
+import ./kept { Kept }
 import ./ledger { Ledger }
 
 // What the nights from `first` up to `end` have left of their allowances, by their day numbers.
-pub spec fn left_between(allowances: Allowances, ledger: Ledger, first: Int, end: Int) -> Int {
-  range_list(first, end).sum(day => left_of(allowances, ledger, day))
+// Room that's kept doesn't count, here or anywhere in a budget.
+pub spec fn left_between(
+  allowances: Allowances,
+  ledger: Ledger,
+  kept: Kept,
+  first: Int,
+  end: Int,
+) -> Int {
+  range_list(first, end).sum(day => left_of(allowances, ledger, kept, day))
 }
 
-pub spec fn left_of(allowances: Allowances, ledger: Ledger, day: Int) -> Int {
+pub spec fn left_of(allowances: Allowances, ledger: Ledger, kept: Kept, day: Int) -> Int {
   claim result >= 0
 
   number = DayNumber.of(day) else return 0
   night = Date.from_day_number(number)
-  max(allowances.on(night) - ledger.spent_on(night), 0)
+  max(allowances.on(night) - ledger.spent_on(night) - kept.on(night), 0)
 }
 
 pub type Budget {
@@ -27,42 +35,43 @@ pub type Budget {
 pub fn Budget.new(
   allowances: Allowances,
   ledger: Ledger,
+  kept: Kept,
   tonight: Date,
   last_day: Date,
-  enough: Size,
+  enough: Int,
 ) -> Budget {
   claim result.totals[0] == 0
   claim every n in 1..result.totals.size {
     day = tonight.day_number() + n - 1
     day < last_day.day_number()
-      and result.totals[n] == result.totals[n - 1] + left_on_day(allowances, ledger, day)
+      and result.totals[n] == result.totals[n - 1] + left_on_day(allowances, ledger, kept, day)
   }
 
   // The budget never counts on more than the nights really have left.
   claim every nights: Size {
     first = tonight.day_number()
-    result.room(nights) <= left_between(allowances, ledger, first, first + nights)
+    result.room(nights) <= left_between(allowances, ledger, kept, first, first + nights)
   }
 
   var totals: List<Int> = [0], total = 0
   for day in tonight.day_number()..last_day.day_number() {
     invariant every n, sum in totals {
-      sum == left_between(allowances, ledger, tonight.day_number(), tonight.day_number() + n)
+      sum == left_between(allowances, ledger, kept, tonight.day_number(), tonight.day_number() + n)
     }
 
     if total >= enough { break }
-    total += left_on_day(allowances, ledger, day)
+    total += left_on_day(allowances, ledger, kept, day)
     totals.push(total)
   }
 
   Budget { totals }
 }
 
-fn left_on_day(allowances: Allowances, ledger: Ledger, day: DayNumber) -> Size {
-  claim result == left_of(allowances, ledger, day)
+fn left_on_day(allowances: Allowances, ledger: Ledger, kept: Kept, day: DayNumber) -> Size {
+  claim result == left_of(allowances, ledger, kept, day)
 
   night = Date.from_day_number(day)
-  ledger.left_on(night, allowances.on(night))
+  max(ledger.left_on(night, allowances.on(night)) - kept.on(night), 0)
 }
 
 // The bytes that can be copied in this many nights.

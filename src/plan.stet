@@ -7,6 +7,7 @@ import ./budget { Budget }
 import ./catalog { Allowances, Bundle, FilePath }
 import ./content { Content }
 import ./demand { Demand, Want }
+import ./kept { Kept }
 import ./ledger { Ledger }
 import ./queue
 import ./search
@@ -51,7 +52,13 @@ pub data Plan {
 
 // The bytes that can be copied from tonight until the morning of a bundle's deadline.
 pub spec fn Situation.room_for(self, bundle: Bundle) -> Int {
-  budget.left_between(@allowances, @ledger, @tonight.day_number(), bundle.deadline().day_number())
+  budget.left_between(
+    @allowances,
+    @ledger,
+    Kept.new(),
+    @tonight.day_number(),
+    bundle.deadline().day_number(),
+  )
 }
 
 // Whether these shipments, copied in order from tonight on, bring all that a bundle lacks before
@@ -115,7 +122,14 @@ pub fn make(situation: Situation) -> Plan {
   needs = find_needs(situation, edit missing)
   last_day = needs.last()?.bundle.deadline() else situation.tonight
   enough = missing.sizes.sum(size => Int(size))
-  budget = Budget.new(situation.allowances, situation.ledger, situation.tonight, last_day, enough)
+  budget = Budget.new(
+    situation.allowances,
+    situation.ledger,
+    Kept.new(),
+    situation.tonight,
+    last_day,
+    enough,
+  )
 
   demand = Demand {
     sizes: missing.sizes,

@@ -21,8 +21,9 @@ pub spec fn is_back_to_back(queue: [Transfer], sizes: [Size]) -> Bool {
   }
 }
 
-// Lines up the files of the chosen wants, in the order given. Returns none if one would be late.
-pub fn line_up(demand: Demand, chosen: [Size]) -> List<Transfer>? {
+// Lines up the files of the chosen wants, in the order given, except that those among `first` go
+// ahead of the rest. Returns none if one would be late.
+pub fn line_up(demand: Demand, chosen: [Size], first: Set<Size> = Set()) -> List<Transfer>? {
   // All of each chosen bundle's files are complete by its deadline.
   claim if result is some(queue) {
     every want in chosen {
@@ -47,6 +48,17 @@ pub fn line_up(demand: Demand, chosen: [Size]) -> List<Transfer>? {
   }
 
   var queue = List<Transfer>(), places = Map<Size, Size>()
+  for want in chosen {
+    for file in demand.wants[want].files {
+      invariant is_indexed(queue, places) and is_back_to_back(queue, demand.sizes)
+
+      if first.has(file) and not places.has(file) {
+        places[file] = queue.size
+        queue.push(Transfer { file, want, end: total(queue) + demand.sizes[file] })
+      }
+    }
+  }
+
   for turn, want in chosen {
     Want { files, room, .. } = demand.wants[want]
     for at, file in files {

@@ -17,3 +17,12 @@ test "only the chosen wants' files are queued" {
 }
 
 test "a queue that would make a want late is refused" { expect line_up(two_papers, [1, 0]) is none }
+
+test "a file that's put first keeps its want, and is only queued for a chosen one" {
+  expect line_up(two_papers, [1], Set.of([1, 2]))
+    == [Transfer { file: 2, want: 1, end: 4 }, Transfer { file: 0, want: 1, end: 9 }]
+}
+
+test "a file isn't put first if that would make a want late" {
+  expect line_up(two_papers, [0, 1], Set.of([2])) is none
+}
