@@ -1,5 +1,5 @@
 // Decides what to copy on each of the coming nights, and what becomes of each bundle.
-part proofs/plan
+part selection, proofs/plan
 
 import json { Json }
 import time { Date }
@@ -7,7 +7,7 @@ import ./budget { Budget }
 import ./catalog { Allowances, Bundle, FilePath }
 import ./content { Content }
 import ./demand { Demand, Want }
-import ./kept { Kept }
+import ./kept { Kept, Reservation }
 import ./ledger { Ledger }
 import ./queue
 import ./search
@@ -15,8 +15,16 @@ import ./search
 pub data Part { path: FilePath, content: Content }
 pub Part is Json
 
-pub type Supply = ready(List<Part>) | held_up(reason: Text)
-pub data Offer { bundle: Bundle, supply: Supply }
+pub type Supply =
+  | ready(List<Part>)
+  | awaited(expected: Size, undated: List<Part>)  // Only tonight's issues list their undated files.
+  | held_up(reason: Text)
+
+pub data Offer {
+  bundle: Bundle,
+  supply: Supply,
+  is_awaited: Bool = false,  // An issue that's held up may be awaited too.
+}
 
 // All that a plan depends on.
 pub data Situation {
@@ -32,8 +40,24 @@ pub fn Situation.is_aboard(self, offer: Offer) -> Bool {
   offer.supply is :ready(parts) and not parts.any(part => @lacking.has(part.content))
 }
 
+pub fn Situation.left_on(self, night: Date) -> Size {
+  @ledger.left_on(night, @allowances.on(night))
+}
+
+fn Situation.budget(self, kept: Kept, last_day: Date, enough: Int) -> Budget {
+  Budget.new(@allowances, @ledger, kept, @tonight, last_day, enough)
+}
+
+// A bundle that has been begun is only given up for more than this many times its value.
+const begun_weight = 2
+
+fn Situation.worth_of(self, bundle: Bundle) -> Int {
+  bundle.value * if @begun.has(bundle.name) { begun_weight } else { 1 }
+}
+
 pub type Outcome =
   | aboard
+  | awaited                           // The plan's reservations say whether it has room.
   | arrives(night: Date, bytes: Int)  // The bytes leave out files that an earlier bundle brings.
   | held_up(reason: Text)
   | too_late
@@ -46,27 +70,28 @@ pub data Shipment { offer: Size, part: Part, bytes: Size }
 pub data Plan {
   outcomes: List<Outcome>,    // by offer
   shipments: List<Shipment>,  // in the order of copying, which runs on from night to night
-  budget: Budget,
+  kept: Kept,
+  budget: Budget,  // what the nights have left for the shipments
   is_optimal: Bool,
 }
 
 // The bytes that can be copied from tonight until the morning of a bundle's deadline.
-pub spec fn Situation.room_for(self, bundle: Bundle) -> Int {
-  budget.left_between(
-    @allowances,
-    @ledger,
-    Kept.new(),
-    @tonight.day_number(),
-    bundle.deadline().day_number(),
-  )
+pub spec fn Situation.room_for(self, bundle: Bundle, kept: Kept) -> Int {
+  end = bundle.deadline().day_number()
+  budget.left_between(@allowances, @ledger, kept, @tonight.day_number(), end)
 }
 
 // Whether these shipments, copied in order from tonight on, bring all that a bundle lacks before
-// its deadline.
-pub spec fn Situation.is_finished_by(self, offer: Offer, shipments: [Shipment]) -> Bool {
+// its deadline, without using the room that's kept.
+pub spec fn Situation.is_finished_by(
+  self,
+  offer: Offer,
+  shipments: [Shipment],
+  kept: Kept,
+) -> Bool {
   offer.supply is :ready(parts) and every part in parts {
     if @lacking.has(part.content) {
-      arrives_within(@room_for(offer.bundle), part.content, shipments)
+      arrives_within(@room_for(offer.bundle, kept), part.content, shipments)
     }
   }
 }
@@ -87,29 +112,26 @@ pub spec fn Situation.lists(self, part: Part) -> Bool {
 
 // No allowance goes to a bundle that can't be finished in time. Each shipment is just what's
 // lacking of a file in its bundle, and the shipments finish that bundle.
-pub spec fn Situation.is_well_spent_on(self, shipments: [Shipment]) -> Bool {
+pub spec fn Situation.is_well_spent_on(self, shipments: [Shipment], kept: Kept) -> Bool {
   every shipment in shipments {
     shipment.offer < @offers.size
       and @offers[shipment.offer].has_file(shipment.part.content)
       and @lacking.get(shipment.part.content) == shipment.bytes
-      and @is_finished_by(@offers[shipment.offer], shipments)
+      and @is_finished_by(@offers[shipment.offer], shipments, kept)
   }
 }
-
-// A bundle that has been begun is only given up for more than this many times its value.
-const begun_weight = 2
 
 // An offer that still lacks files, and has a night left to get them.
 type Need { offer: Size, bundle: Bundle, files: List<Size> }
 
 pub fn make(situation: Situation) -> Plan {
-  claim situation.is_well_spent_on(result.shipments)
+  claim situation.is_well_spent_on(result.shipments, result.kept)
   claim every shipment in result.shipments { situation.lists(shipment.part) }
 
   // A bundle is only said to arrive if the shipments finish it in time.
   claim every at, offer in situation.offers {
     if result.outcomes.get(at) is some(:arrives(_, _)) {
-      situation.is_finished_by(offer, result.shipments)
+      situation.is_finished_by(offer, result.shipments, result.kept)
     }
   }
 
@@ -120,25 +142,19 @@ pub fn make(situation: Situation) -> Plan {
 
   var missing = Missing {}
   needs = find_needs(situation, edit missing)
-  last_day = needs.last()?.bundle.deadline() else situation.tonight
-  enough = missing.sizes.sum(size => Int(size))
-  budget = Budget.new(
-    situation.allowances,
-    situation.ledger,
-    Kept.new(),
-    situation.tonight,
-    last_day,
-    enough,
-  )
+  Selection { wants, rooms, kept, due_tonight, is_optimal } = select(situation, needs, missing)
 
+  // The bundles have to be in time without the room that's kept.
+  last_day = needs.last()?.bundle.deadline() else situation.tonight
+  budget = situation.budget(kept, last_day, missing.sizes.sum(size => Int(size)))
   demand = Demand {
     sizes: missing.sizes,
     wants: needs.map(need => need.to_want(situation, budget)),
   }
 
-  choice = search.choose(demand)
-  transfers = queue.line_up(demand, choice.wants) else panic("the search only chooses what fits")
-  by_want = outcomes_of_wants(demand, choice.wants, transfers, budget, situation.tonight)
+  transfers =
+    queue.line_up(demand, wants, due_tonight) else panic("the search only chooses what fits")
+  by_want = outcomes_of_wants(demand, rooms, wants, transfers, budget, situation.tonight)
   outcomes = outcomes_of_offers(situation, needs, by_want)
   shipments = to_shipments(transfers, needs, missing)
   prove every transfer in transfers {
@@ -147,8 +163,8 @@ pub fn make(situation: Situation) -> Plan {
     prove needs[transfer.want].files.has(transfer.file)
   }
 
-  prove every want in choice.wants {
-    situation.is_finished_by(situation.offers[needs[want].offer], shipments)
+  prove every want in wants {
+    situation.is_finished_by(situation.offers[needs[want].offer], shipments, kept)
   } by {
     on_time_is_finished(
       situation,
@@ -157,10 +173,11 @@ pub fn make(situation: Situation) -> Plan {
       transfers,
       missing.parts,
       shipments,
+      kept,
     )
   }
 
-  Plan { outcomes, shipments, budget, is_optimal: choice.is_optimal }
+  Plan { outcomes, shipments, kept, budget, is_optimal }
 }
 
 fn to_shipments(transfers: [queue.Transfer], needs: [Need], missing: Missing) -> List<Shipment> {
@@ -203,10 +220,11 @@ fn outcomes_of_offers(situation: Situation, needs: [Need], by_want: [Outcome]) -
   )
 }
 
-// The outcome of an offer that no choice of ours can affect.
+// The outcome of an offer that there's nothing to copy for, whatever we choose.
 fn settled_outcome(offer: Offer, situation: Situation) -> Outcome? {
   match offer.supply {
     :held_up(reason) => :held_up(reason)
+    :awaited(_, _) => :awaited
     :ready(_) if situation.is_aboard(offer) => :aboard
     :ready(_) if offer.bundle.nights_left(situation.tonight) == 0 => :too_late
     :ready(_) => none
@@ -282,13 +300,13 @@ fn Missing.add(edit self, parts: [Part], lacking: Map<Content, Size>) -> List<Si
 }
 
 fn Need.to_want(self, situation: Situation, budget: Budget) -> Want {
-  weight = if situation.begun.has(@bundle.name) { begun_weight } else { 1 }
   room = budget.room(@bundle.nights_left(situation.tonight))
-  Want { files: @files, worth: @bundle.value * weight, room }
+  Want { files: @files, worth: situation.worth_of(@bundle), room }
 }
 
 fn outcomes_of_wants(
   demand: Demand,
+  rooms: [Int],
   chosen: [Size],
   transfers: [queue.Transfer],
   budget: Budget,
@@ -298,9 +316,9 @@ fn outcomes_of_wants(
     if outcome is :arrives(_, _) { chosen.has(want) }
   }
 
-  var outcomes: List<Outcome> = demand.wants.map(want => {
-    bytes = demand.bytes_alone(want)
-    if bytes > want.room { :too_large(bytes, want.room) } else { :crowded_out(bytes) }
+  var outcomes: List<Outcome> = List.filled_by(demand.wants.size, want => {
+    bytes = demand.bytes_alone(demand.wants[want])
+    if bytes > rooms[want] { :too_large(bytes, rooms[want]) } else { :crowded_out(bytes) }
   })
 
   ends = Map.of(transfers, transfer => (transfer.file, transfer.end))

@@ -17,7 +17,7 @@ fn offer(name: Str, value: Int, until: Int, sizes: [Int]) -> Offer {
 fn empty_ship(offers: [Offer]) -> Situation {
   var lacking = Map<Content, Size>()
   for each_offer in offers {
-    :ready(parts) = each_offer.supply else continue
+    (:ready(parts) | :awaited(_, parts)) = each_offer.supply else continue
     for part in parts { lacking[part.content] = part.content.size }
   }
 
@@ -73,4 +73,63 @@ test "a begun bundle is only given up for more than twice its value" {
   var situation = empty_ship([offer("begun", 10, 8, [10]), offer("rival", rival_value, 8, [9])])
   _ = situation.begun.add("begun")
   expect make(situation).shipments.map(shipment => shipment.offer) == [winner]
+}
+
+// An issue for a day in January, with undated files of these sizes.
+fn awaited(value: Int, day: Int, expected: Int, undated: [Int] = []) -> Offer {
+  Offer { bundle, supply, .. } = offer("paper-{day}", value, day, undated)
+  :ready(parts) = supply else panic("an offer starts out ready")
+  Offer { bundle, supply: :awaited(expected, parts), is_awaited: true }
+}
+
+// Each reservation's offer, the day of the month of its night, and its bytes.
+fn reserved(plan: Plan) -> List<(Int, Int, Int)> {
+  plan.kept.reservations.map(made => (Int(made.offer), Int(made.night.day), Int(made.bytes)))
+}
+
+fn shipped(plan: Plan) -> List<(Int, Int)> {
+  plan.shipments.map(shipment => (Int(shipment.offer), Int(shipment.bytes)))
+}
+
+test "an awaited issue is chosen by value, and a bundle fills what it leaves" {
+  roomy = make(empty_ship([offer("film", 5, 11, [25]), awaited(1, 9, 6)]))
+  expect reserved(roomy) == [(1, 8, 6)] and roomy.outcomes == [:arrives(january(10), 25), :awaited]
+
+  poor = make(empty_ship([offer("film", 5, 10, [25]), awaited(4, 9, 6)]))
+  expect reserved(poor).is_empty() and poor.outcomes[0] == :arrives(january(9), 25)
+
+  rich = make(empty_ship([offer("film", 5, 10, [25]), awaited(6, 9, 6)]))
+  expect reserved(rich) == [(1, 8, 6)] and rich.outcomes[0] == :crowded_out(25)
+}
+
+test "earlier nights are no use to an awaited issue" {
+  plan = make(empty_ship([awaited(9, 20, 11), awaited(2, 20, 6), awaited(3, 20, 5)]))
+  expect reserved(plan) == [(2, 19, 5)] and plan.shipments.is_empty()
+}
+
+test "an issue only gets what its night has left" {
+  var situation = empty_ship([awaited(1, 8, 7), awaited(1, 9, 7), awaited(1, 10, 7)])
+  situation.ledger.charge(january(7), 3, 10)
+  situation.ledger.charge(january(8), 4, 10)
+  expect reserved(make(situation)) == [(0, 7, 7), (2, 9, 7)]
+}
+
+test "an undated file is kept for once, and isn't copied for awaited issues alone" {
+  plan =
+    make(empty_ship([offer("huge", 1, 9, [4, 99]), awaited(1, 8, 3, [4]), awaited(1, 8, 3, [4])]))
+  expect reserved(plan) == [(1, 7, 7), (2, 7, 3)] and plan.shipments.is_empty()
+  expect reserved(make(empty_ship([awaited(1, 8, 7, [4])]))).is_empty()
+}
+
+test "an undated file that a bundle needs is copied tonight, after what's due tonight" {
+  plan = make(empty_ship([
+    offer("menu", 1, 8, [1]),
+    offer("guide", 1, 9, [9]),
+    offer("map", 1, 20, [5, 4]),
+    awaited(1, 8, 3, [4]),
+  ]))
+  expect reserved(plan) == [(3, 7, 3)]
+  expect shipped(plan) == [(0, 1), (2, 4), (1, 9), (2, 5)]
+  expect plan.outcomes[..3]
+    == [:arrives(january(7), 1), :arrives(january(8), 9), :arrives(january(9), 9)]
 }

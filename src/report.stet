@@ -15,6 +15,7 @@ pub fn preview(situation: Situation, plan: Plan) -> Text {
     value = "{bundle.value}"
     match outcome {
       :aboard => aboard.push(name)
+      :awaited => {}
       :arrives(night, bytes) =>
         coming.push((night, [name, value, show(bytes), "{night}", due(bundle)]))
       :held_up(reason) => missing.push([name, value, reason])

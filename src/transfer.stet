@@ -49,7 +49,7 @@ spec fn Transfer.allows(self, vessel: Ship, date: Date, size: Int) -> Bool {
 // Whether a plan only spends on bundles that it finishes in time, given all that's been charged.
 pub spec fn Transfer.may_follow(self, plan: Plan) -> Bool {
   identical(@situation.ledger, @vessel.state.ledger)
-    and @situation.is_well_spent_on(plan.shipments)
+    and @situation.is_well_spent_on(plan.shipments, plan.kept)
     and every shipment in plan.shipments { @situation.lists(shipment.part) }
 }
 

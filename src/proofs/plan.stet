@@ -49,9 +49,10 @@ proof fn on_time_is_finished(
   transfers: [queue.Transfer],
   numbered: [Part],
   shipments: [Shipment],
+  kept: Kept,
 ) {
   require need.is_for(situation, numbered) and carries(shipments, transfers, numbered)
-  require want.files == need.files and want.room <= situation.room_for(need.bundle)
+  require want.files == need.files and want.room <= situation.room_for(need.bundle, kept)
   require queue.is_on_time(want, transfers)
-  claim situation.is_finished_by(situation.offers[need.offer], shipments)
+  claim situation.is_finished_by(situation.offers[need.offer], shipments, kept)
 }
