@@ -1364,3 +1364,183 @@ test "an undated file, another bundle's or one that can't be read is still repor
       == [" shore/times/2027-01-10", " shore/font", " shore/times/2027-01-09"]
   })
 }
+
+// A short cruise with two dailies, of which only the first issue of the Times is ashore.
+fn with_two_dailies(scene: fn()) {
+  files: List<(Text, Text)> = [
+    ("serif.ttf", "serif seri"),
+    ("guide.pdf", "lisbon ".repeat(20)),
+    ("film.mp4", "film ".repeat(40)),
+    ("times/2027-01-08.pdf", "times8 ".repeat(5)),
+  ]
+  with_shore(files, () => {
+    write_catalog(
+      100,
+      entries: [
+        `{"name": "lisbon-guide", "value": 80, "port": "Lisbon", "files": ["guide.pdf"]}`,
+        entry("film", 45, 12, ["film.mp4"]),
+      ],
+      more: `, "nights": {"2027-01-10": 60}, "ports": {"Lisbon": "2027-01-10"}, "dailies": [`
+        + `{"name": "times", "value": 30, "from": "2027-01-08", "until": "2027-01-12", `
+        + `"skip": ["Sunday"], "expect": 40, "files": ["serif.ttf", "times/{date}.pdf"]}, `
+        + `{"name": "post", "value": 20, "from": "2027-01-08", "until": "2027-01-11", `
+        + `"skip": ["2027-01-09"], "expect": 30, "files": ["serif.ttf", "post/{date}.pdf"]}]`,
+    )
+    expect run_command("index shore") == CommandResult { stdout: "Indexed 4 files.\n" }
+    scene()
+  })
+}
+
+fn bring_two_more_issues_ashore() {
+  write_file("shore/post/2027-01-08.pdf", "post8 ".repeat(4) + "post")
+  write_file("shore/times/2027-01-09.pdf", "times9 ".repeat(6) + "ti")
+  expect run_command("index shore") == CommandResult { stdout: "Indexed 6 files.\n" }
+}
+
+test "room is kept for a late paper, and a later run that night brings it" with scenarios {
+  with_two_dailies(() => {
+    expect on_night(7, "run") == CommandResult {
+      stdout: """
+        Night of 2027-01-07: 100 B allowed, 0 B used so far.
+
+        Night       Allowance  To copy
+        2027-01-07      100 B     70 B
+        2027-01-08      100 B     60 B
+        2027-01-09      100 B     55 B
+
+        Will arrive       Value  To copy  On the night of  Needed for
+        times-2027-01-08     30     45 B  2027-01-07       2027-01-08
+        lisbon-guide         80    140 B  2027-01-09       Lisbon on 2027-01-10
+
+        Awaited  Value  Expect  Room for  First without
+        times       30    40 B  3 of 3    -
+        post        20    30 B  2 of 3    2027-01-11
+
+        Keeping 30 B tonight for post-2027-01-08.
+
+        Will miss out  Value  Why
+        film              45  needs 200 B before 2027-01-12, and others make better use of it
+
+        Now in the library: times-2027-01-08
+        Used 70 B of tonight's allowance, and 30 B is left.
+
+        """,
+    }
+
+    bring_two_more_issues_ashore()
+    expect on_night(7, "run") == CommandResult {
+      stdout: """
+        Night of 2027-01-07: 100 B allowed, 70 B used so far.
+
+        Night       Allowance  To copy
+        2027-01-07      100 B     30 B
+        2027-01-08      100 B    100 B
+        2027-01-09      100 B     57 B
+
+        Will arrive       Value  To copy  On the night of  Needed for
+        post-2027-01-08      20     28 B  2027-01-07       2027-01-08
+        times-2027-01-09     30     44 B  2027-01-08       2027-01-09
+        lisbon-guide         80    115 B  2027-01-09       Lisbon on 2027-01-10
+
+        Awaited  Value  Expect  Room for  First without
+        times       30    40 B  2 of 2    -
+        post        20    30 B  1 of 2    2027-01-11
+
+        Will miss out  Value  Why
+        film              45  needs 200 B before 2027-01-12, and others make better use of it
+
+        Already aboard
+        times-2027-01-08
+
+        Now in the library: post-2027-01-08
+        Used 30 B of tonight's allowance, and 0 B is left.
+
+        """,
+    }
+  })
+}
+
+test "tonight's room covers undated files, and an issue that never came is held up" with scenarios {
+  with_two_dailies(() => {
+    bring_two_more_issues_ashore()
+    expect on_night(10, "run") == CommandResult {
+      exit_code: 1,
+      stderr: "shipmirror: post-2027-01-10 is held up: shore/post/2027-01-10.pdf: no such file or "
+        + "folder\n",
+      stdout: """
+        Night of 2027-01-10: 60 B allowed, 0 B used so far.
+
+        Nothing to copy.
+
+        Awaited  Value  Expect  Room for  First without
+        times       30    40 B  2 of 2    -
+        post        20    30 B  0 of 1    2027-01-11
+
+        Keeping 50 B tonight for times-2027-01-11.
+
+        Will miss out    Value  Why
+        lisbon-guide        80  too late for Lisbon on 2027-01-10
+        film                45  needs 200 B, which is 40 B too much before 2027-01-12
+        post-2027-01-10     20  shore/post/2027-01-10.pdf: no such file or folder
+
+        Used 0 B of tonight's allowance, and 60 B is left.
+
+        """,
+    }
+  })
+}
+
+test "an undated file that a chosen bundle needs is copied tonight for that bundle" with scenarios {
+  with_shore([("serif.ttf", "serif seri"), ("guide.pdf", "lisbon ".repeat(20))], () => {
+    write_dailies(
+      100,
+      dailies: [
+        daily("times", 30, 14, 15, 40, ["serif.ttf"]),
+        daily("post", 20, 14, 14, 30, ["serif.ttf"]),
+      ],
+      entries: [entry("deck-plan", 10, 20, ["guide.pdf", "serif.ttf"])],
+    )
+    index_shore()
+    expect on_night(13, "plan") == CommandResult {
+      stdout: """
+        Night of 2027-01-13: 100 B allowed, 0 B used so far.
+
+        Night       Allowance  To copy
+        2027-01-13      100 B     30 B
+        2027-01-14      100 B     60 B
+        2027-01-15      100 B     60 B
+
+        Will arrive  Value  To copy  On the night of  Needed for
+        deck-plan       10    150 B  2027-01-15       2027-01-20
+
+        Awaited  Value  Expect  Room for  First without
+        times       30    40 B  2 of 2    -
+        post        20    30 B  1 of 1    -
+
+        Keeping 70 B tonight for times-2027-01-14, post-2027-01-14.
+
+        """,
+    }
+
+    expect read_ashore(() => expect run_and_look(13).is_empty()) == 30
+    expect copied() == ["serif seri", "lisbon lisbon lisbon"]
+  })
+}
+
+test "a catalog with a bad daily is refused by the daily's name" with scenarios {
+  with_shore([("today.pdf", "news"), ("extra.pdf", "news")], () => {
+    herald = daily("herald", 30, 8, 12, 40)
+    write_dailies(100, [herald.replace(`herald/{date}`, "today.pdf")])
+    expect run_command("index shore") == CommandResult {
+      exit_code: 2,
+      stderr: "shipmirror: shore/catalog.json: daily herald has no path with \{date}\n",
+    }
+
+    write_dailies(100, [herald], [entry("Herald-2027-01-09", 5, 9, ["extra.pdf"])])
+    expect run_command("index shore") == CommandResult {
+      exit_code: 2,
+      stderr: "shipmirror: shore/catalog.json: daily herald: bundle herald-2027-01-09 is listed "
+        + "twice\n",
+    }
+  })
+}

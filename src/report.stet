@@ -2,7 +2,7 @@
 import time { Date }
 import unicode { Align }
 import ./amount { show }
-import ./catalog { Bundle }
+import ./catalog { Bundle, Issue }
 import ./plan { Outcome, Plan, Situation }
 
 const nights_shown = 14
@@ -42,6 +42,8 @@ pub fn preview(situation: Situation, plan: Plan) -> Text {
       coming.map(((_, row)) => row),
     )
   )
+  sections.push(dailies(situation, plan))
+  sections.push(kept_tonight(situation, plan))
   sections.push(section(["Will miss out", "Value", "Why"], [:left, :right], missing))
   sections.push(section(["Already aboard"], [], aboard.map(name => [name])))
   if not plan.is_optimal {
@@ -76,6 +78,45 @@ fn nights(situation: Situation, plan: Plan) -> Text {
   }
 
   section(["Night", "Allowance", "To copy"], [:left, :right, :right], rows)
+}
+
+// One of a daily's awaited issues.
+type Awaited { issue: read Issue, bundle: read Bundle, has_room: Bool }
+
+fn dailies(situation: Situation, plan: Plan) -> Text {
+  with_room = Set.of(plan.kept.reservations.map(reservation => reservation.offer))
+  var awaited = List<Awaited>()
+  for at, offer in situation.offers {
+    if offer.is_awaited and offer.bundle.issue is some(issue) {
+      awaited.push(Awaited { issue, bundle: offer.bundle, has_room: with_room.has(at) })
+    }
+  }
+
+  var rows = List<List<Text>>()
+  for _, issues in awaited.group_by(one => one.issue.daily) {
+    Awaited { issue, bundle, .. } = issues[0]
+    rows.push([
+      issue.daily_name,
+      "{bundle.value}",
+      show(issue.expected),
+      "{issues.count(one => one.has_room)} of {issues.size}",
+      issues.first_where(one => not one.has_room).map(one => "{one.bundle.until}") else "-",
+    ])
+  }
+
+  section(
+    ["Awaited", "Value", "Expect", "Room for", "First without"],
+    [:left, :right, :right],
+    rows,
+  )
+}
+
+fn kept_tonight(situation: Situation, plan: Plan) -> Text {
+  names = plan.kept.reservations
+    .filter(reservation => reservation.night == situation.tonight)
+    .map(reservation => Text(situation.offers[reservation.offer].bundle.name))
+  if names.is_empty() { return "" }
+  "Keeping {show(plan.kept.on(situation.tonight))} tonight for {names.join(", ")}.\n"
 }
 
 fn due(bundle: Bundle) -> Text {

@@ -55,8 +55,18 @@ pub fn look(source: Shore, vessel: Ship, tonight: Date) -> Situation {
     if bundle.until < tonight { continue }
 
     // A file aboard that can't be read only holds up the bundles that need it.
-    supply = supply_of(bundle, source, vessel, edit lacking) catch e { :held_up(e.unquoted()) }
-    offers.push(Offer { bundle, supply })
+    is_awaited = is_still_awaited(bundle, source, tonight)
+    supply = {
+      if is_awaited {
+        awaited_supply(bundle, tonight, source, vessel, edit lacking)
+      } else {
+        supply_of(bundle, source, vessel, edit lacking)
+      }
+    } catch e {
+      :held_up(e.unquoted())
+    }
+
+    offers.push(Offer { bundle, supply, is_awaited })
   }
 
   lacking.retain((_, bytes) => bytes > 0)
@@ -68,6 +78,29 @@ pub fn look(source: Shore, vessel: Ship, tonight: Date) -> Situation {
     ledger: vessel.state.ledger,
     begun: vessel.state.begun,
   }
+}
+
+// An issue is awaited while the index lacks a dated file of its, until its night is over.
+fn is_still_awaited(bundle: Bundle, source: Shore, tonight: Date) -> Bool {
+  bundle.issue is some(issue)
+    and bundle.nights_left(tonight) > 0
+    and bundle.files.any(
+      path => source.indexed_content(path) is none and not issue.undated.has(path)
+    )
+}
+
+// Until its own night, an awaited issue needs nothing of its undated files.
+fn awaited_supply(
+  bundle: Bundle,
+  tonight: Date,
+  source: Shore,
+  vessel: Ship,
+  edit lacking: Map<Content, Size>,
+) -> Supply {
+  issue = bundle.issue else panic("only an issue is awaited")
+  files = if bundle.nights_left(tonight) == 1 { issue.undated } else { [] }
+  supply = supply_of(Bundle { ..bundle, files }, source, vessel, edit lacking)
+  if supply is :ready(undated) { :awaited(issue.expected, undated) } else { supply }
 }
 
 // A bundle can't be finished unless it has a place in the library, and each of its files is either

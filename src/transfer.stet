@@ -56,7 +56,8 @@ pub spec fn Transfer.may_follow(self, plan: Plan) -> Bool {
 // A file can't be had tonight after all.
 type Setback { path: Text, reason: Text }
 
-// Copies the plan's files in order until tonight's allowance is used up, or morning comes.
+// Copies the plan's files in order until tonight's allowance is used up, apart from the room that
+// the plan keeps, or until morning comes.
 pub fn Transfer.run(edit self, take first_plan: Plan) {
   proved require @may_follow(first_plan)
   claim before Ship.charge(vessel, date, size, _) { (old self).allows(vessel, date, size) }
@@ -91,7 +92,7 @@ fn Transfer.follow(edit self, plan: Plan) -> Setback? {
   proved require @may_follow(plan)
 
   // The plan's files are copied in its order, and each is whole before the next is begun.
-  claim before Transfer.copy_file(_, shipment) {
+  claim before Transfer.copy_file(_, shipment, _) {
     plan.shipments.get(Transfer.copy_file.calls.size) == shipment
       and Transfer.copy_file never failed
       and Transfer.copy_file never returned false
@@ -103,7 +104,7 @@ fn Transfer.follow(edit self, plan: Plan) -> Setback? {
     invariant Transfer.copy_file.calls.size == at
 
     path = shipment.part.path
-    is_whole = @copy_file(shipment) catch failure {
+    is_whole = @copy_file(shipment, plan.kept.on(@night.date)) catch failure {
       reason: Text = match failure {
         shore.Unavailable(e) => e.reason
         ship.Obstructed(e) => e.reason
@@ -129,8 +130,8 @@ fn Transfer.follow(edit self, plan: Plan) -> Setback? {
   none
 }
 
-// Returns whether the file is now whole.
-fn Transfer.copy_file(edit self, shipment: Shipment) -> Bool {
+// Leaves `kept` bytes of tonight's allowance unspent. Returns whether the file is now whole.
+fn Transfer.copy_file(edit self, shipment: Shipment, kept: Size) -> Bool {
   proved require @situation.lists(shipment.part)
   claim identical(@situation.offers, old @situation.offers)
 
@@ -169,8 +170,9 @@ fn Transfer.copy_file(edit self, shipment: Shipment) -> Bool {
       lacking == shipment.bytes
     }
 
-    size = min(min(lacking, max_piece_bytes), @vessel.state.ledger.left_on(tonight, allowance))
-    if size == 0 { return false }
+    room = @vessel.state.ledger.left_on(tonight, allowance) - kept
+    if room <= 0 { return false }
+    size = min(min(lacking, max_piece_bytes), room)
     if @night.has_ended() {
       @complain("the night of {tonight} ended before its portion was copied")
       return false
