@@ -12,6 +12,7 @@ pub type Load {
   due: List<Size>,          // by file: its stage, or one past the last if no chosen want needs it
   bytes_due: List<Int>,     // by stage, with one more for the files that aren't needed
   nights_spare: List<Int>,  // by night: what's left once the wants that are tied to it are in
+  nights_worth: List<Int>,  // by night: what those wants are worth
   moves: List<Move> = [],
   move_counts: List<Size> = [],  // how many moves there were before each chosen want's
   pub readonly chosen: List<Size> = [],
@@ -22,13 +23,15 @@ pub type Load {
 type Move { file: Size, from_stage: Size }
 
 pub fn Load.new(demand: Demand) -> Load {
-  var rooms = demand.wants.map(want => want.room).sorted()
+  // A tied want is in time if it fits in its night, so it just counts toward the next stage.
+  var rooms = demand.wants.filter(want => want.night is none).map(want => want.room).sorted()
   rooms.dedup()
   stages: List<Size> = demand.wants.map(want => rooms.partition_point(room => room < want.room))
   due: List<Size> = List.filled(demand.sizes.size, rooms.size)
   var bytes_due = List.filled(rooms.size, 0)
   bytes_due.push(demand.sizes.sum(size => Int(size)))
-  Load { demand, rooms, stages, due, bytes_due, nights_spare: demand.nights }
+  nights_worth = List.filled(demand.nights.size, 0)
+  Load { demand, rooms, stages, due, bytes_due, nights_spare: demand.nights, nights_worth }
 }
 
 pub fn Load.bytes(self) -> Int { @bytes_due[..@rooms.size].sum() }
@@ -40,6 +43,7 @@ pub fn Load.try_add(edit self, want: Size) -> Bool {
     bytes = @demand.bytes_alone(@demand.wants[want])
     if bytes > @nights_spare[night] { return false }
     @nights_spare[night] -= bytes
+    @nights_worth[night] += @demand.wants[want].worth
   }
 
   stage = @stages[want]
@@ -64,6 +68,7 @@ pub fn Load.remove_last(edit self) {
   @worth -= @demand.wants[want].worth
   if @demand.wants[want].night is some(night) {
     @nights_spare[night] += @demand.bytes_alone(@demand.wants[want])
+    @nights_worth[night] -= @demand.wants[want].worth
   }
 
   while @moves.size > move_count and @moves.pop() is some(move) {
@@ -121,27 +126,37 @@ const fraction_scale = 1024
 
 // Adding any of these candidates can't take the load's worth above this. It's what they'd add if
 // shared files were free and part of a bundle were worth its share. The candidates have to be in
-// order of worth per own byte, with the highest first.
-pub fn Load.ceiling(edit self, candidates: [Candidate]) -> Int {
+// order of worth per own byte, with the highest first. The wants that are tied to a night count
+// for no more than its limit between them.
+pub fn Load.ceiling(edit self, candidates: [Candidate], limits: [Int]) -> Int {
   var spare = List<Int>(), bytes = 0
   for stage, room in @rooms {
     bytes += @bytes_due[stage]
     spare.push(room - bytes)
   }
 
+  var unearned = List.filled_by(limits.size, night => limits[night] - @nights_worth[night])
   var whole = @worth, fractions = 0
   for candidate in candidates {
+    var worth = candidate.worth, own_bytes = candidate.own_bytes
+    if @demand.wants[candidate.want].night is some(night) {
+      worth = min(worth, unearned[night])
+      unearned[night] -= worth
+      own_bytes = own_bytes.mul_div(worth, candidate.worth, :down)
+        else panic("a part is no larger than the whole")
+    }
+
     stage = @stages[candidate.want]
-    taken = min(candidate.own_bytes, spare[stage..].min() else panic("a want has a stage"))
+    taken = min(own_bytes, spare[stage..].min() else panic("a want has a stage"))
     for edit left in spare[stage..] { left -= taken }
-    if taken == candidate.own_bytes {
-      whole += candidate.worth
+    if taken == own_bytes {
+      whole += worth
     } else if taken > 0 {
       fractions += (candidate.worth * fraction_scale).mul_div(taken, candidate.own_bytes, :up)
         else panic("a part is worth no more than the whole")
     }
   }
 
-  @steps += (1 + candidates.size) * (1 + @rooms.size)
+  @steps += (1 + candidates.size) * (1 + @rooms.size) + limits.size
   whole + fractions / fraction_scale
 }

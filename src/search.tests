@@ -1,5 +1,4 @@
 import random
-import ./demand { Want }
 import ./queue
 
 // A demand in which the link can carry about a third of the files.
@@ -153,4 +152,49 @@ test "a search that's cut short leaves out no tied want that would still fit" (
   for at, want in demand.wants {
     expect choice.wants.has(at) or not is_feasible(demand, chosen + [want])
   }
+}
+
+// A year of nights that allow 100 bytes. Each has a want tied to it for each size and worth.
+fn year_of(papers: [(Int, Int)]) -> Demand {
+  var demand = Demand { sizes: [], wants: [], nights: List.filled(366, 100) }
+  for (size, worth) in papers {
+    for night in 0..366 {
+      demand.wants.push(Want { files: [demand.sizes.size], worth, room: 100 * (night + 1), night })
+      demand.sizes.push(size)
+    }
+  }
+
+  demand
+}
+
+fn Demand.add_film(edit self, size: Int, worth: Int, nights: Int) {
+  @wants.push(Want { files: [@sizes.size], worth, room: 100 * nights })
+  @sizes.push(size)
+}
+
+fn total_worth(demand: Demand, choice: Choice) -> Int {
+  choice.wants.sum(want => demand.wants[want].worth)
+}
+
+test "each night of a year gets its best papers, though they aren't the cheapest" {
+  var demand = year_of([(40, 35), (30, 20), (70, 50)])
+  demand.add_film(1, 1, each(3, 366))
+
+  // The film would cost a night 15.
+  expect total_worth(demand, choose(demand, 20_000_000)) == 366 * 70
+}
+
+test "a paper gives way to a better film, however many others there are" {
+  set_time_limit(120s)
+  var demand = year_of(List.filled(10, (7, 20)))
+  demand.add_film(393, 100, 13)
+  demand.add_film(1, 1, each(14, 366))
+  expect total_worth(demand, choose(demand, 20_000_000)) == 3660 * 20 - 20 + 100 + 1
+}
+
+test "a choice is known to be the best when the nights are all that's short" {
+  var demand = year_of([(60, 30), (60, 20)])
+  demand.add_film(500, 10, 366)
+  choice = choose(demand)
+  expect choice.is_optimal and total_worth(demand, choice) == 366 * 30 + 10
 }
