@@ -11,7 +11,7 @@ import server/scenarios {
 }
 import ./helpers { january }
 import ./link { Meter, Tally, Tap }
-import ./world { Aboard, Listing, World }
+import ./world { Aboard, Daily, Listing, World }
 
 with Meter = Tally.new()
 
@@ -1026,10 +1026,21 @@ fn write_world_catalog(model: World) {
     )
   }
 
+  dailies = model.dailies.map(
+    one => daily(
+      one.name,
+      one.value,
+      one.from,
+      one.until,
+      one.expected,
+      one.undated.map(path => path[..]),
+    )
+  )
+  more = if dailies.is_empty() { "" } else { ", \"dailies\": [{dailies.join(", ")}]" }
   write_catalog(
     model.nightly,
     entries,
-    ", \"nights\": \{{nights}}, \"ports\": \{{ports.join(", ")}}",
+    ", \"nights\": \{{nights}}, \"ports\": \{{ports.join(", ")}}{more}",
   )
 }
 
@@ -1038,6 +1049,18 @@ fn harm_one(edit rng: Rng, folder: Str, harm: fn(Path)) {
   name = rng.choice(files_below(folder).keys()) else return
   vessel: Path = "ship"
   harm(vessel.inside("{folder}{name}") else panic("it's aboard"))
+}
+
+fn write_ashore(path: Str, text: Str, edit model: World) {
+  write_file("shore/{path}", text)
+  model.ashore[path] = text
+  _ = model.changed.add(path)
+}
+
+fn lose_ashore(path: Str, edit model: World) {
+  if model.ashore.swap_remove(path) is none { return }
+  remove_file("shore/{path}")
+  _ = model.changed.add(path)
 }
 
 fn happen(event: Event, edit model: World, edit rng: Rng) {
@@ -1049,16 +1072,8 @@ fn happen(event: Event, edit model: World, edit rng: Rng) {
       if event is :new_listing { model.listings.push(draw_listing(edit rng, name, model.day)) }
     }
     :new_allowance => model.exceptions[model.day + rng.below(3)] = rng.below(8)
-    :new_contents => {
-      text = pick(edit rng, rough_texts)
-      write_file("shore/{path}", text)
-      model.ashore[path] = text
-      _ = model.changed.add(path)
-    }
-    :lost_ashore => if model.ashore.swap_remove(path) is not none {
-      remove_file("shore/{path}")
-      _ = model.changed.add(path)
-    }
+    :new_contents => write_ashore(path, pick(edit rng, rough_texts), edit model)
+    :lost_ashore => lose_ashore(path, edit model)
     :missed_night => model.day += 1
     :damaged_on_show => harm_one(edit rng, "library/", scribble_on)
     :lost_on_show => harm_one(edit rng, "library/", remove_tree)
@@ -1086,6 +1101,46 @@ fn look_aboard() -> Aboard {
   aboard
 }
 
+// What the preview has to say of the awaited issues if just these have room, with single spaces.
+fn lines_on_room(model: World, issues: [Listing], kept: Int) -> List<Text> {
+  var lines = List<Text>()
+  for one in model.dailies {
+    awaited = model.bundles().filter(listing => listing.daily == one and model.is_awaited(listing))
+    if awaited.is_empty() { continue }
+    without = awaited.filter(issue => not issues.has(issue))
+    first = without.first().map(issue => "{january(issue.until)}") else "-"
+    room = "{awaited.size - without.size} of {awaited.size}"
+    lines.push("{one.name} {one.value} {one.expected} B {room} {first}")
+  }
+
+  names = issues.filter(issue => issue.until == model.day + 1).map(issue => issue.name)
+  if not names.is_empty() {
+    lines.push("Keeping {kept} B tonight for {names.join(", ")}.")
+  }
+
+  lines
+}
+
+// The preview doesn't list the issues that have room, so this finds each set that it could mean.
+fn issues_with_room(
+  model: World,
+  preview: Str,
+  awaited: [Listing],
+  promised: [Listing],
+  aboard: Aboard,
+) -> List<List<Listing>> {
+  said = preview.lines()
+    .map(line => line.words().list().join(" "))
+    .filter(
+      line => line.starts_with("Keeping ")
+        or model.dailies.any(one => line.starts_with("{one.name} "))
+    )
+  world.subsets(awaited).filter(
+    issues => lines_on_room(model, issues, model.kept_on(model.day, issues, promised, aboard))
+      == said
+  )
+}
+
 // Runs on the model's night, and checks each of the rules in NOTES.md.
 fn run_and_check(edit model: World) {
   before = look_aboard()
@@ -1094,29 +1149,45 @@ fn run_and_check(edit model: World) {
   bytes_read = Meter.total() - read_before
   after = look_aboard()
 
-  unexpired = model.listings.filter(listing => listing.until >= model.day)
-  ready = unexpired.filter(listing => model.edition(listing, before) is not none)
-  expect result.exit_code == if ready == unexpired { 0 } else { 1 }
+  unexpired = model.bundles().filter(listing => listing.until >= model.day)
+  usable = unexpired.filter(listing => not model.is_held_up(listing, before))
+  ready = usable.filter(listing => not model.is_awaited(listing))
+  awaited = usable.filter(listing => model.is_awaited(listing))
+  expect result.exit_code == if usable == unexpired { 0 } else { 1 }
 
   // The bundles that the preview promises can all be finished, and no other could be as well.
   rows = result.stdout.lines().filter(line => line.contains(" B  2027-"))
   promised = ready.filter(listing => rows.any(row => row.starts_with(listing.name)))
-  expect promised.size == rows.size and model.can_finish(promised, before, model.day)
-  for listing in ready {
-    is_aboard = model.texts([listing]).all(text => before.lacks(text) == 0)
-    expect is_aboard
-      or promised.has(listing)
-      or not model.can_finish(promised + [listing], before, model.day)
-  }
+  expect promised.size == rows.size
+  left_out = ready.filter(
+    listing => not promised.has(listing)
+      and model.texts([listing]).any(text => before.lacks(text) > 0)
+  )
+  full_choices = issues_with_room(model, result.stdout, awaited, promised, before).filter(
+    issues => model.has_room_for(issues, promised, before)
+      and not left_out.any(listing => model.has_room_for(issues, promised + [listing], before))
+      and awaited.all(
+        issue => issues.has(issue) or not model.has_room_for(issues + [issue], promised, before)
+      )
+  )
+  expect not full_choices.is_empty()
+  issues = full_choices[0]
+  unkept = model.keeping(issues, promised, before) else panic("they have room")
 
-  // Each byte that's read is within the allowance, is new, and is for one of those bundles.
+  // Each byte that's read is within the allowance and outside the kept room, is new, and is for one
+  // of those bundles.
   needed = model.texts(promised)
-  expect bytes_read == min(model.left_on(model.day), needed.sum(text => before.lacks(text)))
+  expect bytes_read == min(unkept.left_on(model.day), needed.sum(text => before.lacks(text)))
   expect bytes_read == needed.sum(text => before.lacks(text) - after.lacks(text))
   expect rough_texts.all(text => needed.has(text) or after.lacks(text) == before.lacks(text))
 
   // Tonight's share is done, so the later nights are enough for the rest.
-  expect model.can_finish(promised, after, model.day + 1)
+  expect unkept.can_finish(promised, after, model.day + 1)
+  for issue in issues.filter(issue => issue.until == model.day + 1) {
+    expect model.texts([issue.undated()])
+      .all(text => not needed.has(text) or after.lacks(text) == 0)
+  }
+
   for listing in promised {
     expect model.texts([listing]).all(text => after.lacks(text) == 0)
       == rows.any(row => row.starts_with(listing.name) and row.contains(" B  {january(model.day)}"))
@@ -1153,7 +1224,32 @@ fn run_cut_off_and_check(edit model: World, edit rng: Rng) {
   expect look_aboard() == Aboard { progress: before.progress, library: model.shown }
 }
 
-fn sail_rough_voyage(seed: u64) {
+// Now and then this lists a daily for the next few days, and brings an issue ashore or loses it.
+fn publish(edit model: World, edit rng: Rng) {
+  for name in ["sun", "post"] {
+    listed = model.dailies.first_where(one => one.name == name and one.until >= model.day)
+    if listed is none or rng.below(8) == 0 {
+      from = model.day + rng.below(3)
+      model.dailies.retain(one => one.name != name)
+      model.dailies.push(Daily {
+        name,
+        value: 1 + rng.below(9),
+        from,
+        until: from + rng.below(3),
+        expected: 1 + rng.below(4),
+        undated: Set.of(List.filled_by(rng.below(3), _ => pick(edit rng, rough_paths))).keys(),
+      })
+    }
+  }
+
+  for one in copy model.dailies {
+    path = one.dated_path(model.day + rng.below(3))
+    if rng.below(3) == 0 { write_ashore(path, pick(edit rng, rough_texts), edit model) }
+    if rng.below(8) == 0 { lose_ashore(path, edit model) }
+  }
+}
+
+fn sail_rough_voyage(seed: u64, has_dailies: Bool = false) {
   var rng = random.new(seed), model = World { day: 3, nightly: 0 }
   model.nightly = 2 + rng.below(6)
   model.listings = rough_names.map(name => draw_listing(edit rng, name, 3))
@@ -1173,6 +1269,7 @@ fn sail_rough_voyage(seed: u64) {
       }
 
       if turn > 0 and rng.below(4) == 0 { run_cut_off_and_check(edit model, edit rng) }
+      if has_dailies { publish(edit model, edit rng) }
       write_world_catalog(model)
       if turn == 0 or rng.below(3) > 0 {
         _ = run_command("index shore")
@@ -1189,6 +1286,13 @@ test "a voyage keeps every rule while the catalog changes and files are harmed" 
     with scenarios {
   set_time_limit(120s)
   sail_rough_voyage(seed)
+}
+
+test "such a voyage keeps every rule with dailies whose issues come early, late or never" (
+  seed: u64,
+) with scenarios {
+  set_time_limit(120s)
+  sail_rough_voyage(seed, has_dailies: true)
 }
 
 // On the night of the 8th, this ship has a bundle to take out, one to replace, a partial file to

@@ -1,6 +1,8 @@
 // A plain model of the shore and the ship, written from SPEC.md and NOTES.md. Days are in January
 // 2027, and a file's contents are its text.
 
+import ./helpers { january }
+
 // The text of each file, by its path.
 pub type Files = Map<Text, Text>
 
@@ -11,7 +13,27 @@ pub data Listing {
   from: Int,
   until: Int,
   port_day: Int?,
+  daily: Daily? = none,  // what it's an issue of
 }
+
+pub data Daily { name: Text, value: Int, from: Int, until: Int, expected: Int, undated: List<Text> }
+
+pub fn Daily.dated_path(self, day: Int) -> Text { "{@name}/{january(day)}" }
+
+fn Daily.issues(self) -> List<Listing> {
+  List.filled_by(@until - @from + 1, n => Listing {
+    name: "{@name}-{january(@from + n)}",
+    value: @value,
+    paths: @undated + [@dated_path(@from + n)],
+    from: @from + n,
+    until: @from + n,
+    port_day: none,
+    daily: self,
+  })
+}
+
+// An issue without its dated file.
+pub fn Listing.undated(self) -> Listing { Listing { ..self, paths: @daily?.undated else @paths } }
 
 pub fn Listing.due(self) -> Int { min(@until, @port_day else @until) }
 
@@ -29,6 +51,7 @@ pub data World {
   nightly: Int,
   exceptions: Map<Int, Int> = Map(),
   listings: List<Listing> = [],
+  dailies: List<Daily> = [],
   ashore: Files = Map(),
   indexed: Files = Map(),
   changed: Set<Text> = Set(),       // the paths that were written or removed since the last index
@@ -36,8 +59,12 @@ pub data World {
   shown: Map<Text, Files> = Map(),  // the editions that the last run left in the library
 }
 
+pub fn World.bundles(self) -> List<Listing> {
+  @listings + @dailies.flat_map(daily => daily.issues())
+}
+
 pub fn World.index(edit self) {
-  listed = Set.of(@listings.flat_map(listing => listing.paths))
+  listed = Set.of(@bundles().flat_map(listing => listing.paths))
   var indexed = copy @ashore
   indexed.retain((path, _) => listed.has(path))
   @indexed = indexed
@@ -60,6 +87,65 @@ pub fn World.edition(self, listing: Listing, aboard: Aboard) -> Files? {
   files
 }
 
+pub fn World.is_awaited(self, listing: Listing) -> Bool {
+  listing.daily is some(daily)
+    and @day < listing.until
+    and not @indexed.has(daily.dated_path(listing.until))
+}
+
+pub fn World.is_held_up(self, listing: Listing, aboard: Aboard) -> Bool {
+  if not @is_awaited(listing) { return @edition(listing, aboard) is none }
+  listing.until == @day + 1 and @edition(listing.undated(), aboard) is none
+}
+
+// The bytes that are kept on a night for these awaited issues, when those bundles are to be copied.
+pub fn World.kept_on(
+  self,
+  night: Int,
+  issues: [Listing],
+  bundles: [Listing],
+  aboard: Aboard,
+) -> Int {
+  due = issues.filter(issue => issue.until == night + 1)
+  expected = due.sum(issue => issue.daily?.expected else 0)
+  if night != @day { return expected }
+
+  undated = @texts(due.map(issue => issue.undated()))
+  expected + undated.filter(text => not @texts(bundles).has(text)).sum(text => aboard.lacks(text))
+}
+
+// The same world with the issues' room as good as spent, or none if a night can't hold it.
+pub fn World.keeping(self, issues: [Listing], bundles: [Listing], aboard: Aboard) -> World? {
+  var rest = copy self
+  for night in Set.of(issues.map(issue => issue.until - 1)) {
+    kept = @kept_on(night, issues, bundles, aboard)
+    if kept > @left_on(night) { return none }
+    rest.spent.get_or_insert(night, 0) += kept
+  }
+
+  rest
+}
+
+// Whether there's room for all of these issues, and all of those bundles can be finished as well.
+pub fn World.has_room_for(self, issues: [Listing], bundles: [Listing], aboard: Aboard) -> Bool {
+  rest = @keeping(issues, bundles, aboard) else return false
+
+  // What tonight's issues share with the bundles is due tonight too.
+  tonights = issues.filter(issue => issue.until == @day + 1).map(issue => issue.undated())
+  shared = tonights.map(issue => Listing {
+    ..issue,
+    paths: issue.paths.filter(path => @texts(bundles).has(@indexed[path])),
+  })
+
+  rest.can_finish(bundles + shared, aboard, @day)
+}
+
+pub fn subsets(listings: [Listing]) -> List<List<Listing>> {
+  var all: List<List<Listing>> = [[]]
+  for listing in listings { all = all + all.map(subset => subset + [listing]) }
+  all
+}
+
 // The contents that these bundles need, each once.
 pub fn World.texts(self, listings: [Listing]) -> List<Text> {
   Set.of(listings.flat_map(listing => listing.paths).filter_map(path => @indexed.get(path))).keys()
@@ -78,7 +164,7 @@ pub fn World.can_finish(self, listings: [Listing], aboard: Aboard, first: Int) -
 // What the library has to hold after a run, given what was aboard before it and after it.
 pub fn World.library(self, before: Aboard, after: Aboard) -> Map<Text, Files> {
   var library = Map<Text, Files>()
-  for listing in @listings {
+  for listing in @bundles() {
     if not (listing.from - 1 <= @day <= listing.until) { continue }
     if @edition(listing, before) is some(latest) and after.has_all(latest) {
       library[listing.name] = latest
