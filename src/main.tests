@@ -1648,3 +1648,112 @@ test "a catalog with a bad daily is refused by the daily's name" with scenarios 
     }
   })
 }
+
+test "only tonight's issue is held up by an undated file, and then it has no room" with scenarios {
+  with_shore([("font", "ff")], () => {
+    write_dailies(10, [daily("times", 3, 8, 10, 4, ["font"])])
+    index_shore()
+    remove_file("shore/font")
+    expect on_night(6, "run").exit_code == 0
+
+    result = on_night(7, "run")
+    expect result.exit_code == 1 and result.stdout.ends_with("""
+      Awaited  Value  Expect  Room for  First without
+      times        3     4 B  2 of 3    2027-01-08
+
+      Will miss out     Value  Why
+      times-2027-01-08      3  shore/font: no such file or folder
+
+      Used 0 B of tonight's allowance, and 10 B is left.
+
+      """)
+  })
+}
+
+test "no room is kept for an issue whose name is taken in the library" with scenarios {
+  with_shore([], () => {
+    write_file("ship/library/times-2027-01-09/note", "mine")
+    write_dailies(10, [daily("times", 3, 8, 9, 4)])
+    index_shore()
+    shown = on_night(7, "plan").stdout
+    expect shown.contains("1 of 2    2027-01-09\n")
+    expect shown.ends_with("times-2027-01-09      3  something else in the library has its name\n")
+  })
+}
+
+test "two dailies of one name have a row each" with scenarios {
+  with_shore([], () => {
+    write_dailies(10, [daily("times", 3, 10, 10, 11), daily("times", 2, 8, 9, 4)])
+    index_shore()
+    expect on_night(7, "plan").stdout.ends_with("""
+      Awaited  Value  Expect  Room for  First without
+      times        3    11 B  0 of 1    2027-01-10
+      times        2     4 B  2 of 2    -
+
+      Keeping 4 B tonight for times-2027-01-08.
+
+      """)
+  })
+}
+
+test "an issue is awaited until all of its dated files are indexed, and may then go early"
+    with scenarios {
+  with_shore([("times/2027-01-09", "front")], () => {
+    write_dailies(10, [daily("times", 3, 9, 9, 4, [`sport/{date}`])])
+    index_shore()
+    write_file("shore/sport/2027-01-09", "ss")
+    expect read_ashore(() => expect run_and_look(7).is_empty()) == 0
+    expect on_night(8, "plan").stdout.ends_with("Keeping 4 B tonight for times-2027-01-09.\n")
+
+    index_shore()
+    expect read_ashore(() => expect run_and_look(7).is_empty()) == 7
+    expect run_and_look(8).size == 2
+  })
+}
+
+// Each night allows 10 bytes, of which the night of the 7th keeps 4 for a paper.
+fn with_paper_to_come(scene: fn()) {
+  with_shore([("menu", "mm"), ("film", "0123456789ab")], () => {
+    write_dailies(10, dailies: [daily("times", 3, 8, 8, 4)], entries: [
+      entry("menu", 1, 8, ["menu"]),
+      entry("film", 1, 20, ["film"]),
+    ])
+    index_shore()
+    scene()
+  })
+}
+
+fn expect_late_paper_to_arrive() {
+  write_file("shore/times/2027-01-08", "news")
+  index_shore()
+  expect on_night(7, "run").stdout.contains("Now in the library: times-2027-01-08\n")
+}
+
+test "a second plan after a setback keeps room too" with scenarios {
+  with_paper_to_come(() => {
+    change_unseen("shore/menu", "##")
+    expect read_ashore(() => expect on_night(7, "run").exit_code == 1) == 6
+    expect_late_paper_to_arrive()
+  })
+}
+
+test "whatever fails, the room that's kept is there for the paper" with scenarios {
+  set_time_limit(120s)
+  with_paper_to_come(() => {
+    read_before = Meter.total()
+    _ = simulate(() => on_night(7, "run"))
+    expect on_night(7, "run").exit_code == 0
+    expect Meter.total() - read_before <= 6
+    expect_late_paper_to_arrive()
+  })
+}
+
+test "three runs at once leave the kept room between them" with scenarios {
+  set_time_limit(120s)
+  with_paper_to_come(() => {
+    read_before = Meter.total()
+    results = simulate(only: [], () => tasks.map_index(3, _ => on_night(7, "run")))
+    expect results.all(result => result.exit_code == 0) and Meter.total() - read_before == 6
+    expect_late_paper_to_arrive()
+  })
+}

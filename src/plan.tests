@@ -1,5 +1,7 @@
+import random
 import ./helpers { january }
 import ./catalog
+import ./world { Aboard, Daily, Listing, World }
 
 // Files of one size have the same contents, so bundles share a file by naming the same size.
 fn offer(name: Str, value: Int, until: Int, sizes: [Int]) -> Offer {
@@ -132,4 +134,67 @@ test "an undated file that a bundle needs is copied tonight, after what's due to
   expect shipped(plan) == [(0, 1), (2, 4), (1, 9), (2, 5)]
   expect plan.outcomes[..3]
     == [:arrives(january(7), 1), :arrives(january(8), 9), :arrives(january(9), 9)]
+}
+
+// A world on the night of the 7th with a few bundles and dailies, of which no issue is ashore.
+// A file's path is also its contents, and no two are of one size.
+fn draw_world(seed: u64) -> World {
+  var rng = random.new(seed), model = World { day: 7, nightly: 0 }
+  for day in 7..11 { model.exceptions[day] = rng.below(14) }
+  for size in 1..=6 { model.indexed["x".repeat(size)] = "x".repeat(size) }
+  for n in 0..3 {
+    paths = model.indexed.keys().filter(path => path.size == 4 + n or rng.below(4) == 0)
+    (value, until) = (1 + rng.below(9), 8 + rng.below(4))
+    model.listings.push(Listing { name: "bundle{n}", value, paths, from: 7, until, port_day: none })
+  }
+
+  for name in ["sun", "post"] {
+    from = 8 + rng.below(2)
+    model.dailies.push(Daily {
+      name,
+      value: 1 + rng.below(9),
+      from,
+      until: from + rng.below(3),
+      expected: 1 + rng.below(7),
+      undated: model.indexed.keys().filter(_ => rng.below(5) == 0),
+    })
+  }
+
+  model
+}
+
+fn situation_in(model: World) -> Situation {
+  var situation = empty_ship(model.bundles().map(listing => {
+    sizes = listing.undated().paths.map(path => Int(path.size))
+    one = listing.daily else return offer(listing.name, listing.value, listing.until, sizes)
+    awaited(one.value, listing.until, one.expected, if listing.until == 8 { sizes } else { [] })
+  }))
+
+  for day, bytes in model.exceptions { situation.allowances.exceptions[january(day)] = bytes }
+  situation
+}
+
+fn value_of(listings: [Listing]) -> Int { listings.sum(listing => listing.value) }
+
+test "the bundles and the issues that have room are worth the most that can be" (seed: u64) {
+  model = draw_world(seed)
+  (listed, nothing) = (model.bundles(), Aboard { progress: Map(), library: Map() })
+  plan = make(situation_in(model))
+  issues = plan.kept.reservations.map(made => listed[made.offer])
+  var bundles = List<Listing>()
+  for at, outcome in plan.outcomes {
+    if outcome is :arrives(_, _) { bundles.push(listed[at]) }
+  }
+
+  expect plan.is_optimal and model.has_room_for(issues, bundles, nothing)
+  for day in 7..11 {
+    expect plan.kept.on(january(day)) == model.kept_on(day, issues, bundles, nothing)
+  }
+
+  for others in world.subsets(model.listings) {
+    for other_issues in world.subsets(listed[model.listings.size..]) {
+      expect value_of(others + other_issues) <= value_of(bundles + issues)
+        or not model.has_room_for(other_issues, others, nothing)
+    }
+  }
 }
