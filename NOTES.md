@@ -71,3 +71,5 @@
 - "Too much" in the preview is measured against all that the nights have left, kept or not.
 - Weekdays in `skip` are in English, in full and with a capital. A date there may be outside the
   daily's own. Two dailies may have one name if no day has an issue of both.
+- A catalog is refused if the issues that fit their nights expect over 2^62 bytes (4.6 EB) in all,
+  as that's too much to add up.

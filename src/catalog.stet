@@ -129,7 +129,9 @@ pub fn parse(source: [u8]) -> Catalog {
     bundles.append(read_daily(written, position).issues(position, edit names))
   }
 
-  Catalog { allowances: document.allowances(), bundles }
+  allowances = document.allowances()
+  check_total_expected(bundles, allowances)
+  Catalog { allowances, bundles }
 }
 
 // Some disks take "Times" and "times" for the same folder.

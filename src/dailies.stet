@@ -106,3 +106,18 @@ fn Daily.issue_on(self, day: Date, position: Size, edit names: Set<Text>) -> Bun
 }
 
 fn Daily.invalid(self, problem: Str) -> Invalid { Invalid { message: "daily {@name} {problem}" } }
+
+// A plan adds up the room that issues could be given, and that has to fit in an Int with the files.
+const max_total_expected = 1 << 62
+
+fn check_total_expected(bundles: [Bundle], allowances: Allowances) {
+  var total = 0
+  for bundle in bundles {
+    issue = bundle.issue else continue
+    night = bundle.until.plus_days(-1) else continue
+    if issue.expected <= allowances.on(night) { total += issue.expected }
+    if total > max_total_expected {
+      fail Invalid { message: "daily {issue.daily_name} expects more bytes than can be added up" }
+    }
+  }
+}

@@ -1757,3 +1757,22 @@ test "three runs at once leave the kept room between them" with scenarios {
     expect_late_paper_to_arrive()
   })
 }
+
+test "a huge estimate is planned for or refused, and doesn't overflow" with scenarios {
+  with_shore([], () => {
+    huge = 1 << 56
+    dailies = ["sun", "post", "times", "mail", "star"].map(name => daily(name, 1, 2, 31, huge))
+    write_dailies(huge - 1, dailies)
+    index_shore()
+    expect on_night(1, "plan").stdout.count("0 of 30") == 5
+
+    write_dailies(huge, dailies[..2])
+    expect on_night(1, "plan").stdout.contains("30 of 30")
+
+    write_dailies(huge, dailies)
+    expect on_night(1, "plan") == CommandResult {
+      exit_code: 2,
+      stderr: "shipmirror: shore/catalog.json: daily times expects more bytes than can be added up\n",
+    }
+  })
+}
