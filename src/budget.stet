@@ -60,11 +60,18 @@ pub fn Budget.new(
     }
 
     if total >= enough { break }
+    proof one_more_night(allowances, ledger, kept, tonight.day_number(), day)
     total += left_on_day(allowances, ledger, kept, day)
     totals.push(total)
   }
 
   Budget { totals }
+}
+
+proof fn one_more_night(allowances: Allowances, ledger: Ledger, kept: Kept, first: Int, day: Int) {
+  require first <= day
+  claim left_between(allowances, ledger, kept, first, day + 1)
+    == left_between(allowances, ledger, kept, first, day) + left_of(allowances, ledger, kept, day)
 }
 
 fn left_on_day(allowances: Allowances, ledger: Ledger, kept: Kept, day: DayNumber) -> Size {

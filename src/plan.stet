@@ -121,6 +121,15 @@ pub spec fn Situation.is_well_spent_on(self, shipments: [Shipment], kept: Kept) 
   }
 }
 
+// Whether a reservation is for an awaited issue, on the night before its day, and has room for all
+// that's expected.
+pub spec fn Situation.is_served_by(self, reservation: Reservation) -> Bool {
+  reservation.offer < @offers.size
+    and @offers[reservation.offer].supply is :awaited(expected, _)
+    and reservation.bytes >= expected
+    and reservation.night.day_number() + 1 == @offers[reservation.offer].bundle.until.day_number()
+}
+
 // An offer that still lacks files, and has a night left to get them.
 type Need { offer: Size, bundle: Bundle, files: List<Size> }
 
@@ -134,6 +143,16 @@ pub fn make(situation: Situation) -> Plan {
       situation.is_finished_by(offer, result.shipments, result.kept)
     }
   }
+
+  // No night keeps more than it has left, and the shipments are only spread over the rest.
+  claim every night: Date { result.kept.on(night) <= situation.left_on(night) }
+  claim every n in 1..result.budget.totals.size {
+    day = situation.tonight.day_number() + n - 1
+    result.budget.totals[n] - result.budget.totals[n - 1]
+      == budget.left_of(situation.allowances, situation.ledger, result.kept, day)
+  }
+
+  claim every reservation in result.kept.reservations { situation.is_served_by(reservation) }
 
   // Files with the same contents cross the link once, whatever their paths and bundles.
   claim every at, shipment in result.shipments {

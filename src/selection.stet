@@ -13,8 +13,14 @@ type Selection {
 // An awaited issue whose night has room for what's expected, if nothing else is chosen.
 type Bid { offer: Size, night: Date, expected: Size, undated: List<Size> }
 
+spec fn Bid.is_for(self, situation: Situation) -> Bool {
+  situation.is_served_by(Reservation { offer: @offer, night: @night, bytes: @expected })
+}
+
 fn select(situation: Situation, needs: [Need], missing: Missing) -> Selection {
   proved require missing.is_for(situation.lacking)
+  claim every night: Date { result.kept.on(night) <= situation.left_on(night) }
+  claim every reservation in result.kept.reservations { situation.is_served_by(reservation) }
 
   // A file has the same number here as in `missing`, so one that's shared counts once.
   var wanted = copy missing
@@ -40,6 +46,7 @@ fn select(situation: Situation, needs: [Need], missing: Missing) -> Selection {
 
 fn find_bids(situation: Situation, edit wanted: Missing) -> List<Bid> {
   proved require wanted.is_for(situation.lacking)
+  claim every bid in result { bid.is_for(situation) }
 
   var bids = List<Bid>()
   for at, offer in situation.offers {
@@ -84,6 +91,10 @@ fn joint_demand(situation: Situation, needs: [Need], bids: [Bid], sizes: [Size])
 
 // Each issue has what's expected, and any of its undated files that isn't `covered` already.
 fn keep_room(situation: Situation, winners: [Bid], sizes: [Size], take covered: Set<Size>) -> Kept {
+  proved require every bid in winners { bid.is_for(situation) }
+  claim every night: Date { result.on(night) <= situation.left_on(night) }
+  claim every reservation in result.reservations { situation.is_served_by(reservation) }
+
   var kept = Kept.new()
   for bid in winners {
     var bytes = bid.expected

@@ -7,10 +7,12 @@ import ./plan { Offer, Part, Situation, Supply }
 import ./ship { Ship }
 import ./shore { Shore }
 
-// Whether an offer is one of the catalog's bundles, with a part for each of its files.
+// Whether an offer is one of the catalog's bundles, with a part for each of its files, or with its
+// daily's estimate if it's awaited.
 pub spec fn is_from(offer: Offer, source: Shore) -> Bool {
   source.catalog.bundles.has(offer.bundle)
-    and if offer.supply is :ready(parts) { are_files_of(offer.bundle, parts, source) }
+    and (if offer.supply is :ready(parts) { are_files_of(offer.bundle, parts, source) })
+    and if offer.supply is :awaited(expected, _) { offer.bundle.issue?.expected == expected }
 }
 
 pub spec fn are_files_of(bundle: Bundle, parts: [Part], source: Shore) -> Bool {
@@ -112,6 +114,7 @@ fn supply_of(
   edit lacking: Map<Content, Size>,
 ) -> Supply {
   claim if succeeds and result is :ready(parts) { are_files_of(bundle, parts, source) }
+  claim if succeeds { result is not :awaited(_, _) }
 
   claim if succeeds and result is :ready(parts) {
     every part in parts { lacking.has(part.content) }

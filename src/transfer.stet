@@ -98,7 +98,10 @@ fn Transfer.follow(edit self, plan: Plan) -> Setback? {
       and Transfer.copy_file never returned false
   }
 
-  claim before Ship.charge(vessel, date, size, _) { (old self).allows(vessel, date, size) }
+  // Each charge leaves the night all the room that the plan keeps.
+  claim before Ship.charge(vessel, date, size, _) {
+    (old self).allows(vessel, date, size + plan.kept.on(date))
+  }
 
   for at, shipment in plan.shipments {
     invariant Transfer.copy_file.calls.size == at
@@ -147,7 +150,7 @@ fn Transfer.copy_file(edit self, shipment: Shipment, kept: Size) -> Bool {
       }
   }
 
-  claim before Ship.charge(vessel, date, size, _) { (old self).allows(vessel, date, size) }
+  claim before Ship.charge(vessel, date, size, _) { (old self).allows(vessel, date, size + kept) }
 
   // The night that's charged is tonight, and the limit is the catalog's for that night.
   claim before copy_piece(_, _, _, _, date, limit) {
