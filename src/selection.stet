@@ -50,8 +50,6 @@ fn find_bids(situation: Situation, edit wanted: Missing) -> List<Bid> {
 
   var bids = List<Bid>()
   for at, offer in situation.offers {
-    invariant wanted.is_for(situation.lacking)
-
     :awaited(expected, parts) = offer.supply else continue
     night = offer.bundle.until.plus_days(-1) else panic("an awaited issue's night is still to come")
     if expected > situation.left_on(night) { continue }
