@@ -3,7 +3,8 @@
 ## Open questions
 - **Should kept room bind the rest of its night?** Here it only binds the plan that keeps it, and
   isn't saved. A later run, or a second plan after a file fails, chooses by value again, and may
-  spend it. The alternative is to hold it until morning, even against a better bundle.
+  spend it. In a tie, or with too many choices to try them all, that can happen though nothing has
+  changed. The alternative is to hold it until morning, even against a better bundle.
 
 ## Rules that must always hold
 1. The bytes copied in a night never exceed its allowance, however often the command is run or

@@ -8,9 +8,14 @@ and a port guide arrives before its port or isn't sent. Two folders stand for th
     shipmirror plan SHORE SHIP    # shows what will arrive and what will miss out
     shipmirror run SHORE SHIP     # shows the same, and copies tonight's portion
 
-Run the last one every night. It's safe to interrupt, or to run again. `--night DATE` overrides the
-clock. The exit code is 0 if all went to plan, even if some bundles don't fit, 1 if a file or a folder
-gave trouble, and 2 for a bad command line, catalog or index.
+Run the last one every night. It's safe to interrupt, or to run again. The exit code is 0 if all went
+to plan, even if some bundles don't fit or are still awaited, 1 if a file or a folder gave trouble,
+and 2 for a bad command line, catalog or index.
+
+- `--night DATE` overrides the clock, and `run` then spends the named night's allowance. So two runs
+  that name different nights copy two allowances at once.
+- Only the bundles' files are charged. Reading the catalog and the index isn't, though every `plan`
+  and `run` reads both whole. The index has about 200 bytes for each file.
 
 ## Try it
 
@@ -76,6 +81,42 @@ Passengers see `SHIP/library/NAME/`. `SHIP/.mirror/` has what's been spent, copi
 keep it. Without it, the ship counts as new: the night's allowance starts afresh, and the folders in
 the library are left alone as someone else's.
 
+## Dailies
+
+A paper that only reaches the shore on the night before its day goes under `dailies` in the catalog,
+so that the plan can keep room for it:
+
+```json
+"dailies": [
+  {"name": "times", "value": 30, "from": "2027-01-08", "until": "2027-01-20",
+   "skip": ["Sunday", "2027-01-12"], "expect": "1.2MB",
+   "files": ["fonts/serif.ttf", "times/{date}.pdf"]}
+]
+```
+
+- There's an issue for each day from `from` to `until`, which may be up to 365 days later. `skip` is
+  optional, and leaves out weekdays and dates.
+- An issue is a bundle such as `times-2027-01-08`, which is useful on its day only. That day takes
+  the place of each `{date}`, and at least one path needs one. `index` records the dated files that
+  exist, and says nothing of the others.
+- `expect` estimates the total size of an issue's dated files. **Set it a little above the usual
+  size,** since a larger issue may find that the rest of its night has been spent.
+
+An issue is *awaited* while any of its dated files isn't in the index, up to and including the night
+before its day. Otherwise it's a bundle like any other. An awaited issue competes by its value, and
+if it's chosen, `expect` bytes of that night are kept for it. Tonight's issues also need room for
+what the ship lacks of their undated files, unless those are copied tonight for another bundle. The
+preview then has:
+
+    Awaited  Value  Expect  Room for  First without
+    times       30  1.2 MB  10 of 10  -
+    post        20  1.0 MB  8 of 10   2027-01-11
+
+    Keeping 2.2 MB tonight for times-2027-01-08, post-2027-01-08.
+
+"To copy" leaves out that room, and `run` leaves it unspent. When a late paper comes, `index` the
+shore and `run` again that night.
+
 ## How sure is it?
 
 **Proved**
@@ -91,15 +132,22 @@ the library are left alone as someone else's.
   to be lacking. Finding how much of a partial file is aboard is only tested.
 - `run` copies only its plan's files, in the plan's order, each from where it had stopped. A second
   plan after a setback counts what the first one spent. That it goes on until the allowance is used
-  up is only tested.
+  up, apart from kept room, is only tested.
+- No charge goes into the room that the plan being followed keeps tonight.
+- Room is only kept for an issue that was found to be awaited, on the night before its day, and it's
+  at least the daily's `expect`. Which days have issues, which of those are awaited, the room for
+  their undated files, and what the preview says of them, are only tested.
 
 **Checked on every run**
 - No allowance goes to a bundle that can't be finished. It's proved that a plan only passes this
   check if each of its files is for a bundle in the catalog, and it brings all that this bundle
-  lacks before its port and its last useful day, within what the nights have left. The same goes for
-  each bundle that it says will arrive. That supposes that no night is missed, nothing changes, each
-  file is what the index says, and the ship's disk has room. That the search's choice always passes,
-  and the night that's shown for an arrival, are only tested.
+  lacks before its port and its last useful day, within what the nights have left once kept room is
+  taken off. That bundle has all its files in the index, so it isn't an awaited issue. The same goes
+  for each bundle that it says will arrive. That supposes that no night is missed, nothing changes,
+  each file is what the index says, and the ship's disk has room. That the search's choice always
+  passes, and the night that's shown for an arrival, are only tested.
+- No night has more kept than it has left. It's proved that this check isn't skipped, that no two
+  issues are given the same room, and that a plan only counts on the rest of each night for copying.
 - A file is only stored, or found to be aboard, if it matches its checksum. It's proved that this
   check isn't skipped. Working out the checksum is only tested.
 - A bundle's folder is compared with its files before it's moved into the library, and again on each
@@ -114,9 +162,11 @@ the library are left alone as someone else's.
   and bring what the preview promised.
 - Rough random voyages, against a model, with several mishaps between runs: changes to the catalog
   and the allowance, missed nights, a link that's down, new editions, held-up bundles and files
-  harmed aboard.
+  harmed aboard. Some have dailies, whose issues come early, late or never.
+- Small random plans with awaited issues, against brute force: they're worth the most possible.
 - Files that have gone bad ashore, and each of a small ship's files lost or made unusable in turn.
 - A night's run with kills, power cuts and disk errors, or with a file that changes ashore, and up
   to three runs at once.
-- A voyage with 2,000 bundles. When there are too many choices to try them all, which can happen
-  from a few dozen bundles, the preview says so, and the plan is the best found in about a second.
+- A voyage with 2,000 bundles, and one with ten year-long dailies beside 200. When there are too many
+  choices to try them all, which can happen from a few dozen bundles and issues, the preview says
+  so, and the plan is the best found in about a second.

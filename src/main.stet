@@ -25,7 +25,7 @@ type Command =
   | run(shore: cli.File, ship: cli.File, Options)  // show the plan, and copy tonight's portion
 
 data Options {
-  night: Date?,  // act as on the night that begins on this date, whatever the clock says
+  night: Date?,  // act as on the night that begins on this date, and use that night's allowance
 }
 
 Command is cli.Cli

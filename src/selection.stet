@@ -3,8 +3,7 @@ part of plan
 
 type Selection {
   wants: List<Size>,  // the chosen needs, in their order
-  // by need: the bytes that could be copied before its deadline if none were kept
-  rooms: List<Int>,
+  rooms: List<Int>,   // by need: the bytes that could be copied in time if no room were kept
   kept: Kept,
   due_tonight: Set<Size>,  // the files that a chosen bundle or issue can't wait for
   is_optimal: Bool,
