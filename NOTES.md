@@ -65,7 +65,8 @@
   bundle's name can't begin with a dot. For two calls at one port, list it under two names.
 - An awaited issue keeps all of `expect`, even if some of its dated files are ashore already.
 - An awaited issue that's held up gets no room, and still counts among its daily's awaited issues.
-  Something else of its name in the library holds it up on any night.
+  Something else of its name in the library holds it up on any night, but a failure to look
+  there doesn't.
 - An undated file that's copied tonight for another bundle comes after the bundles that are due
   tonight, and before all the rest.
 - An issue that never came is held up on its own day, so that night's `run` exits with 1.

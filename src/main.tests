@@ -1776,3 +1776,13 @@ test "a huge estimate is planned for or refused, and doesn't overflow" with scen
     }
   })
 }
+
+test "an issue keeps its room while the library can't be looked at" with scenarios {
+  with_paper_to_come(() => {
+    write_file("ship/library/other/note", "mine")
+    obstruct("ship/library", :no_access)
+    shown = on_night(7, "plan").stdout
+    expect shown.contains("Keeping 4 B tonight for times-2027-01-08.\n")
+    expect shown.contains("ship/library/menu: ") and not shown.contains("ship/library/times")
+  })
+}

@@ -59,7 +59,9 @@ pub fn look(source: Shore, vessel: Ship, tonight: Date) -> Situation {
     // A file aboard that can't be read only holds up the bundles that need it.
     is_awaited = is_still_awaited(bundle, source, tonight)
     supply = {
-      if is_awaited {
+      if is_name_taken(vessel, bundle, is_awaited) {
+        :held_up("something else in the library has its name")
+      } else if is_awaited {
         awaited_supply(bundle, tonight, source, vessel, edit lacking)
       } else {
         supply_of(bundle, source, vessel, edit lacking)
@@ -91,6 +93,15 @@ fn is_still_awaited(bundle: Bundle, source: Shore, tonight: Date) -> Bool {
     )
 }
 
+// A bundle needs a place in the library. An awaited issue's is looked for again once it has come,
+// so a fault of the disk now needn't cost it its room, which couldn't be got back.
+fn is_name_taken(vessel: Ship, bundle: Bundle, is_awaited: Bool) -> Bool {
+  library.is_name_taken(vessel, bundle.name) catch e {
+    if not is_awaited { fail e }
+    false
+  }
+}
+
 // Until its own night, an awaited issue needs nothing of its undated files.
 fn awaited_supply(
   bundle: Bundle,
@@ -105,8 +116,8 @@ fn awaited_supply(
   if supply is :ready(undated) { :awaited(issue.expected, undated) } else { supply }
 }
 
-// A bundle can't be finished unless it has a place in the library, and each of its files is either
-// aboard or ready ashore. `lacking` saves checking a shared file again for each of its bundles.
+// A bundle can't be finished unless each of its files is either aboard or ready ashore. `lacking`
+// saves checking a shared file again for each of its bundles.
 fn supply_of(
   bundle: Bundle,
   source: Shore,
@@ -123,10 +134,6 @@ fn supply_of(
   claim every file, bytes in old lacking { lacking.get(file) == bytes }
   claim every file, bytes in lacking {
     bytes > 0 or (old lacking).has(file) or Ship.lacking(_, file) returned 0
-  }
-
-  if library.is_name_taken(vessel, bundle.name) {
-    return :held_up("something else in the library has its name")
   }
 
   var parts = List<Part>()
