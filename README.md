@@ -135,8 +135,8 @@ shore and `run` again that night.
   up, apart from kept room, is only tested.
 - No charge goes into the room that the plan being followed keeps tonight.
 - Room is only kept for an issue that was found to be awaited, on the night before its day, and it's
-  at least the daily's `expect`. Which days have issues, which of those are awaited, the room for
-  their undated files, and what the preview says of them, are only tested.
+  at least the daily's `expect`. Decoding a daily, which days have issues, which of those are
+  awaited, the room for their undated files, and what the preview says of them, are only tested.
 
 **Checked on every run**
 - No allowance goes to a bundle that can't be finished. It's proved that a plan only passes this

@@ -86,6 +86,7 @@ fn Daily.check(self) {
 
 fn Daily.issue_on(self, day: Date, position: Size, edit names: Set<Text>) -> Bundle {
   claim if succeeds { result.is_one_days_issue() and result.until == day }
+  claim if succeeds { result.issue?.expected == @expected.bytes }
 
   name = BundleName.of("{@name}-{day}")
     else fail Invalid { message: "{@name}-{day} can't be a bundle's name" }
