@@ -1,10 +1,12 @@
 # Notes
 
 ## Open questions
-- **Should kept room bind the rest of its night?** Here it only binds the plan that keeps it, and
-  isn't saved. A later run, or a second plan after a file fails, chooses by value again, and may
-  spend it. In a tie, or with too many choices to try them all, that can happen though nothing has
-  changed. The alternative is to hold it until morning, even against a better bundle.
+- **May `run` record which path each file was copied for?** The ticket leaves `run` unchanged, so
+  the ship only knows a file by its checksum. If a file drops out of the index, its copy aboard looks
+  like one that left the catalog. `clear` then goes by the signs below, and may keep too much for a
+  while. It misses two cases, in which the file crosses again if it comes back: a dated file of an
+  issue that was copied whole and early, and one that was only copied for another bundle, which has
+  left the catalog or had it under another path. Such a record would make this exact.
 
 ## Rules that must always hold
 1. The bytes copied in a night never exceed its allowance, however often the command is run or
@@ -12,12 +14,15 @@
 2. Passengers see a bundle only when all its files have arrived, whole and undamaged.
 3. No allowance goes to a bundle that can't be finished before it stops being useful. For a port
    guide, that's before its port.
-4. A shared file crosses the link once, and a partial transfer carries on where it stopped.
+4. A shared file crosses the link once, and a partial transfer carries on where it stopped. A file
+   that was cleared, and that a later catalog lists anew, is a new one.
 5. A preview changes nothing, and tonight's copy does what the preview said.
 6. No run copies into the room that its plan keeps, and no night has more kept and planned than it
    has left.
 7. No byte is copied for an awaited issue alone, and every bundle that gets allowance can be
    finished in time without using kept room.
+8. `clear` never changes what passengers see, even if it's interrupted.
+9. `clear` copies nothing and uses no allowance.
 
 ## Other rules
 - A bundle's value is the same whichever night it arrives, so long as it's in time. The most urgent
@@ -25,8 +30,10 @@
 - The plan is made afresh each night, and a begun bundle counts for twice its value. So it can be
   given up, though its bytes were then spent for nothing.
 - Unused allowance doesn't carry over, and it's only held back for a daily's awaited issues.
+- Kept room binds only the plan that keeps it. A later run, or a second plan after a file fails,
+  chooses again and may spend it.
 - Each date has one allowance, so a date that's skipped at the date line needs a 0 under `nights`.
-- Stored files are never cleared from the ship, and the plan doesn't look at its free space.
+- The plan doesn't look at the ship's free space.
 - When there are too many choices to try them all, a later night's plan can drop a bundle that an
   earlier preview promised, even if nothing has changed.
 - An allowance's unit is always bytes, so `5Mb` is five megabytes.
@@ -54,8 +61,9 @@
   read counts as harmed.
 - What's taken out but can't be deleted stays in `SHIP/.mirror/discard/`, and a bundle's folder that
   may not be moved stays on show. Each run reports these and exits with 1.
-- If `SHIP/.mirror/state.json` is damaged, `plan` and `run` refuse to start. If it's missing from a
-  ship that has files, it's rebuilt from them, and that night copies nothing more and exits with 1.
+- If `SHIP/.mirror/state.json` is damaged, `plan`, `run` and `clear` refuse to start. If it's
+  missing from a ship that has files, it's rebuilt from them, and that night copies nothing more and
+  its runs exit with 1. `clear` saves the rebuilt one before it deletes a file, or else stops.
 - A crash or a failed read can waste up to 1 MB of that night's allowance.
 - A run stops at 06:00, unless it was given `--night`. A second run on the same ship waits its turn.
 - The library's files are read-only. Anything added inside a bundle's folder is removed, but other
@@ -75,3 +83,18 @@
   daily's own. Two dailies may have one name if no day has an issue of both.
 - A catalog is refused if the issues that fit their nights expect over 2^62 bytes (4.6 EB) in all,
   as that's too much to add up.
+- `clear` keeps a bundle's files through the night of its last useful day, even if it's held up,
+  awaited, crowded out or too late for its port.
+- While the index lacks a file that an unexpired bundle lists and that may be aboard, `clear` only
+  deletes what the index still names. It says so, and exits with 0. The file may be aboard if the
+  bundle is begun. So it may if the bundle isn't in the library, and either shares the path with an
+  expired one or could have been copied ahead of its `from` (which leaves out dated files).
+- `clear` counts a file by its size on the disk, and once if it's there both whole and in part. If
+  none could be deleted, its line is `Nothing to clear.`
+- `clear` also deletes `SHIP/.mirror/draft/` and `discard/`, without counting them. A stored file
+  that still has a link there counts as one that can't be deleted.
+- In the store, `clear` leaves alone what isn't named by a checksum, and never empties a folder.
+- `clear` deletes nothing, and exits with 1, if it can't list the store, or the disk fails as it
+  finds what the library needs.
+- A begun bundle that has expired or left the catalog stops counting as begun at the next `run` or
+  `clear`.
