@@ -5,7 +5,7 @@ import io
 import time { Date }
 import ./catalog { Bundle }
 import ./complaints
-import ./content
+import ./content { Digest }
 import ./editions { Edition }
 import ./plan { Offer, Part, Situation }
 import ./ship { Ship }
@@ -20,6 +20,18 @@ fn shelf_of(name: Str) -> Text { "{library_folder}/{name}" }
 // Something that we didn't put in the library is never replaced or removed.
 pub fn is_name_taken(vessel: Ship, name: Str) -> Bool {
   not vessel.state.shelved.has(name) and vessel.folder.exists(shelf_of(name))
+}
+
+// The files of the editions in the library, from which a run would mend them.
+pub fn checksums_shown(vessel: Ship) -> Set<Digest> {
+  var shown = Set<Digest>()
+  for name in vessel.state.shelved {
+    for edition in editions.read(vessel, name) {
+      for part in edition.parts { _ = shown.add(part.content.sha256) }
+    }
+  }
+
+  shown
 }
 
 // Makes the library right for one name, whose offer is none if it has expired or left the catalog.

@@ -7,6 +7,7 @@ import time { Date }
 import zone
 import ./amount
 import ./catalog
+import ./clearing
 import ./complaints { warn }
 import ./editions
 import ./library
@@ -23,6 +24,7 @@ type Command =
   | index(shore: cli.File)  // record the checksums of the catalog's files (run this ashore)
   | plan(shore: cli.File, ship: cli.File, Options)  // show what will arrive and what will miss out
   | run(shore: cli.File, ship: cli.File, Options)  // show the plan, and copy tonight's portion
+  | clear(shore: cli.File, ship: cli.File, Options)  // delete the files the ship has finished with
 
 data Options {
   night: Date?,  // act as on the night that begins on this date, and use that night's allowance
@@ -86,6 +88,7 @@ fn dispatch(command: Command) -> u8 {
     :index(folder) => index(folder.path())
     :plan(from, to, options) => preview(from.path(), to.path(), options)
     :run(from, to, options) => run_or_check_library(from.path(), to.path(), options)
+    :clear(from, to, options) => clear(from.path(), to.path(), options)
   }
 }
 
@@ -149,6 +152,14 @@ fn run(from: Path, to: Path, options: Options) -> u8 {
   left = amount.show(ledger.left_on(tonight, allowance))
   Console.print("Used {used} of tonight's allowance, and {left} is left.")
   if copying.had_trouble { exit_trouble } else { 0 }
+}
+
+fn clear(from: Path, to: Path, options: Options) -> u8 {
+  // The ship comes first, as it does for a run.
+  var vessel = Ship.open_to_edit(to, options.night)
+  cleared = clearing.clear(Shore.open(from), edit vessel, Night.new(options.night).date)
+  Console.print(cleared.line())
+  if cleared.had_trouble { exit_trouble } else { 0 }
 }
 
 fn complain(exit_code: u8, message: Str) -> u8 {

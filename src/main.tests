@@ -1786,3 +1786,227 @@ test "an issue keeps its room while the library can't be looked at" with scenari
     expect shown.contains("ship/library/menu: ") and not shown.contains("ship/library/times")
   })
 }
+
+fn expect_cleared(day: Int, line: Str) {
+  shown = on_show()
+  expect read_ashore(() => expect on_night(day, "clear") == CommandResult { stdout: "{line}\n" })
+    == 0
+  expect on_show() == shown
+}
+
+test "what has expired, left the catalog or been replaced is cleared once it's off show"
+    with scenarios {
+  files: List<(Text, Text)> = [
+    ("menu.pdf", "menu ".repeat(4)),
+    ("quiz/screen.txt", "quiz ".repeat(3)),
+    ("quiz/print.txt", "quiz ".repeat(3)),
+    ("guide.pdf", "lisbon ".repeat(4) + "li"),
+    ("film.mp4", "film ".repeat(40)),
+  ]
+  with_shore(files, () => {
+    ports = `, "ports": {"Lisbon": "2027-01-12"}`
+    entries: List<Text> = [
+      entry("menu", 10, 8, ["menu.pdf"]),
+      entry("quiz", 5, 8, ["quiz/screen.txt", "quiz/print.txt"]),
+      `{"name": "lisbon-guide", "value": 80, "port": "Lisbon", "files": ["guide.pdf"]}`,
+    ]
+    write_catalog(100, entries + [entry("film", 45, 14, ["film.mp4"])], ports)
+    expect run_command("index shore") == CommandResult { stdout: "Indexed 5 files.\n" }
+    expect on_night(7, "run") == CommandResult {
+      stdout: """
+        Night of 2027-01-07: 100 B allowed, 0 B used so far.
+
+        Night       Allowance  To copy
+        2027-01-07      100 B    100 B
+        2027-01-08      100 B    100 B
+        2027-01-09      100 B     65 B
+
+        Will arrive   Value  To copy  On the night of  Needed for
+        menu             10     20 B  2027-01-07       2027-01-08
+        quiz              5     15 B  2027-01-07       2027-01-08
+        lisbon-guide     80     30 B  2027-01-07       Lisbon on 2027-01-12
+        film             45    200 B  2027-01-09       2027-01-14
+
+        Now in the library: menu
+        Now in the library: quiz
+        Now in the library: lisbon-guide
+        Used 100 B of tonight's allowance, and 0 B is left.
+
+        """,
+    }
+
+    new_guide = "lisboa ".repeat(5) + "lisbo"
+    write_file("shore/guide.pdf", new_guide)
+    write_catalog(100, entries, ports)
+    expect run_command("index shore") == CommandResult { stdout: "Indexed 4 files.\n" }
+    expect_cleared(9, "Cleared 1 file, 35 B.")
+    expect on_night(9, "run") == CommandResult {
+      stdout: """
+        Night of 2027-01-09: 100 B allowed, 0 B used so far.
+
+        Night       Allowance  To copy
+        2027-01-09      100 B     40 B
+
+        Will arrive   Value  To copy  On the night of  Needed for
+        lisbon-guide     80     40 B  2027-01-09       Lisbon on 2027-01-12
+
+        Taken out of the library: menu
+        Taken out of the library: quiz
+        Now in the library: lisbon-guide
+        Used 40 B of tonight's allowance, and 60 B is left.
+
+        """,
+    }
+
+    write_file("shore/catalog.json", `{"allowance": 100, "bundles": [`)
+    refused = on_night(9, "clear")
+    expect refused.exit_code == 2 and refused.stdout == ""
+    expect refused.stderr.contains("catalog.json")
+
+    write_catalog(100, entries, ports)
+    expect_cleared(9, "Cleared 3 files, 65 B.")
+    expect_cleared(9, "Nothing to clear.")
+    expect copied() == [new_guide]
+  })
+}
+
+test "clearing a new ship leaves nothing on it" with scenarios {
+  with_shore([], () => {
+    write_catalog(4, [])
+    index_shore()
+    expect_cleared(7, "Nothing to clear.")
+    expect main_host().run_function(() => io.list_names("ship")) == ["keep"]
+  })
+}
+
+test "a begun bundle keeps its files through its last useful day, though it gets no allowance"
+    with scenarios {
+  with_shore([("a", "aa"), ("b", "0123456789")], () => {
+    write_catalog(4, [entry("one", 1, 12, ["a", "b"])])
+    index_shore()
+    _ = run_and_look(7)
+    match each("too large", "too late", "changed", "missing", "name taken") {
+      "too large" => write_catalog(1, [entry("one", 1, 12, ["a", "b"])])
+      "too late" => write_catalog(
+        4,
+        [entry("one", 1, 12, ["a", "b"], `, "port": "Lisbon"`)],
+        `, "ports": {"Lisbon": "2027-01-08"}`,
+      )
+      "changed" => write_file("shore/a", "newer")
+      "missing" => remove_file("shore/b")
+      else => write_file("ship/library/one/note", "mine")
+    }
+
+    for day in [8, 12] { expect_cleared(day, "Nothing to clear.") }
+    expect_cleared(13, "Cleared 2 files, 4 B.")
+    expect copied().is_empty()
+  })
+}
+
+test "a file stays for a bundle that was copied ahead, or for an issue that's days away"
+    with scenarios {
+  with_shore([("font", "ff"), ("map", "mmm"), ("news", "n")], () => {
+    write_dailies(10, dailies: [daily("times", 3, 15, 15, 4, ["font"])], entries: [
+      entry("paper", 1, 8, ["font", "map", "news"]),
+      entry("guide", 1, 20, ["map"], `, "from": "2027-01-18"`),
+    ])
+    index_shore()
+    _ = run_and_look(7)
+    expect run_and_look(9).is_empty()
+    expect_cleared(9, "Cleared 1 file, 1 B.")
+    expect copied() == ["ff", "mmm"]
+  })
+}
+
+test "an old edition on show can still be mended after clearing" with scenarios {
+  with_bundle_on_show(each(Hitch.all), () => {
+    expect_cleared(7, "Nothing to clear.")
+    remove_tree("ship/library/one/a")
+    _ = on_night(7, "run")
+    expect on_show() == ["one/a=aa", "one/b=bb"]
+  })
+}
+
+// On the night of the 9th, the ship has finished with "a" and "bb", and with 2 bytes of a film.
+// "ccc" is still on show.
+fn with_files_to_clear(scene: fn()) {
+  with_shore([("a", "a"), ("d/b", "bb"), ("c", "ccc"), ("film", "0123456789")], () => {
+    entries = [entry("one", 1, 8, ["a", "d/b"]), entry("two", 1, 19, ["c"])]
+    write_catalog(8, entries + [entry("film", 1, 20, ["film"])])
+    index_shore()
+    _ = run_and_look(7)
+    write_catalog(8, entries)
+    index_shore()
+    expect run_and_look(9) == ["two/c=ccc"] and copied() == ["a", "bb", "ccc", "01"]
+    scene()
+  })
+}
+
+test "where a preview would refuse to start, clearing does the same and changes nothing"
+    with scenarios {
+  with_files_to_clear(() => {
+    remove_tree("ship/library/two/c")  // A run would put this right, even with no shore.
+    var command = "clear shore ship --night 2027-01-09"
+    match each(0..8) {
+      0 => remove_tree("shore")
+      1 => remove_file("shore/catalog.json")
+      2 => write_catalog(8, [entry("one", 1, 9, [])])
+      3 => remove_file("shore/index.json")
+      4 => write_file("shore/index.json", "\{")
+      5 => write_file("ship/.mirror/state.json", "\{")
+      6 => command = "clear shore sihp"
+      else => command = "TZ=Nowhere/Atlantis clear shore ship"
+    }
+
+    before = files_below("")
+    result = run_command(command)
+    expect result.exit_code != 0 and result == run_command(command.replace("clear", "plan"))
+    expect files_below("") == before
+  })
+}
+
+test "by the ship's clock, a bundle's files stay until six after its last useful day"
+    with scenarios {
+  with_shore([("a", "0123456789")], () => {
+    write_catalog(4, [entry("one", 1, 10, ["a"])])
+    index_shore()
+    _ = run_and_look(7)
+    set_clock("2027-01-11T05:59:00+09:00")
+    expect run_command("TZ=JST-9 clear shore ship").stdout == "Nothing to clear.\n"
+    set_clock("2027-01-11T06:01:00+09:00")
+    expect run_command("TZ=JST-9 clear shore ship").stdout == "Cleared 1 file, 4 B.\n"
+  })
+}
+
+test "a file that can't be deleted is named and left out, and the rest are cleared" with scenarios {
+  with_files_to_clear(() => {
+    stuck: Path = "ship/.mirror/files/{checksum("a")}"
+    obstruct(stuck, :folder)
+    result = on_night(9, "clear")
+    expect result.exit_code == 1 and result.stdout == "Cleared 2 files, 4 B.\n"
+    expect result.stderr.starts_with("shipmirror: can't delete {stuck.display()}: ")
+    expect result.stderr.lines().size == 1 and copied() == ["ccc"]
+    expect on_night(9, "clear") == CommandResult { ..result, stdout: "Nothing to clear.\n" }
+  })
+}
+
+test "each file in a read-only store is named, and is cleared once that's mended" with scenarios {
+  with_files_to_clear(() => {
+    obstruct("ship/.mirror/files", :read_only)
+    result = on_night(9, "clear")
+    expect result.exit_code == 1 and result.stdout == "Cleared 1 file, 2 B.\n"
+    expect ["a", "bb"].all(text => result.stderr.contains(checksum(text)))
+
+    main_host().run_function(() => file_details.chmod("ship/.mirror/files", 0o755))
+    expect_cleared(9, "Cleared 2 files, 3 B.")
+  })
+}
+
+test "a file that's there whole and in part counts once, and a stranger's is left" with scenarios {
+  with_files_to_clear(() => {
+    write_file("ship/.mirror/parts/{checksum("bb")}", each("b", "bb"))
+    write_file("ship/.mirror/files/note", "mine")
+    expect_cleared(9, "Cleared 3 files, 5 B.")
+    expect copied() == ["ccc", "mine"]
+  })
+}

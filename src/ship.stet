@@ -3,10 +3,10 @@
 import error
 import io
 import json { Json }
-import system { FileTime }
+import system { FileTime, Stat }
 import time { Date }
 import ./complaints
-import ./content { Content }
+import ./content { Content, Digest }
 import ./editions
 import ./ledger { Ledger }
 import ./night { Night }
@@ -225,4 +225,31 @@ pub fn Ship.receive(edit self, file: Content, at: Size, piece: [u8]) {
 
   partial.close()
   @folder.rename(partial_path(file), stored_path(file))
+}
+
+// A whole or partial file in the store.
+pub data Holding { sha256: Digest, is_partial: Bool, stat: Stat }
+
+pub fn Holding.path(self) -> Text {
+  if @is_partial { "{partial_folder}/{@sha256}" } else { "{stored_folder}/{@sha256}" }
+}
+
+// What isn't named by a checksum wasn't put there by us, and is left out.
+pub fn Ship.holdings(self) -> List<Holding> {
+  var holdings = List<Holding>()
+  for is_partial in [false, true] {
+    for entry in entries_in(@folder, if is_partial { partial_folder } else { stored_folder }) {
+      sha256 = Digest.of(entry.name) else continue
+      holdings.push(Holding { sha256, is_partial, stat: entry.stat })
+    }
+  }
+
+  holdings
+}
+
+// A power cut can bring the file back, until the store is synced.
+pub fn Ship.delete(self, held: Holding) { @folder.remove(held.path(), durable: false) }
+
+pub fn Ship.sync_store(self) {
+  for folder in [stored_folder, partial_folder] { @folder.sync(folder) }
 }
