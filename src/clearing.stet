@@ -16,10 +16,17 @@ pub fn Cleared.line(self) -> Text {
 
 pub fn clear(source: Shore, edit vessel: Ship, tonight: Date) -> Cleared {
   finished = find_finished(source, vessel, tonight)
+  if not finished.is_empty() { vessel.make_state_durable() }
   var cleared = Cleared {}
   for _, copies in finished.group_by(held => held.sha256) { cleared.delete(vessel, copies) }
-  if not finished.is_empty() {
-    vessel.sync_store() catch e { cleared.complain(e.unquoted()) }
+
+  // The state comes last, since a full disk has no room to save it until then.
+  unexpired = source.catalog.bundles.filter(bundle => bundle.until >= tonight)
+  {
+    vessel.sync_store()
+    vessel.forget_cleared(Set.of(unexpired.map(bundle => Text(bundle.name))))
+  } catch e {
+    cleared.complain(e.unquoted())
   }
 
   cleared

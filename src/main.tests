@@ -2010,3 +2010,86 @@ test "a file that's there whole and in part counts once, and a stranger's is lef
     expect copied() == ["ccc", "mine"]
   })
 }
+
+test "a cleared file that's listed anew is copied from its start, and with no head start in value"
+    with scenarios {
+  with_shore([("a", "01234567"), ("b", "bbbbbbbb")], () => {
+    write_catalog(4, [entry("one", 10, 20, ["a"])])
+    index_shore()
+    _ = run_and_look(7)
+    write_catalog(4, [])
+    expect_cleared(7, "Cleared 1 file, 4 B.")
+    expect read_file("ship/.mirror/state.json") is some(saved)
+      and not saved.contains(checksum("01234567"))
+
+    write_catalog(8, [entry("one", 10, 20, ["a"]), entry("two", 15, 20, ["b"])])
+    index_shore()
+    expect read_ashore(() => expect run_and_look(8) == ["two/b=bbbbbbbb"]) == 8
+    expect read_ashore(() => expect run_and_look(9).has("one/a=01234567")) == 8
+  })
+}
+
+// The night of the 7th has been spent on a file that has since left the catalog.
+fn with_spent_night(scene: fn()) {
+  with_shore([("a", "0123456789")], () => {
+    write_catalog(4, [entry("one", 1, 20, ["a"])])
+    index_shore()
+    _ = run_and_look(7)
+    write_catalog(4, [])
+    scene()
+    write_catalog(4, [entry("one", 1, 20, ["a"])])
+    expect read_ashore(() => _ = on_night(7, "run")) == 0
+    expect read_ashore(() => expect on_night(8, "run").exit_code == 0) == 4
+  })
+}
+
+test "whatever fails, clearing gives no new allowance, even if the ship's record is lost"
+    with scenarios {
+  set_time_limit(120s)
+  with_spent_night(() => {
+    if each(false, true) { remove_file("ship/.mirror/state.json") }
+    _ = simulate(() => on_night(7, "clear"))
+    expect on_night(7, "clear").exit_code == 0 and copied().is_empty()
+  })
+}
+
+test "a full disk can be cleared" with scenarios {
+  with_spent_night(() => {
+    main_host().edit_disk(disk => disk.free_bytes = 0)
+    result = on_night(7, "clear")
+    expect result.stdout == "Cleared 1 file, 4 B.\n" and copied().is_empty()
+
+    // Four bytes are too few for the state, so the next `clear` has to bring that up to date.
+    expect result.exit_code == 1 and result.stderr.contains("state.json")
+    main_host().edit_disk(disk => disk.free_bytes = 1_000_000)
+    expect_cleared(7, "Nothing to clear.")
+  })
+}
+
+test "whatever fails as it clears, passengers see the same, and clearing again finishes the job"
+    with scenarios {
+  set_time_limit(120s)
+  with_files_to_clear(() => {
+    read_before = Meter.total()
+    result = simulate(() => on_night(9, "clear"))
+    expect on_show() == ["two/c=ccc"] and copied().has("ccc")
+    if result.exit_code == 0 { expect copied() == ["ccc"] }
+
+    expect on_night(9, "clear").exit_code == 0
+    expect on_show() == ["two/c=ccc"] and copied() == ["ccc"] and Meter.total() == read_before
+    expect on_night(9, "plan").stdout.contains("8 B allowed, 0 B used so far.")
+  })
+}
+
+test "clearing waits its turn beside a run, a preview or another clearing" with scenarios {
+  set_time_limit(120s)
+  (first, second) = each(("clear", "run"), ("run", "clear"), ("clear", "plan"), ("clear", "clear"))
+  arguments = "shore ship --night 2027-01-08"
+  with_shore([("a", "aa"), ("b", "bbbb")], () => {
+    write_catalog(4, [entry("one", 1, 7, ["a"]), entry("two", 1, 20, ["b"])])
+    index_shore()
+    _ = run_and_look(6)
+    write_catalog(4, [])
+    check_concurrent("{first} {arguments}", "{second} {arguments}")
+  })
+}

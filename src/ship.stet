@@ -11,6 +11,7 @@ import ./editions
 import ./ledger { Ledger }
 import ./night { Night }
 
+pub const mirror_folder = ".mirror"
 const state_path = ".mirror/state.json"
 const stored_folder = ".mirror/files"
 const partial_folder = ".mirror/parts"
@@ -252,4 +253,20 @@ pub fn Ship.delete(self, held: Holding) { @folder.remove(held.path(), durable: f
 
 pub fn Ship.sync_store(self) {
   for folder in [stored_folder, partial_folder] { @folder.sync(folder) }
+}
+
+// Only its files show that a ship has lost its state. Without them it would pass for a new one,
+// with a whole allowance to spend.
+pub fn Ship.make_state_durable(self) {
+  if @folder.exists(state_path) { @folder.sync(mirror_folder) } else { @save_state() }
+}
+
+// Forgets the progress of files that are gone, and of all but these bundles, so that what's listed
+// anew starts afresh.
+pub fn Ship.forget_cleared(edit self, unexpired: Set<Text>) {
+  before = copy @state
+  partials = Set.of(entries_in(@folder, partial_folder).map(entry => entry.name))
+  @state.received.retain((sha256, _) => partials.has(sha256))
+  @retain_begun(unexpired)
+  if @state != before { @save_state() }
 }
