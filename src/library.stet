@@ -26,12 +26,41 @@ pub fn is_name_taken(vessel: Ship, name: Str) -> Bool {
 pub fn checksums_shown(vessel: Ship) -> Set<Digest> {
   var shown = Set<Digest>()
   for name in vessel.state.shelved {
-    for edition in editions.read(vessel, name) {
+    known = editions.read(vessel, name)
+    if known.is_empty() { shown.extend(checksums_in(vessel, shelf_of(name))) }
+    for edition in known {
       for part in edition.parts { _ = shown.add(part.content.sha256) }
     }
   }
 
   shown
+}
+
+// With no record, only a bundle's folder can say which files it has.
+fn checksums_in(vessel: Ship, folder: Str) -> List<Digest> {
+  var checksums = List<Digest>()
+  for found in files_in(vessel, folder) {
+    file = vessel.folder.open("{folder}/{found.name}") catch e {
+      if not ship.is_obstacle(e) { fail e }
+      continue
+    }
+
+    checksums.push(content.of(file).sha256)
+  }
+
+  checksums
+}
+
+// The files below a folder, apart from any that are out of reach.
+fn files_in(vessel: Ship, folder: Str) -> List<io.Entry> {
+  found = vessel.folder.walk(folder, _ => true, on_failure: (_, e) => {
+    if not ship.is_obstacle(e) { fail e }
+  }) catch e {
+    if e.reason is not :missing and not ship.is_obstacle(e) { fail e }
+    []
+  }
+
+  found.filter(entry => entry.stat.kind is :file)
 }
 
 // Makes the library right for one name, whose offer is none if it has expired or left the catalog.

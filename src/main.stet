@@ -33,7 +33,8 @@ data Options {
 Command is cli.Cli
 Options is cli.Cli { night as "--night DATE" }
 
-// Only these read any file's bytes. The first four are given the shore, and the next six the ship.
+// Only these read any file's bytes. The first four are given the shore, and the next seven the
+// ship.
 claim never uses Fs.read except [
   shore.write_index,
   shore.read_catalog,
@@ -45,6 +46,7 @@ claim never uses Fs.read except [
   Ship.receive,
   library.holds_exactly,
   library.add_to_draft,
+  library.checksums_in,
   system.time_zone,
 ]
 

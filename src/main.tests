@@ -2093,3 +2093,37 @@ test "clearing waits its turn beside a run, a preview or another clearing" with 
     check_concurrent("{first} {arguments}", "{second} {arguments}")
   })
 }
+
+test "an edition on show keeps its files though it isn't on record" with scenarios {
+  with_bundle_on_show(Hitch.new_edition, () => {
+    match each("lost", "damaged", "out of reach") {
+      "lost" => remove_tree("ship/.mirror/editions")
+      "damaged" => scribble_on("ship/.mirror/editions/one")
+      else => {
+        obstruct("ship/.mirror/editions/one", :folder)
+        write_file("ship/.mirror/editions/one/inner/note", "mine")
+      }
+    }
+
+    expect_cleared(7, "Nothing to clear.")
+    expect run_and_look(7).is_empty()
+    expect_cleared(7, "Cleared 1 file, 2 B.")
+    expect copied() == ["bb"]
+  })
+}
+
+test "a folder on show that has no record, and is of no use, doesn't stop the clearing"
+    with scenarios {
+  with_files_to_clear(() => {
+    remove_tree("ship/.mirror/editions")
+    write_file("ship/library/two/d/note", "mine")
+    path: Path = each("ship/library/two", "ship/library/two/c", "ship/library/two/d")
+    if each(none, some(Obstacle.no_access), some(Obstacle.link)) is some(obstacle) {
+      obstruct(path, obstacle)
+    } else {
+      remove_tree(path)
+    }
+
+    expect on_night(9, "clear") == CommandResult { stdout: "Cleared 3 files, 5 B.\n" }
+  })
+}
