@@ -1,4 +1,5 @@
 // Deletes the stored files that the ship has finished with.
+import system { Stat }
 import time { Date }
 import ./amount
 import ./complaints
@@ -18,7 +19,9 @@ pub fn clear(source: Shore, edit vessel: Ship, tonight: Date) -> Cleared {
   finished = find_finished(source, vessel, tonight)
   if not finished.is_empty() { vessel.make_state_durable() }
   var cleared = Cleared {}
-  for _, copies in finished.group_by(held => held.sha256) { cleared.delete(vessel, copies) }
+  library.delete_leftovers(vessel, e => cleared.complain("can't delete {e.unquoted()}"))
+  stuck = Map.of(library.leftover_files(vessel), found => (identity_of(found.stat), found.name))
+  for _, copies in finished.group_by(held => held.sha256) { cleared.delete(vessel, copies, stuck) }
 
   // The state comes last, since a full disk has no room to save it until then.
   unexpired = source.catalog.bundles.filter(bundle => bundle.until >= tonight)
@@ -52,10 +55,23 @@ fn checksums_listed(source: Shore, tonight: Date) -> Set<Digest> {
   listed
 }
 
+// What all the hard links to one file have in common.
+type Identity { device: Int, inode: Int }
+
+fn identity_of(stat: Stat) -> Identity { Identity { device: stat.device, inode: stat.inode } }
+
 // One file may be aboard both whole and in part. It counts once, when both are gone.
-fn Cleared.delete(edit self, vessel: Ship, copies: [Holding]) {
+fn Cleared.delete(edit self, vessel: Ship, copies: [Holding], stuck: Map<Identity, Text>) {
   var is_gone = true
   for held in copies {
+    // It keeps its name in the store, by which a later clearing will find it.
+    if stuck.get(identity_of(held.stat)) is some(link) {
+      name = vessel.folder.name_of(held.path())
+      @complain("can't delete {name}: it's still held by {vessel.folder.name_of(link)}")
+      is_gone = false
+      continue
+    }
+
     vessel.delete(held) catch e {
       @complain("can't delete {e.unquoted()}")
       is_gone = false

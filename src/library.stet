@@ -40,7 +40,7 @@ pub fn checksums_shown(vessel: Ship) -> Set<Digest> {
 fn checksums_in(vessel: Ship, folder: Str) -> List<Digest> {
   var checksums = List<Digest>()
   for found in files_in(vessel, folder) {
-    file = vessel.folder.open("{folder}/{found.name}") catch e {
+    file = vessel.folder.open(found.name) catch e {
       if not ship.is_obstacle(e) { fail e }
       continue
     }
@@ -51,7 +51,7 @@ fn checksums_in(vessel: Ship, folder: Str) -> List<Digest> {
   checksums
 }
 
-// The files below a folder, apart from any that are out of reach.
+// The files below a folder, by their paths aboard, apart from any that are out of reach.
 fn files_in(vessel: Ship, folder: Str) -> List<io.Entry> {
   found = vessel.folder.walk(folder, _ => true, on_failure: (_, e) => {
     if not ship.is_obstacle(e) { fail e }
@@ -60,7 +60,9 @@ fn files_in(vessel: Ship, folder: Str) -> List<io.Entry> {
     []
   }
 
-  found.filter(entry => entry.stat.kind is :file)
+  found
+    .filter(entry => entry.stat.kind is :file)
+    .map(entry => io.Entry { ..entry, name: "{folder}/{entry.name}" })
 }
 
 // Makes the library right for one name, whose offer is none if it has expired or left the catalog.
@@ -289,3 +291,24 @@ fn discard(vessel: Ship, path: Str) {
 }
 
 pub fn delete_discards(vessel: Ship) { vessel.folder.remove_tree(discard_folder) }
+
+// A run that's interrupted or refused leaves these behind, with links that keep files on the disk.
+const leftover_folders: List<Text> = [draft_folder, discard_folder]
+
+pub fn delete_leftovers(vessel: Ship, on_failure: fn(io.Error)) {
+  for folder in leftover_folders {
+    delete_leftover(vessel, folder) catch e { on_failure(e) }
+  }
+}
+
+// The last run's moves may not be durable yet. A power cut could then bring back a folder that
+// seems to be gone, or put one back on show after its files were deleted.
+fn delete_leftover(vessel: Ship, folder: Str) {
+  if not vessel.folder.exists(folder) { return vessel.folder.sync(ship.mirror_folder) }
+  for place in [folder, library_folder, ship.mirror_folder] { vessel.folder.sync(place) }
+  vessel.folder.remove_tree(folder)
+}
+
+pub fn leftover_files(vessel: Ship) -> List<io.Entry> {
+  leftover_folders.flat_map(folder => files_in(vessel, folder))
+}

@@ -2127,3 +2127,58 @@ test "a folder on show that has no record, and is of no use, doesn't stop the cl
     expect on_night(9, "clear") == CommandResult { stdout: "Cleared 3 files, 5 B.\n" }
   })
 }
+
+// The contents of the files that are anywhere aboard, apart from the ship's own records.
+fn anywhere_aboard() -> List<Text> {
+  var files = files_below("")
+  files.retain((path, text) => path != "keep" and not text.starts_with("\{") and text != "")
+  Set.of(files.values()).keys().sorted()
+}
+
+test "a file isn't said to be cleared while a folder that can't be deleted holds it"
+    with scenarios {
+  with_shore([("d/a", "a"), ("b", "bb")], () => {
+    write_catalog(4, [entry("one", 1, 8, ["d/a", "b"])])
+    index_shore()
+    _ = run_and_look(7)
+    obstruct("ship/library/one/d", :read_only)
+    _ = on_night(9, "run")
+
+    result = on_night(9, "clear")
+    expect result.exit_code == 1 and result.stdout == "Cleared 1 file, 2 B.\n"
+    expect result.stderr.contains("discard/0/d") and result.stderr.contains(checksum("a"))
+    expect anywhere_aboard() == ["a"]
+
+    main_host().run_function(() => file_details.chmod("ship/.mirror/discard/0/d", 0o755))
+    expect_cleared(9, "Cleared 1 file, 1 B.")
+    expect anywhere_aboard().is_empty()
+  })
+}
+
+test "whatever a failed run leaves, no bundle is seen in part and cleared files are really gone"
+    with scenarios {
+  set_time_limit(120s)
+  with_shore([("a", "old"), ("b", "b")], () => {
+    write_catalog(4, [entry("one", 1, 20, ["a"]), entry("two", 1, 7, ["b"])])
+    index_shore()
+    expect run_and_look(6) == ["one/a=old", "two/b=b"]
+    write_file("shore/a", "new")
+    index_shore()
+    _ = simulate(() => on_night(8, "run"))
+
+    // After a kill, the simulation cuts the power at the end of this command.
+    write_catalog(4, [])
+    expect on_night(8, "clear").exit_code == 0
+    shown = on_show()
+    expect shown.all(line => line == "one/a=old" or line == "one/a=new" or line == "two/b=b")
+    expect main_host().run_function(() => io.list_names("ship/library")).size == shown.size
+
+    // If the run failed to sync a move, and then removed the folder that it was to, no later sync
+    // can stop the power cut from undoing it. So the next clearing has to find what came back.
+    expect on_night(8, "clear").exit_code == 0 and on_show() == shown
+    expect files_below(".mirror/draft/").is_empty() and files_below(".mirror/discard/").is_empty()
+
+    expect run_and_look(8).is_empty()
+    expect on_night(8, "clear").exit_code == 0 and anywhere_aboard().is_empty()
+  })
+}
