@@ -2,6 +2,7 @@
 import system { Stat }
 import time { Date }
 import ./amount
+import ./catalog { FilePath }
 import ./complaints
 import ./content { Digest }
 import ./library
@@ -38,7 +39,19 @@ pub fn clear(source: Shore, edit vessel: Ship, tonight: Date) -> Cleared {
 fn find_finished(source: Shore, vessel: Ship, tonight: Date) -> List<Holding> {
   listed = checksums_listed(source, tonight)
   shown = library.checksums_shown(vessel)
-  vessel.holdings().filter(held => not listed.has(held.sha256) and not shown.has(held.sha256))
+  unlisted =
+    vessel.holdings().filter(held => not listed.has(held.sha256) and not shown.has(held.sha256))
+
+  // The ship only knows its files by their checksums, so any that the index doesn't name could be
+  // the one that it has lost.
+  lost = find_lost_path(source, vessel, tonight) else return unlisted
+  indexed = source.indexed_checksums()
+  finished = unlisted.filter(held => indexed.has(held.sha256))
+  if finished.size < unlisted.size {
+    complaints.warn("keeping the files that could be {lost}, until that's in the index")
+  }
+
+  finished
 }
 
 // This goes by the catalog and not by a plan, since a bundle that's held up, awaited or crowded out
@@ -53,6 +66,34 @@ fn checksums_listed(source: Shore, tonight: Date) -> Set<Digest> {
   }
 
   listed
+}
+
+// A file that's still needed, and that allowance may have gone to, but that the index lacks. Most
+// that it lacks just haven't come ashore yet.
+fn find_lost_path(source: Shore, vessel: Ship, tonight: Date) -> FilePath? {
+  expired = source.catalog.bundles.filter(bundle => bundle.until < tonight)
+  expired_paths = Set.of(expired.flat_map(bundle => bundle.files))
+  first_night = vessel.state.ledger.spent.keys().min() else return none
+  for bundle in source.catalog.bundles {
+    is_begun = vessel.state.begun.has(bundle.name)
+    if bundle.until < tonight or (vessel.state.shelved.has(bundle.name) and not is_begun) {
+      continue
+    }
+
+    // A whole bundle that's waiting for its first day is neither begun nor in the library.
+    may_be_waiting = if library.has_started(bundle, first_night) {
+      []
+    } else {
+      bundle.undated_files()
+    }
+
+    for path in bundle.files {
+      if source.indexed_content(path) is not none { continue }
+      if is_begun or expired_paths.has(path) or may_be_waiting.has(path) { return path }
+    }
+  }
+
+  none
 }
 
 // What all the hard links to one file have in common.

@@ -167,8 +167,11 @@ fn is_stored(vessel: Ship, edition: Edition) -> Bool {
 
 // Tonight's run sets out the library for the rest of today and for tomorrow.
 fn is_current(bundle: Bundle, tonight: Date) -> Bool {
-  has_started = bundle.from.map(from => time.days_between(tonight, from) <= 1) else true
-  has_started and tonight <= bundle.until
+  has_started(bundle, tonight) and tonight <= bundle.until
+}
+
+pub fn has_started(bundle: Bundle, night: Date) -> Bool {
+  bundle.from.map(from => time.days_between(night, from) <= 1) else true
 }
 
 // A link to a stored file needn't be read if that has been checked against its checksum in this

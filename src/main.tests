@@ -2182,3 +2182,50 @@ test "whatever a failed run leaves, no bundle is seen in part and cleared files 
     expect on_night(8, "clear").exit_code == 0 and anywhere_aboard().is_empty()
   })
 }
+
+test "a file that drops out of the index isn't cleared, and needn't cross again" with scenarios {
+  with_shore([("a", "012345"), ("b", "b"), ("c", "cc")], () => {
+    // The file is begun, or is copied ahead, or is copied for a bundle that expires.
+    cases: List<(Int, List<Text>)> = [
+      (2, [entry("one", 1, 20, ["a"])]),
+      (0, [entry("one", 1, 20, ["a"], `, "from": "2027-01-11"`)]),
+      (0, [entry("one", 1, 20, ["a", "late"]), entry("sharer", 1, 8, ["a"])]),
+    ]
+    (left, listed) = cases[each(0..cases.size)]
+    allowance = 9 - left
+    entries = listed + [entry("expired", 1, 8, ["b"])]
+    write_catalog(allowance, entries + [entry("withdrawn", 1, 8, ["c"])])
+    _ = run_command("index shore")
+    _ = on_night(7, "run")
+
+    write_catalog(allowance, entries)
+    remove_file("shore/a")
+    _ = run_command("index shore")
+    _ = on_night(10, "run")
+    expect on_night(10, "clear") == CommandResult {
+      stdout: "Cleared 1 file, 1 B.\n",
+      stderr: "shipmirror: keeping the files that could be a, until that's in the index\n",
+    }
+
+    write_file("shore/a", "012345")
+    write_file("shore/late", "")
+    index_shore()
+    expect_cleared(10, "Cleared 1 file, 2 B.")
+    expect read_ashore(() => expect run_and_look(10).has("one/a=012345")) == left
+  })
+}
+
+test "a file that never came, or whose bundle is on show, doesn't hold up the clearing"
+    with scenarios {
+  with_files_to_clear(() => {
+    remove_file("shore/c")
+    write_dailies(8, dailies: [daily("times", 3, 9, 15, 4)], entries: [
+      entry("two", 1, 19, ["c"]),
+      entry("new", 1, 19, ["late"]),
+      entry("newer", 1, 19, ["later"], `, "from": "2027-01-08"`),
+    ])
+    expect run_command("index shore").exit_code == 1
+    expect_cleared(9, "Cleared 3 files, 5 B.")
+    expect copied() == ["ccc"]
+  })
+}

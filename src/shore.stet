@@ -4,7 +4,7 @@ import io
 import json { Json }
 import system { FileTime, Stat }
 import ./catalog { Catalog, Invalid }
-import ./content { Content }
+import ./content { Content, Digest }
 
 const catalog_name = "catalog.json"
 const index_name = "index.json"
@@ -73,6 +73,10 @@ pub fn Shore.rule_out(edit self, path: Str, reason: Str) {
 }
 
 pub fn Shore.indexed_content(self, path: Str) -> Content? { @index.files.get(path)?.content }
+
+pub fn Shore.indexed_checksums(self) -> Set<Digest> {
+  Set.of(@index.files.map((_, indexed) => indexed.content.sha256))
+}
 
 // Whether the index still has the last word on this path. It has if the file is gone.
 pub fn Shore.is_index_current(self, path: Str) -> Bool {
