@@ -1249,7 +1249,40 @@ fn publish(edit model: World, edit rng: Rng) {
   }
 }
 
-fn sail_rough_voyage(seed: u64, has_dailies: Bool = false) {
+// Clears on the model's night, and checks that just the finished files are gone, and are counted.
+fn clear_and_check(model: World) {
+  before = files_below("")
+  read_before = Meter.total()
+  result = on_night(model.day, "clear")
+  expect result.exit_code == 0 and Meter.total() == read_before
+
+  // It may only hold back for a path that's needed and unindexed, and then it has to say so.
+  is_holding_back = result.stderr != ""
+  if is_holding_back {
+    expect model.unindexed().any(path => result.stderr.contains("could be {path}, "))
+  }
+
+  var expected = copy before, sizes = Map<Text, Int>()
+  for path, held in before {
+    text = rough_checksums.get(path.cut_last('/').1 else "") else continue
+    if model.has_finished_with(text) and (not is_holding_back or model.indexed.values().has(text)) {
+      _ = expected.swap_remove(path)
+      sizes[text] = max(held.size, sizes.get(text) else 0)
+    }
+  }
+
+  var after = files_below("")
+  _ = after.swap_remove(".mirror/state.json")
+  _ = expected.swap_remove(".mirror/state.json")
+  expect after == expected
+  expect result.stdout == match sizes.size {
+    0 => "Nothing to clear.\n"
+    1 => "Cleared 1 file, {sizes.values().sum()} B.\n"
+    else => "Cleared {sizes.size} files, {sizes.values().sum()} B.\n"
+  }
+}
+
+fn sail_rough_voyage(seed: u64, has_dailies: Bool = false, is_cleared: Bool = false) {
   var rng = random.new(seed), model = World { day: 3, nightly: 0 }
   model.nightly = 2 + rng.below(6)
   model.listings = rough_names.map(name => draw_listing(edit rng, name, 3))
@@ -1276,7 +1309,9 @@ fn sail_rough_voyage(seed: u64, has_dailies: Bool = false) {
         model.index()
       }
 
+      if is_cleared and rng.below(2) == 0 { clear_and_check(model) }
       run_and_check(edit model)
+      if is_cleared and rng.below(2) == 0 { clear_and_check(model) }
       model.day = min(model.day + rng.below(2), 24)
     }
   })
@@ -1293,6 +1328,14 @@ test "such a voyage keeps every rule with dailies whose issues come early, late 
 ) with scenarios {
   set_time_limit(120s)
   sail_rough_voyage(seed, has_dailies: true)
+}
+
+test "such a voyage keeps every rule when it's cleared before and after its runs" (
+  seed: u64,
+  has_dailies: Bool,
+) with scenarios {
+  set_time_limit(120s)
+  sail_rough_voyage(seed, has_dailies, is_cleared: true)
 }
 
 // On the night of the 8th, this ship has a bundle to take out, one to replace, a partial file to

@@ -176,3 +176,17 @@ pub fn World.library(self, before: Aboard, after: Aboard) -> Map<Text, Files> {
 
   library
 }
+
+// Whether no bundle that's still useful has these contents, in the catalog or in the library.
+pub fn World.has_finished_with(self, text: Text) -> Bool {
+  not @texts(@bundles().filter(listing => listing.until >= @day)).has(text)
+    and not @shown.any((_, files) => files.values().has(text))
+}
+
+// The paths that a bundle which is still useful lists, and that the index lacks.
+pub fn World.unindexed(self) -> List<Text> {
+  @bundles()
+    .filter(listing => listing.until >= @day)
+    .flat_map(listing => listing.paths)
+    .filter(path => not @indexed.has(path))
+}

@@ -70,3 +70,7 @@ for n in range(3):
     arrived = [*ship.glob(".mirror/files/*"), *ship.glob(".mirror/parts/*")]
     copied = sum(file.stat().st_size for file in arrived)
     assert copied == (n + 1) * ALLOWANCE, copied
+
+# The first day's papers have been taken out, and thousands of awaited issues don't hold that up.
+expected = sum(daily["expect"] for daily in dailies)
+assert run("clear", "shore", "ship", "--night", day(2)) == f"Cleared 10 files, {expected / 1000} kB.\n"

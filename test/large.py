@@ -49,3 +49,12 @@ assert shelves
 for shelf in shelves:
     for name in bundles[shelf.name]["files"]:
         assert (shelf / name).read_bytes() == (shore / name).read_bytes()
+
+# Nothing that's on show is cleared, and after the voyage everything is.
+last_night = str(FIRST_NIGHT + datetime.timedelta(121))
+run("clear", "shore", "ship", "--night", last_night)
+stored = {file.stat().st_ino for file in ship.glob(".mirror/files/*")}
+assert stored == {file.stat().st_ino for file in ship.glob("library/*/*")}
+run("run", "shore", "ship", "--night", last_night)
+run("clear", "shore", "ship", "--night", last_night)
+assert [file.name for file in ship.rglob("*") if file.is_file()] == ["state.json"]

@@ -36,3 +36,10 @@ sail 09 12000000 'lisbon-guide madeira-guide'
 sail 10 17000000 'madeira-guide'
 sail 11 22000000 'madeira-guide'
 sail 12 23100000 'madeira-guide whale-film'
+
+# What's on show keeps its files until a run has taken it out, and then nothing is left on the disk.
+"$PROGRAM" clear shore ship --night 2027-01-31
+test "$(cat ship/.mirror/files/* | wc -c)" -eq "$(find ship/library -type f -exec cat {} + | wc -c)"
+"$PROGRAM" run shore ship --night 2027-01-31
+"$PROGRAM" clear shore ship --night 2027-01-31
+test "$(find ship -type f)" = ship/.mirror/state.json
