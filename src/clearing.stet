@@ -16,7 +16,22 @@ pub fn Cleared.line(self) -> Text {
   "Cleared {@file_count.with_noun("file", "files")}, {amount.show(@bytes)}."
 }
 
+spec fn is_wanted(sha256: Digest, source: Shore, tonight: Date) -> Bool {
+  any bundle in source.catalog.bundles {
+    bundle.until >= tonight
+      and any path in bundle.files { source.indexed_content(path)?.sha256 == sha256 }
+  }
+}
+
 pub fn clear(source: Shore, edit vessel: Ship, tonight: Date) -> Cleared {
+  // No bundle that's still useful loses a file that the index has for it.
+  claim before Ship.delete(_, held) { not is_wanted(held.sha256, source, tonight) }
+
+  // Nor does one in the library lose a file that it was found to have.
+  claim before Ship.delete(_, held) {
+    last library.checksums_shown returned shown and not shown.has(held.sha256)
+  }
+
   finished = find_finished(source, vessel, tonight)
   if not finished.is_empty() { vessel.make_state_durable() }
   var cleared = Cleared {}
@@ -37,6 +52,15 @@ pub fn clear(source: Shore, edit vessel: Ship, tonight: Date) -> Cleared {
 }
 
 fn find_finished(source: Shore, vessel: Ship, tonight: Date) -> List<Holding> {
+  claim if succeeds {
+    every held in result { not is_wanted(held.sha256, source, tonight) }
+  }
+
+  claim if succeeds {
+    last library.checksums_shown returned on_show
+      and every held in result { not on_show.has(held.sha256) }
+  }
+
   listed = checksums_listed(source, tonight)
   shown = library.checksums_shown(vessel)
   unlisted =
@@ -57,6 +81,10 @@ fn find_finished(source: Shore, vessel: Ship, tonight: Date) -> List<Holding> {
 // This goes by the catalog and not by a plan, since a bundle that's held up, awaited or crowded out
 // tonight may yet arrive.
 fn checksums_listed(source: Shore, tonight: Date) -> Set<Digest> {
+  claim every sha256: Digest {
+    if is_wanted(sha256, source, tonight) { result.has(sha256) }
+  }
+
   var listed = Set<Digest>()
   for bundle in source.catalog.bundles {
     if bundle.until < tonight { continue }
@@ -103,6 +131,13 @@ fn identity_of(stat: Stat) -> Identity { Identity { device: stat.device, inode: 
 
 // One file may be aboard both whole and in part. It counts once, when both are gone.
 fn Cleared.delete(edit self, vessel: Ship, copies: [Holding], stuck: Map<Identity, Text>) {
+  claim before Ship.delete(_, held) { copies.has(held) }
+
+  // A file is only counted if each of its copies was deleted.
+  claim if @file_count != old @file_count or @bytes != old @bytes {
+    every held in copies { Ship.delete(_, held) returned _ }
+  }
+
   var is_gone = true
   for held in copies {
     // It keeps its name in the store, by which a later clearing will find it.

@@ -24,16 +24,38 @@ pub fn is_name_taken(vessel: Ship, name: Str) -> Bool {
 
 // The files of the editions in the library, from which a run would mend them.
 pub fn checksums_shown(vessel: Ship) -> Set<Digest> {
+  // No name of ours is passed over, and nor is any file on record.
+  claim if succeeds {
+    every name in vessel.state.shelved { editions.read(_, name) returned _ }
+  }
+
+  claim if succeeds {
+    every editions.read(_, _) returned recorded {
+      every edition in recorded { is_among(edition, result) }
+    }
+  }
+
   var shown = Set<Digest>()
   for name in vessel.state.shelved {
     known = editions.read(vessel, name)
     if known.is_empty() { shown.extend(checksums_in(vessel, shelf_of(name))) }
-    for edition in known {
-      for part in edition.parts { _ = shown.add(part.content.sha256) }
-    }
+    add_checksums(edit shown, known)
   }
 
   shown
+}
+
+fn add_checksums(edit checksums: Set<Digest>, known: [Edition]) {
+  claim every sha256 in old checksums { checksums.has(sha256) }
+  claim every edition in known { is_among(edition, checksums) }
+
+  for edition in known {
+    for part in edition.parts { _ = checksums.add(part.content.sha256) }
+  }
+}
+
+spec fn is_among(edition: Edition, checksums: Set<Digest>) -> Bool {
+  every part in edition.parts { checksums.has(part.content.sha256) }
 }
 
 // With no record, only a bundle's folder can say which files it has.
@@ -307,6 +329,12 @@ pub fn delete_leftovers(vessel: Ship, on_failure: fn(io.Error)) {
 // The last run's moves may not be durable yet. A power cut could then bring back a folder that
 // seems to be gone, or put one back on show after its files were deleted.
 fn delete_leftover(vessel: Ship, folder: Str) {
+  proved require folder == draft_folder or folder == discard_folder
+  claim never uses files except [files.read, io.Folder.sync, io.Folder.remove_tree]
+  claim before io.Folder.remove_tree(_, path, _) {
+    path == folder and io.Folder.sync(_, library_folder) returned _
+  }
+
   if not vessel.folder.exists(folder) { return vessel.folder.sync(ship.mirror_folder) }
   for place in [folder, library_folder, ship.mirror_folder] { vessel.folder.sync(place) }
   vessel.folder.remove_tree(folder)

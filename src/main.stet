@@ -62,6 +62,10 @@ claim never uses library.put_up except [library.show_whole]
 claim never uses io.Folder.swap except [library.reveal_draft]
 claim never uses io.Folder.rename except [library.reveal_draft, library.discard, Ship.receive]
 
+// A run clears nothing by itself.
+claim never uses Ship.delete except [clearing.clear]
+claim never uses clearing.clear except [clear]
+
 // Each charge is to tonight, and keeps it within the allowance in the catalog that was read.
 claim before Ship.charge(vessel, charged, size, _) {
   last Night.new returned tonight
@@ -157,6 +161,33 @@ fn run(from: Path, to: Path, options: Options) -> u8 {
 }
 
 fn clear(from: Path, to: Path, options: Options) -> u8 {
+  // Clearing copies nothing, and uses no allowance.
+  claim never uses shore.ShoreFile.read
+  claim never uses shore.write_index
+  claim never uses Ship.charge
+  claim before Ship.save_state(saved) {
+    last ship.read_state returned found and identical(saved.state.ledger, found.ledger)
+  }
+
+  // It changes the disk only through these three, whose own claims keep them within .mirror/.
+  claim never uses files except [
+    files.read,
+    io.Folder.open_to_edit,
+    io.Folder.lock,
+    io.Folder.sync,
+    Ship.delete,
+    Ship.save_state,
+    library.delete_leftover,
+  ]
+
+  // It deletes nothing until it has the ship to itself, and has read the catalog and the index.
+  claim before clearing.clear(_, _, tonight) {
+    Ship.open_to_edit(to, _) returned _
+      and Shore.open(from) returned _
+      and last Night.new returned found
+      and tonight == found.date
+  }
+
   // The ship comes first, as it does for a run.
   var vessel = Ship.open_to_edit(to, options.night)
   cleared = clearing.clear(Shore.open(from), edit vessel, Night.new(options.night).date)

@@ -109,6 +109,8 @@ fn entries_in(folder: io.Folder, path: Str) -> List<io.Entry> {
 }
 
 pub fn Ship.save_state(self) {
+  claim never uses files except [io.Folder.save]
+  claim before io.Folder.save(_, path, _, _, _) { path == state_path }
   claim if succeeds {
     last io.Folder.save(_, path, saved, _, is_durable) returned _
       and path == state_path
@@ -249,7 +251,16 @@ pub fn Ship.holdings(self) -> List<Holding> {
 }
 
 // A power cut can bring the file back, until the store is synced.
-pub fn Ship.delete(self, held: Holding) { @folder.remove(held.path(), durable: false) }
+pub fn Ship.delete(self, held: Holding) {
+  claim never uses files except [io.Folder.remove]
+  claim before io.Folder.remove(_, path, _) {
+    path == "{stored_folder}/{held.sha256}" or path == "{partial_folder}/{held.sha256}"
+  }
+
+  claim if succeeds { io.Folder.remove returned _ }
+
+  @folder.remove(held.path(), durable: false)
+}
 
 pub fn Ship.sync_store(self) {
   for folder in [stored_folder, partial_folder] { @folder.sync(folder) }
