@@ -4,9 +4,10 @@
 - **May `run` record which path each file was copied for?** The ticket leaves `run` unchanged, so
   the ship only knows a file by its checksum. If a file drops out of the index, its copy aboard looks
   like one that left the catalog. `clear` then goes by the signs below, and may keep too much for a
-  while. It misses two cases, in which the file crosses again if it comes back: a dated file of an
-  issue that was copied whole and early, and one that was only copied for another bundle, which has
-  left the catalog or had it under another path. Such a record would make this exact.
+  while. It can also miss one, which then crosses again if it comes back: a dated file of an issue
+  that was copied whole and early, one that was copied for another bundle which has left the catalog
+  or had it under another path, or one whose signs were lost with the ship's state. Such a record
+  would make this exact.
 
 ## Rules that must always hold
 1. The bytes copied in a night never exceed its allowance, however often the command is run or
@@ -96,5 +97,7 @@
 - In the store, `clear` leaves alone what isn't named by a checksum, and never empties a folder.
 - `clear` deletes nothing, and exits with 1, if it can't list the store, or the disk fails as it
   finds what the library needs.
+- `clear` saves the state after it deletes. If the disk is still too full for that, it prints its
+  line, says so and exits with 1.
 - A begun bundle that has expired or left the catalog stops counting as begun at the next `run` or
   `clear`.

@@ -7,15 +7,17 @@ and a port guide arrives before its port or isn't sent. Two folders stand for th
     shipmirror index SHORE        # ashore, whenever files change: records their checksums
     shipmirror plan SHORE SHIP    # shows what will arrive and what will miss out
     shipmirror run SHORE SHIP     # shows the same, and copies tonight's portion
+    shipmirror clear SHORE SHIP   # deletes the stored files that the ship has finished with
 
-Run the last one every night. It's safe to interrupt, or to run again. The exit code is 0 if all went
-to plan, even if some bundles don't fit or are still awaited, 1 if a file or a folder gave trouble,
-and 2 for a bad command line, catalog or index.
+Use `run` every night, and **run `clear` after the night's last run,** or the ship's disk will fill.
+Both are safe to interrupt, or to run again. The exit code is 0 if all went to plan, even if some
+bundles don't fit or are still awaited, 1 if a file or a folder gave trouble, and 2 for a bad command
+line, catalog or index.
 
 - `--night DATE` overrides the clock, and `run` then spends the named night's allowance. So two runs
   that name different nights copy two allowances at once.
-- Only the bundles' files are charged. Reading the catalog and the index isn't, though every `plan`
-  and `run` reads both whole. The index has about 200 bytes for each file.
+- Only the bundles' files are charged. Reading the catalog and the index isn't, though every `plan`,
+  `run` and `clear` reads both whole. The index has about 200 bytes for each file.
 
 ## Try it
 
@@ -117,6 +119,25 @@ preview then has:
 "To copy" leaves out that room, and `run` leaves it unspent. When a late paper comes, `index` the
 shore and `run` again that night.
 
+## Clearing
+
+A run deletes nothing from the ship's store to make room. `clear` deletes the files, whole or
+partial, of bundles that are past their last useful day or have left the catalog, and of editions
+that have been replaced. It prints `Nothing to clear.`, or a line such as:
+
+    Cleared 3 files, 65 B.
+
+- What's still in the library keeps its files until a run has taken it out. A file that another
+  bundle still needs stays too.
+- Files with the same contents count as one, and a partial file counts for the bytes that it had.
+- If a later catalog lists a cleared file anew, it's copied and charged like any new one.
+- `clear` finds tonight and waits its turn as `run` does. **A `--night` in the future clears what
+  will have expired by then.** Where `plan` would refuse to start, it deletes nothing.
+- A file that can't be deleted is named on standard error and left out of the line. The rest are
+  cleared, and the exit code is 1.
+- If a file that may be aboard has dropped out of the index, `clear` can't tell which one it is. It
+  says so, and keeps the files that it could be until that's indexed again or no longer needed.
+
 ## How sure is it?
 
 **Proved**
@@ -137,6 +158,15 @@ shore and `run` again that night.
 - Room is only kept for an issue that was found to be awaited, on the night before its day, and it's
   at least the daily's `expect`. Decoding a daily, which days have issues, which of those are
   awaited, the room for their undated files, and what the preview says of them, are only tested.
+- `clear` reads no piece of a file ashore, charges nothing, and saves the record of what's been spent
+  just as it found it (or rebuilt it, if it was lost).
+- `clear` only deletes files in the store, and the drafts and discards in `SHIP/.mirror/`, and only
+  saves the ship's state. So it writes to no path in the library. That passengers see the same even
+  after a power cut is only tested. No other command uses its way of deleting stored files.
+- `clear` spares each file that the index has for a bundle that's still useful, and each file in the
+  records that it reads for the bundles in the library. Reading those records, bundles that have
+  none, and files that have dropped out of the index are only tested. So is that it deletes all the
+  rest, and the line that it prints.
 
 **Checked on every run**
 - No allowance goes to a bundle that can't be finished. It's proved that a plan only passes this
@@ -162,11 +192,13 @@ shore and `run` again that night.
   and bring what the preview promised.
 - Rough random voyages, against a model, with several mishaps between runs: changes to the catalog
   and the allowance, missed nights, a link that's down, new editions, held-up bundles and files
-  harmed aboard. Some have dailies, whose issues come early, late or never.
+  harmed aboard. Some have dailies, whose issues come early, late or never. Some are cleared
+  before and after their runs.
 - Small random plans with awaited issues, against brute force: they're worth the most possible.
 - Files that have gone bad ashore, and each of a small ship's files lost or made unusable in turn.
 - A night's run with kills, power cuts and disk errors, or with a file that changes ashore, and up
   to three runs at once.
+- `clear` with the same faults, after a run that had them, on a full disk, and beside other commands.
 - A voyage with 2,000 bundles, and one with ten year-long dailies beside 200. When there are too many
   choices to try them all, which can happen from a few dozen bundles and issues, the preview says
   so, and the plan is the best found in about a second.
