@@ -2,12 +2,12 @@
 
 ## Open questions
 - **May `run` record which path each file was copied for?** The ticket leaves `run` unchanged, so
-  the ship only knows a file by its checksum. If a file drops out of the index, its copy aboard looks
-  like one that left the catalog. `clear` then goes by the signs below, and may keep too much for a
-  while. It can also miss one, which then crosses again if it comes back: a dated file of an issue
-  that was copied whole and early, one that was copied for another bundle which has left the catalog
-  or had it under another path, or one whose signs were lost with the ship's state. Such a record
-  would make this exact.
+  the ship only knows a file by its checksum. If a file drops out of the index, its copy aboard
+  looks like one that left the catalog. `clear` then goes by the signs below, and may keep too much
+  for a while. It can also miss one, which then crosses again if it comes back, against rule 4: a
+  dated file of an issue that was copied whole and early, one that was copied for another bundle
+  which has left the catalog or had it under another path, or one whose signs were lost with the
+  ship's state. Such a record would make this exact.
 
 ## Rules that must always hold
 1. The bytes copied in a night never exceed its allowance, however often the command is run or

@@ -11,8 +11,8 @@ and a port guide arrives before its port or isn't sent. Two folders stand for th
 
 Use `run` every night, and **run `clear` after the night's last run,** or the ship's disk will fill.
 Both are safe to interrupt, or to run again. The exit code is 0 if all went to plan, even if some
-bundles don't fit or are still awaited, 1 if a file or a folder gave trouble, and 2 for a bad command
-line, catalog or index.
+bundles don't fit or are still awaited, 1 if a file or a folder gave trouble, and 2 for a bad
+command line, catalog or index.
 
 - `--night DATE` overrides the clock, and `run` then spends the named night's allowance. So two runs
   that name different nights copy two allowances at once.
@@ -158,8 +158,8 @@ that have been replaced. It prints `Nothing to clear.`, or a line such as:
 - Room is only kept for an issue that was found to be awaited, on the night before its day, and it's
   at least the daily's `expect`. Decoding a daily, which days have issues, which of those are
   awaited, the room for their undated files, and what the preview says of them, are only tested.
-- `clear` reads no piece of a file ashore, charges nothing, and saves the record of what's been spent
-  just as it found it (or rebuilt it, if it was lost).
+- `clear` reads no piece of a file ashore, charges nothing, and saves the record of what's been
+  spent just as it found it (or rebuilt it, if it was lost).
 - `clear` only deletes files in the store, and the drafts and discards in `SHIP/.mirror/`, and only
   saves the ship's state. So it writes to no path in the library. That passengers see the same even
   after a power cut is only tested. No other command uses its way of deleting stored files.
