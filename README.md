@@ -140,56 +140,58 @@ that have been replaced. It prints `Nothing to clear.`, or a line such as:
 
 ## How sure is it?
 
+The proofs start from what the program has read. Reading the catalog, the index, the ship's records
+and the clock is only tested, and so is working out a checksum. [REVIEWS.md](REVIEWS.md) lists the
+known bugs.
+
 **Proved**
-- `run` reads nothing through the shore's folder but the catalog, the index and pieces of files. A
-  piece is only read after just that many bytes have been charged to tonight and the charge has been
-  saved. The few functions that read the ship's files are let off, and it's only tested that they
-  read nothing else.
-- No charge takes tonight past the allowance that's written in the catalog, counting what the ship
-  had on record. Decoding the catalog and that record, and reading the clock, are only tested. So is
-  that the record outlasts crashes and overlapping runs, and that its loss is noticed.
+- Apart from the catalog and the index, `run` reads no byte ashore until it has charged that byte to
+  tonight's allowance and saved the charge. That the code which reads the ship's own files never
+  reads ashore is only tested.
+- No charge takes tonight past the catalog's allowance, counting what the ship has on record as
+  spent. That this record survives crashes and overlapping runs, and that its loss is noticed, are
+  only tested.
 - `plan` changes no file, and copies nothing.
-- A plan has no file twice, whatever its paths and bundles, and has just the bytes that were found
-  to be lacking. Finding how much of a partial file is aboard is only tested.
-- `run` copies only its plan's files, in the plan's order, each from where it had stopped. A second
-  plan after a setback counts what the first one spent. That it goes on until the allowance is used
-  up, apart from kept room, is only tested.
-- No charge goes into the room that the plan being followed keeps tonight.
-- Room is only kept for an issue that was found to be awaited, on the night before its day, and it's
-  at least the daily's `expect`. Decoding a daily, which days have issues, which of those are
-  awaited, the room for their undated files, and what the preview says of them, are only tested.
-- `clear` reads no piece of a file ashore, charges nothing, and saves the record of what's been
-  spent just as it found it (or rebuilt it, if it was lost).
-- `clear` only deletes files in the store, and the drafts and discards in `SHIP/.mirror/`, and only
-  saves the ship's state. So it writes to no path in the library. That passengers see the same even
-  after a power cut is only tested. No other command uses its way of deleting stored files.
-- `clear` spares each file that the index has for a bundle that's still useful, and each file in the
-  records that it reads for the bundles in the library. Reading those records, bundles that have
-  none, and files that have dropped out of the index are only tested. So is that it deletes all the
-  rest, and the line that it prints.
+- A plan copies a shared file once, and only the bytes of it that the ship lacks. Finding how much
+  of a partial file is aboard is only tested.
+- `run` copies only its plan's files, in the plan's order, each from where it had stopped. If a file
+  fails and it plans again, it counts what it has already spent. That it goes on until the allowance
+  is used up, apart from kept room, is only tested.
+- A run never copies into the room that its current plan keeps for awaited issues.
+- Room is only kept for an awaited issue, on the night before its day, and it's at least the daily's
+  `expect`. Which days have issues, which are awaited, the room for their undated files, and what
+  the preview says of them, are only tested.
+- `clear` copies nothing, uses no allowance, and gives none back.
+- `clear` writes and deletes only in `SHIP/.mirror/`, and never in the library. That passengers see
+  the same after a power cut is only tested.
+- `clear` keeps the files that the ship has on record for the bundles in the library. For a bundle
+  with no record, that's only tested.
+- `clear` keeps the files of bundles that are still useful, **if the index has them under the paths
+  that the catalog now gives.** Otherwise it can delete a needed file, as when one has been moved
+  ashore and not indexed again. That it deletes what's finished with, and the line that it prints,
+  are only tested.
 
 **Checked on every run**
-- No allowance goes to a bundle that can't be finished. It's proved that a plan only passes this
-  check if each of its files is for a bundle in the catalog, and it brings all that this bundle
-  lacks before its port and its last useful day, within what the nights have left once kept room is
-  taken off. That bundle has all its files in the index, so it isn't an awaited issue. The same goes
-  for each bundle that it says will arrive. That supposes that no night is missed, nothing changes,
-  each file is what the index says, and the ship's disk has room. That the search's choice always
-  passes, and the night that's shown for an arrival, are only tested.
-- No night has more kept than it has left. It's proved that this check isn't skipped, that no two
-  issues are given the same room, and that a plan only counts on the rest of each night for copying.
-- A file is only stored, or found to be aboard, if it matches its checksum. It's proved that this
-  check isn't skipped. Working out the checksum is only tested.
-- A bundle's folder is compared with its files before it's moved into the library, and again on each
-  run while it's there, even if the shore can't be reached. It's proved that a folder is only moved
-  in if it passes, and that one which is checked and holds no known edition is taken out, unless the
-  disk fails or refuses. The comparison itself, the record of editions, that a run comes to every
-  folder, and that files reach the library in no other way, are only tested.
+
+The program makes these checks as it goes, and it's proved that they aren't skipped.
+- No allowance goes to a bundle that can't be finished. A plan only passes if each bundle that it
+  copies for, or says will arrive, has all its files in the index and can be whole before its port
+  and its last useful day, without using kept room. That supposes that no night is missed, the files
+  and allowances stay as they are, and the ship's disk has room. **It's no promise about later
+  plans:** each run plans afresh, and can drop a bundle even if nothing has changed. That plans
+  always pass and are worth the most, and the night shown for an arrival, are only tested.
+- No night keeps more room than it has left, and no two issues are given the same room.
+- A file is only stored, or counted as aboard, if it matches its checksum.
+- A bundle's folder only goes into the library once it's found to hold all of the bundle's files. If
+  a later run finds that it isn't whole, it's taken out, unless the disk fails or refuses. The
+  comparison itself is only tested. So is that each run checks every folder, even if the shore can't
+  be reached, that nothing reaches the library another way, and that a whole bundle is shown on the
+  right days.
 
 **Tested**
 - The bytes that are really read ashore, by a meter between the program and its disk.
 - Small random voyages, against brute force: they deliver the most value possible, waste no byte,
-  and bring what the preview promised.
+  and each run brings what its preview promised for that night.
 - Rough random voyages, against a model, with several mishaps between runs: changes to the catalog
   and the allowance, missed nights, a link that's down, new editions, held-up bundles and files
   harmed aboard. Some have dailies, whose issues come early, late or never. Some are cleared
