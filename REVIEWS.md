@@ -75,3 +75,87 @@ README.md or NOTES.md allows each of these. Each was tried, and could hurt a use
   whole night, so that allowance went to a bundle that was never finished.
 - **The allowance can be exceeded by hand.** After `SHIP/.mirror/` was deleted, one night copied
   190 B of 100. Two runs that name different nights also spend two allowances at once.
+
+## 2027-01-07, second review, of ec8795b
+
+Five more bugs were seen in the built program. The code is the same as in the review above, so its
+four still stand. Values and "run 7" are as they are there.
+
+**Tried.** A full disk, a limit on a file's size, and failing reads ashore, all by making system
+calls fail. Four sets of permissions on each file and folder of a small ship and shore (108 cases).
+The ship's own clock under 15 settings of TZ, and a run that crosses 06:00. 80 unchanging voyages of
+40 to 150 bundles, which wasted no byte and dropped no begun bundle. A large file that many bundles
+share, 66,000 equal files in one bundle, empty files, odd allowances and file times, a restored
+state, and a preview left open in a pager. Nothing panicked, and no bundle was seen in part. Not
+tried: power cuts, and a disk that's really full, is FAT32, or is across a network.
+
+### Bugs, worst first
+
+**1. One file that the ship's disk won't take stops all the bundles behind it, night after night.**
+- Input: the disk takes no file over 4 MB, as FAT32 takes none over 4 GB. (This was RLIMIT_FSIZE,
+  with SIGXFSZ ignored.) The allowance is 5 MB. `film` (value 50, until 2027-01-12) has a file of
+  6 MB, and `guide` (value 40, for a port on 2027-01-12) has one of 2 MB. Index, and run 7 to 12.
+- Right: the guide arrives. NOTES.md says that a partial file "that can't be written makes each run
+  plan again without it", and there's room for the guide on any of nights 8 to 11.
+- Seen: runs 7 to 11 each say that the guide will arrive, then stop at the film's partial file with
+  `it's too large` and exit code 1. Runs 8 to 11 each waste 1 MB on it, and leave 4 MB unused. The
+  guide gets no byte, and misses its port.
+
+**2. On a full disk, `run` can't take out an expired bundle, and so `clear` can't free its space.**
+- Input: the allowance is 5 MB. `paper` (until 2027-01-08) has a file of 3 MB, and `film` (until
+  2027-01-30) has one of 8 MB. Index, run 7 and clear 7. The disk then has no free block, even for a
+  new folder, as on ext4. (This was `strace -f -e inject=mkdirat,pwrite64:error=ENOSPC`.) Run and
+  clear on nights 9, 10 and 20.
+- Right: run 9 takes `paper` out, and clear 9 frees its 3 MB. That's what happens if only the writes
+  fail. NOTES.md has a bundle taken out by the first run after its last night, and a full disk is
+  what the ticket added `clear` for.
+- Seen: each run says `can't update paper in the library: ship/.mirror/discard: the disk is full`,
+  copies nothing and exits with 1. Each `clear` says `Nothing to clear.` and exits with 0. The paper
+  is still on show on the 20th, and neither command has freed a byte.
+
+**3. Restoring a damaged state, as the program advises, overspends and strands a bundle for good.**
+- Input: the allowance is 100. `a` (until 2027-01-08), `b` (until 2027-01-09) and `c` (until
+  2027-01-20) each have a file of 100 B. Index, run 7, back up `.mirror/state.json`, and run 8. Cut
+  the state short, so that a run says `restore it or remove it`. Restore the backup, and run 8
+  again. Then run and clear on nights 12 and 25.
+- Right: night 8 copies nothing more (rule 1), and run 12 takes `b` out. Both happen if the state is
+  removed instead. Neither the message nor the documents warn against last night's backup.
+- Seen: night 8 copies 200 B of its 100. `b` is held up, as `something else in the library has its
+  name`. Once it has expired, nothing mentions it, and every command exits with 0. It's still on
+  show on the 25th. Clear 12 says `Cleared 2 files, 200 B.`, though `b`'s 100 B stay on the disk.
+
+**4. A mostly copied bundle doesn't count as begun if a cheaper one shares its file.**
+- Input: the allowance is 100. `film` (value 100, until 2027-01-11) has `film.mp4`, of 250 B, and
+  `subs`, of 10 B. `silent` (value 1, until 2027-01-10) has just `film.mp4`. Index, and run 7 and 8.
+  Add `new` (value 110, until 2027-01-11), with a file of 200 B. Index, and run 9 and 10.
+- Right: `film` arrives on night 9, as it does if `silent` isn't in the catalog. It has 200 of its
+  260 B aboard, and by NOTES.md a begun bundle counts for twice its value, which beats 110.
+- Seen: run 9 gives up both `film` and `silent` for `new`, and exits with 0, so two nights were
+  spent for nothing.
+- The opposite happens too. A begun film (value 10) got a wholly new edition, and `clear` deleted
+  the old part. With no byte aboard, it still beat a bundle of the same size that was worth 19.
+
+**5. A run takes minutes, and not seconds, while a large shared file's new edition is on its way.**
+- Input: 100 guides each have a file of 100 kB, and share a map of 1 GB. All are in the library.
+  Replace the map ashore, index, and run on a night that allows 500 MB.
+- Right: a few seconds, as the ship holds just 1 GB. The run that copied it all took 3 s, and one
+  with nothing to do took 0.7 s.
+- Seen: 153 s. With the shore out of reach and the map unchanged, a run took 72 s. With 40 guides
+  and a map of 500 MB, each of the new map's three nights took 33 to 50 s.
+
+### For the owner to decide
+
+README.md or NOTES.md allows each of these. Each was tried, and could hurt a user.
+- **Should a run give up when reads ashore keep failing?** NOTES.md's "up to 1 MB" is for each file,
+  and not for the run. With files that opened but couldn't be read, one run of the demo spent 4 MB
+  of its 5 MB and copied nothing, so a retry couldn't bring either paper. With 60 bundles, 49 MB of
+  50 MB went in that way.
+- **Should an issue keep its room while it's being replaced ashore?** One that was corrected between
+  `index` and `run` was held up, and a film with weeks to spare took the whole night. Indexing and
+  running again, as README.md advises for a late paper, couldn't bring it.
+- **Should an empty dated file count as the issue?** One that was indexed just as its upload began
+  was shown to passengers with 0 B, and its room went to a film. The real paper then didn't fit, and
+  every command exited with 0.
+- **Should a whole edition that's waiting for its `from` stand in for a new one?** A guide was
+  copied days ahead, and then revised too late for the revision to cross. Passengers got no guide
+  for that port, though the first was still aboard. Had it been on show, it would have stayed.
