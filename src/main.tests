@@ -2272,3 +2272,20 @@ test "a file that never came, or whose bundle is on show, doesn't hold up the cl
     expect copied() == ["ccc"]
   })
 }
+
+test "every command refuses a bundle that lists index.json, and leaves that file alone"
+    with scenarios {
+  pages = `{"pages":["deck plan"]}`
+  with_shore([("index.html", "deck "), ("index.json", pages)], () => {
+    write_catalog(100, [entry("deck-plan", 20, 9, ["index.html", "index.json"])])
+    refusal = CommandResult {
+      exit_code: 2,
+      stderr: "shipmirror: shore/catalog.json: bundle deck-plan lists index.json, which is where "
+        + "the shore's index goes\n",
+    }
+
+    expect run_command("index shore") == refusal
+    for command in ["plan", "run", "clear"] { expect on_night(7, command) == refusal }
+    expect read_file("shore/index.json") == pages
+  })
+}
