@@ -2289,3 +2289,35 @@ test "every command refuses a bundle that lists index.json, and leaves that file
     expect read_file("shore/index.json") == pages
   })
 }
+
+test "index changes no listed file, however that's spelled or linked" with scenarios {
+  (path, link, exit_code) = each(
+    ("INDEX.JSON", "none", 2),
+    ("Index.json", "none", 2),
+    ("site/index.json", "none", 0),
+    ("index.json.gz", "none", 0),
+    ("page", "hard", 0),
+    ("page", "symbolic", 1),
+  )
+  with_shore([], () => {
+    ignores_case = each(true, false)
+    main_host().edit_disk(disk => disk.ignores_case = ignores_case)
+    write_file("shore/{path}", "mine")
+    main_host().run_function(() => {
+      if link == "hard" {
+        file_details.make_hard_link("shore/page", "shore/index.json")
+      }
+
+      if link == "symbolic" { file_details.make_symlink("page", "shore/index.json") }
+    })
+
+    if each(true, false) {
+      write_catalog(10, [entry("one", 1, 9, [path])])
+    } else {
+      write_dailies(10, [daily("times", 1, 8, 9, 4, [path])])
+    }
+
+    expect run_command("index shore").exit_code == exit_code
+    expect main_host().run_function(() => io.Folder.open_to_read("shore").read_text(path)) == "mine"
+  })
+}

@@ -3,6 +3,7 @@
 import io
 import json { Json }
 import system { FileTime, Stat }
+import unicode
 import ./catalog { Catalog, Invalid }
 import ./content { Content, Digest }
 
@@ -120,6 +121,14 @@ pub data IndexSummary { file_count: Size, left_out: List<io.Error> }
 // Indexes each file that the catalog lists, apart from those that can't be read. It's no mistake
 // for an issue's dated file not to be there.
 pub fn write_index(path: Path) -> IndexSummary {
+  // It changes no file that a bundle lists, even on a disk that ignores case.
+  claim never uses files except [files.read, io.Folder.open_to_edit, io.Folder.save]
+  claim before io.Folder.save(_, written, _, _, _) {
+    last read_catalog returned offered and every bundle in offered.bundles {
+      every file in bundle.files { not unicode.equals_no_case(file, written) }
+    }
+  }
+
   folder = io.Folder.open_to_edit(path)
   bundles = read_catalog(folder).bundles
   listed = Set.of(bundles.flat_map(bundle => bundle.files))
