@@ -78,6 +78,9 @@ command line, catalog or index.
 - A bundle needs `until`, its last useful day, or a `port`, or both. `from`, its first, is optional.
 - `value` is a whole number from 1 to a billion. The plan seeks the highest total.
 - `files` are paths below SHORE. Files with the same contents are shared, whatever their names.
+- **`index` replaces `SHORE/index.json`, whatever that holds,** so keep nothing of your own there.
+  Every command refuses a catalog in which a bundle lists that path, in capitals or not.
+  `site/index.json` is fine.
 
 Passengers see `SHIP/library/NAME/`. `SHIP/.mirror/` has what's been spent, copied and shown, so
 keep it. Without it, the ship counts as new: the night's allowance starts afresh, and the folders in
@@ -151,6 +154,8 @@ known bugs.
 - No charge takes tonight past the catalog's allowance, counting what the ship has on record as
   spent. That this record survives crashes and overlapping runs, and that its loss is noticed, are
   only tested.
+- `index` writes to no path that a bundle lists, in capitals or not. That it doesn't reach a listed
+  file through a link is only tested.
 - `plan` changes no file, and copies nothing.
 - A plan copies a shared file once, and only the bytes of it that the ship lacks. Finding how much
   of a partial file is aboard is only tested.

@@ -104,6 +104,7 @@ spec fn Bundle.follows(self, entry: Entry, ports: Map<Text, Date>) -> Bool {
 }
 
 pub fn parse(source: [u8]) -> Catalog {
+  claim if succeeds { is_unlisted(index_name, result.bundles) }
   claim if succeeds {
     last json.decode_strict<Document> returned document
       and identical(result.allowances, document.allowances())
@@ -131,7 +132,28 @@ pub fn parse(source: [u8]) -> Catalog {
 
   allowances = document.allowances()
   check_total_expected(bundles, allowances)
+  check_index_is_unlisted(bundles)
   Catalog { allowances, bundles }
+}
+
+pub const index_name = "index.json"
+
+// Whether no bundle has a file at this path, even on a disk that ignores case.
+pub spec fn is_unlisted(path: Str, bundles: [Bundle]) -> Bool {
+  every bundle in bundles {
+    every file in bundle.files { not unicode.equals_no_case(file, path) }
+  }
+}
+
+fn check_index_is_unlisted(bundles: [Bundle]) {
+  claim succeeds == is_unlisted(index_name, bundles)
+
+  for bundle in bundles {
+    path = bundle.files.first_where(file => unicode.equals_no_case(file, index_name)) else continue
+    fail Invalid {
+      message: "bundle {bundle.name} lists {path}, which is where the shore's index goes",
+    }
+  }
 }
 
 // Some disks take "Times" and "times" for the same folder.

@@ -3,12 +3,10 @@
 import io
 import json { Json }
 import system { FileTime, Stat }
-import unicode
-import ./catalog { Catalog, Invalid }
+import ./catalog { Catalog, Invalid, index_name }
 import ./content { Content, Digest }
 
 const catalog_name = "catalog.json"
-const index_name = "index.json"
 
 data Index { files: Map<Text, Indexed> }
 data Indexed { content: Content, modified: FileTime }
@@ -121,12 +119,10 @@ pub data IndexSummary { file_count: Size, left_out: List<io.Error> }
 // Indexes each file that the catalog lists, apart from those that can't be read. It's no mistake
 // for an issue's dated file not to be there.
 pub fn write_index(path: Path) -> IndexSummary {
-  // It changes no file that a bundle lists, even on a disk that ignores case.
+  // It changes no file that a bundle lists.
   claim never uses files except [files.read, io.Folder.open_to_edit, io.Folder.save]
   claim before io.Folder.save(_, written, _, _, _) {
-    last read_catalog returned offered and every bundle in offered.bundles {
-      every file in bundle.files { not unicode.equals_no_case(file, written) }
-    }
+    last read_catalog returned offered and catalog.is_unlisted(written, offered.bundles)
   }
 
   folder = io.Folder.open_to_edit(path)
