@@ -2321,3 +2321,31 @@ test "index changes no listed file, however that's spelled or linked" with scena
     expect main_host().run_function(() => io.Folder.open_to_read("shore").read_text(path)) == "mine"
   })
 }
+
+const state_file = "ship/.mirror/state.json"
+
+const record_was_lost =
+  "shipmirror: the ship's record was lost, so copying waits for the next night\n"
+
+fn back_up_state() -> Text { read_file(state_file) else panic("a run has saved it") }
+
+test "restoring last night's state gives no new allowance, and strands no bundle" with scenarios {
+  with_shore(["a", "b", "c"].map(name => (Text(name), name.repeat(100))), () => {
+    write_catalog(100, [entry("a", 1, 8, ["a"]), entry("b", 1, 9, ["b"]), entry("c", 1, 20, ["c"])])
+    index_shore()
+    _ = run_and_look(7)
+    backup = back_up_state()
+    _ = run_and_look(8)
+
+    write_file(state_file, backup)
+    read_before = Meter.total()
+    result = on_night(8, "run")
+    expect Meter.total() == read_before
+    expect result.exit_code == 1 and result.stderr == record_was_lost
+    expect run_and_look(10) == ["c/c={"c".repeat(100)}"]
+
+    write_file(state_file, "\{")
+    expect on_night(10, "run").stderr
+      .starts_with("shipmirror: ship/.mirror/state.json is damaged, so remove it: ")
+  })
+}
