@@ -2349,3 +2349,43 @@ test "restoring last night's state gives no new allowance, and strands no bundle
       .starts_with("shipmirror: ship/.mirror/state.json is damaged, so remove it: ")
   })
 }
+
+test "whichever state is restored, no night is overspent, and one that's behind counts as lost" (
+  seed: u64,
+) with scenarios {
+  set_time_limit(120s)
+  var rng = random.new(seed), model = World { day: 3, nightly: 3 }
+  model.listings = rough_names.map(name => draw_listing(edit rng, name, 3))
+  for path in rough_paths { model.ashore[path] = pick(edit rng, rough_texts) }
+
+  with_shore(model.ashore.map((path, text) => (path, text)), () => {
+    // The first `behind` backups are from before a run that copied or showed something.
+    var backups = List<Text>(), behind = 0
+    for _ in 0..10 {
+      event = rng.choice([Event.new_listing, :withdrawal, :new_contents]) else panic("it has some")
+      happen(event, edit model, edit rng)
+      write_world_catalog(model)
+      index_shore()
+
+      // The clock may go back, and the night that finds the old state may not be the next to run.
+      model.day += rng.below(2)
+      night = model.day - rng.below(3)
+      if not backups.is_empty() and rng.below(2) == 0 {
+        chosen = rng.below(backups.size)
+        write_file(state_file, backups[chosen])
+        expect on_night(31, "plan").stdout.contains("all taken to be used") == (chosen < behind)
+        if rng.below(2) == 0 { expect on_night(model.day, "clear").exit_code == 0 }
+      }
+
+      read_before = Meter.total()
+      result = on_night(night, "run")
+      bytes_read = Meter.total() - read_before
+      expect bytes_read <= model.left_on(night)
+      model.spent.get_or_insert(night, 0) += bytes_read
+      if bytes_read > 0 or result.stdout.contains("Now in the library") { behind = backups.size }
+      backups.push(back_up_state())
+    }
+
+    expect run_and_look(31).is_empty()
+  })
+}
