@@ -24,6 +24,8 @@
    finished in time without using kept room.
 8. `clear` never changes what passengers see, even if it's interrupted.
 9. `clear` copies nothing and uses no allowance.
+10. `index` never changes a file that a bundle lists.
+11. Restoring an earlier run's `state.json` never lets a night exceed its allowance.
 
 ## Other rules
 - A bundle's value is the same whichever night it arrives, so long as it's in time. The most urgent
@@ -63,8 +65,11 @@
 - What's taken out but can't be deleted stays in `SHIP/.mirror/discard/`, and a bundle's folder that
   may not be moved stays on show. Each run reports these and exits with 1.
 - If `SHIP/.mirror/state.json` is damaged, `plan`, `run` and `clear` refuse to start. If it's
-  missing from a ship that has files, it's rebuilt from them, and that night copies nothing more and
-  its runs exit with 1. `clear` saves the rebuilt one before it deletes a file, or else stops.
+  missing from a ship that has copied or shown anything, or counts as missing, that night's runs
+  exit with 1. The rebuilt one has what the other nights spent, but no bundle counts as begun.
+  `clear` saves it before it deletes a file, or else stops.
+- A state that an earlier version wrote counts as missing if it lacks a charge that the witness has,
+  or a bundle that's on show, or if the store holds more bytes than it has ever charged.
 - A crash or a failed read can waste up to 1 MB of that night's allowance.
 - A run stops at 06:00, unless it was given `--night`. A second run on the same ship waits its turn.
 - The library's files are read-only. Anything added inside a bundle's folder is removed, but other

@@ -86,6 +86,12 @@ Passengers see `SHIP/library/NAME/`. `SHIP/.mirror/` has what's been spent, copi
 keep it. Without it, the ship counts as new: the night's allowance starts afresh, and the folders in
 the library are left alone as someone else's.
 
+If `SHIP/.mirror/state.json` is damaged, **remove it, and don't restore it.** It's rebuilt from the
+ship's files, and copying goes on the next night. A state from before a later run that copied or
+showed anything counts as a missing one, since `.mirror/witness.json` gives it away. **Restoring all
+of `.mirror/`, or both of those files, can't be noticed,** and can overspend a night and leave a
+bundle on show for good. Nor can an old state be noticed if the witness is lost or damaged too.
+
 ## Dailies
 
 A paper that only reaches the shore on the night before its day goes under `dailies` in the catalog,
@@ -152,8 +158,9 @@ known bugs.
   tonight's allowance and saved the charge. That the code which reads the ship's own files never
   reads ashore is only tested.
 - No charge takes tonight past the catalog's allowance, counting what the ship has on record as
-  spent. That this record survives crashes and overlapping runs, and that its loss is noticed, are
-  only tested.
+  spent. Each charge is in the witness too, and whichever state is restored, no night gets back a
+  charge that the witness has. That these records survive crashes and overlapping runs, and that a
+  lost or old state ends that night's copying, are only tested.
 - `index` writes to no path that a bundle lists, in capitals or not. That it doesn't reach a listed
   file through a link is only tested.
 - `plan` changes no file, and copies nothing.
@@ -201,6 +208,7 @@ The program makes these checks as it goes, and it's proved that they aren't skip
   and the allowance, missed nights, a link that's down, new editions, held-up bundles and files
   harmed aboard. Some have dailies, whose issues come early, late or never. Some are cleared
   before and after their runs.
+- Random voyages on which any earlier state is restored, and the clock goes back.
 - Small random plans with awaited issues, against brute force: they're worth the most possible.
 - Files that have gone bad ashore, and each of a small ship's files lost or made unusable in turn.
 - A night's run with kills, power cuts and disk errors, or with a file that changes ashore, and up

@@ -2,6 +2,7 @@
 // edition, so it can't say whether an earlier one that's still on show is whole.
 import json { Json }
 import ./plan { Part }
+import ./records
 import ./ship { Ship }
 
 pub const editions_folder = ".mirror/editions"
@@ -16,11 +17,7 @@ Record is Json { is_saved = true }
 
 // A record that's missing, damaged or out of reach vouches for no edition.
 pub fn read(vessel: Ship, name: Str) -> List<Edition> {
-  saved = vessel.folder.read(path_of(name)) catch e {
-    if e.reason is :missing or ship.is_obstacle(e) { return [] }
-    fail e
-  }
-
+  saved = records.read(vessel.folder, path_of(name)) else return []
   json.decode_saved<Record>(saved).editions catch _ { [] }
 }
 

@@ -17,13 +17,11 @@ pub fn Ledger.new() -> Ledger { Ledger {} }
 
 const any_allowance: Size = 1 << 56
 
-// Stands in for a ledger that was lost. Nobody can say what tonight has left, so it has nothing.
-pub fn Ledger.lost_on(night: Date) -> Ledger {
-  claim every allowance: Size { result.left_on(night, allowance) == 0 }
+// The night on which the ship finds that it has lost its state has nothing left.
+pub fn Ledger.mark_lost(edit self, night: Date) {
+  claim every allowance: Size { @left_on(night, allowance) == 0 }
 
-  var ledger = Ledger {}
-  ledger.spent[night] = any_allowance
-  ledger
+  @spent[night] = any_allowance
 }
 
 pub fn Ledger.was_lost_on(self, night: Date) -> Bool { @spent_on(night) == any_allowance }

@@ -9,7 +9,6 @@ import ./amount
 import ./catalog
 import ./clearing
 import ./complaints { warn }
-import ./editions
 import ./library
 import ./night { Night }
 import ./plan
@@ -18,6 +17,7 @@ import ./ship { Ship }
 import ./shore { Shore }
 import ./survey
 import ./transfer { Transfer }
+import ./records
 
 // Copies the most valuable bundles from shore to ship, within each night's allowance.
 type Command =
@@ -41,7 +41,7 @@ claim never uses Fs.read except [
   shore.read_index,
   shore.ShoreFile.read,
   ship.read_state,
-  editions.read,
+  records.read,
   Ship.has_whole,
   Ship.receive,
   library.holds_exactly,
@@ -166,7 +166,7 @@ fn clear(from: Path, to: Path, options: Options) -> u8 {
   claim never uses shore.write_index
   claim never uses Ship.charge
   claim before Ship.save_state(saved) {
-    last ship.read_state returned found and identical(saved.state.ledger, found.ledger)
+    last ship.read_state returned found and identical(saved.state.ledger, found.state.ledger)
   }
 
   // It changes the disk only through these three, whose own claims keep them within .mirror/.

@@ -2346,7 +2346,7 @@ test "restoring last night's state gives no new allowance, and strands no bundle
 
     write_file(state_file, "\{")
     expect on_night(10, "run").stderr
-      .starts_with("shipmirror: ship/.mirror/state.json is damaged, so remove it: ")
+      .starts_with(`shipmirror: "ship/.mirror/state.json" is damaged, so remove it: `)
   })
 }
 
@@ -2387,5 +2387,68 @@ test "whichever state is restored, no night is overspent, and one that's behind 
     }
 
     expect run_and_look(31).is_empty()
+  })
+}
+
+test "a state that's behind gives each command the same answer as a missing one" with scenarios {
+  with_shore([("a", "aa"), ("b", "0123456789")], () => {
+    write_catalog(4, [entry("one", 1, 8, ["a"]), entry("two", 1, 20, ["b"])])
+    index_shore()
+    _ = run_and_look(7)
+    backup = back_up_state()
+    _ = run_and_look(9)
+    if each(true, false) { write_file(state_file, backup) } else { remove_file(state_file) }
+
+    expect on_night(9, "plan").stdout.contains("all taken to be used")
+    expect_cleared(9, "Cleared 1 file, 2 B.")
+    expect read_ashore(() => expect run_and_look(10) == ["two/b=0123456789"]) == 4
+  })
+}
+
+test "an earlier version's state is trusted, unless something was copied or shown since"
+    with scenarios {
+  with_shore([("a", "aa")], () => {
+    // The night of the 8th either only copies or only shows.
+    (allowance, from) = each((1, 10), (2, 9))
+    write_catalog(allowance, [entry("one", 1, 20, ["a"], ", \"from\": \"{january(from)}\"")])
+    index_shore()
+    _ = run_and_look(7)
+    backup = back_up_state().cut_text(`,"serial"`).0 + "}"
+    write_file(state_file, backup)
+    remove_file("ship/.mirror/witness.json")
+    _ = run_and_look(8)
+
+    write_file(state_file, backup)
+    if each(true, false) { remove_file("ship/.mirror/witness.json") }
+    expect on_night(8, "run").stderr == record_was_lost
+    expect run_and_look(21).is_empty()
+  })
+}
+
+test "a witness that's of no use is replaced, and then gives an old state away" with scenarios {
+  with_voyage_under_way(() => {
+    backup = back_up_state()
+    obstruct("ship/.mirror/witness.json", each(Obstacle.all))
+    expect read_ashore(() => _ = run_and_look(8)) == 3
+    write_file(state_file, backup)
+    expect on_night(8, "run").stderr == record_was_lost
+  })
+}
+
+test "whatever fails in a run, restoring the state from before it doesn't overspend"
+    with scenarios {
+  set_time_limit(120s)
+  with_shore([("a", "012345"), ("b", "abcdefgh")], () => {
+    write_catalog(4, [entry("one", 1, 19, ["a"]), entry("two", 1, 20, ["b"])])
+    index_shore()
+    _ = run_and_look(7)
+    backup = back_up_state()
+    read_before = Meter.total()
+    _ = simulate(() => on_night(8, "run"))
+    expect on_night(8, "plan").stdout.contains(" used so far.")
+
+    write_file(state_file, backup)
+    _ = on_night(8, "run")
+    expect Meter.total() - read_before <= 4
   })
 }

@@ -5,11 +5,13 @@ import io
 import json { Json }
 import system { FileTime, Stat }
 import time { Date }
+import ./catalog { BundleName }
 import ./complaints
 import ./content { Content, Digest }
 import ./editions
 import ./ledger { Ledger }
 import ./night { Night }
+import ./witness { Witness }
 
 pub const mirror_folder = ".mirror"
 const state_path = ".mirror/state.json"
@@ -32,11 +34,19 @@ pub data State {
 
   // The paths ashore whose copies didn't match the index, and when that index was made.
   rejected: Map<Text, FileTime> = Map(),
+
+  // This goes up whenever something is copied or shown. Earlier versions didn't keep it.
+  serial: Int? = none,
 }
 
 State is Json { is_saved = true }
 
-pub type Ship { pub readonly folder: io.Folder, pub readonly state: State, _lock: io.Lock }
+pub type Ship {
+  pub readonly folder: io.Folder,
+  pub readonly state: State,
+  is_rebuilt: Bool,
+  _lock: io.Lock,
+}
   // Nothing that's done to a ship refunds a charge.
   claim every method {
     every night: Date {
@@ -68,7 +78,7 @@ fn open(take folder: io.Folder, named_night: Date?, shared: Bool) -> Ship {
   // A run starts from the state on the disk, and reads that only once it's its turn.
   claim before read_state(_, _) { io.Folder.lock(shared: shared) returned _ }
   claim if succeeds {
-    last read_state returned saved and identical(result.state, saved)
+    last read_state returned saved and identical(result.state, saved.state)
   }
 
   lock = folder.lock(wait: 0s, shared: shared) catch io.Error { reason: :busy, .. } {
@@ -76,32 +86,72 @@ fn open(take folder: io.Folder, named_night: Date?, shared: Bool) -> Ship {
     folder.lock(shared: shared)
   }
 
-  state = read_state(folder, named_night)
-  Ship { folder, state, _lock: lock }
+  Found { state, is_rebuilt } = read_state(folder, named_night)
+  Ship { folder, state, is_rebuilt, _lock: lock }
 }
 
-fn read_state(folder: io.Folder, named_night: Date?) -> State {
-  saved = folder.read(state_path) catch io.Error { reason: :missing, .. } {
-    return rebuild_state(folder, named_night)
+data Found { state: State, is_rebuilt: Bool }
+
+fn read_state(folder: io.Folder, named_night: Date?) -> Found {
+  // Whichever state is on the disk, no night gets back a charge that the witness has.
+  claim if succeeds {
+    last witness.read returned seen
+      and if seen is some(known) {
+        every night: Date {
+          result.state.ledger.spent_on(night) >= known.ledger.spent_on(night)
+        }
+      }
   }
 
+  latest = witness.read(folder) else Witness { serial: 0, ledger: Ledger.new() }
+  if read_saved_state(folder) is some(saved) and not saved.is_behind(latest, folder) {
+    Found { state: State { ..saved, serial: saved.serial else latest.serial }, is_rebuilt: false }
+  } else {
+    Found { state: rebuild_state(folder, latest, named_night), is_rebuilt: true }
+  }
+}
+
+fn read_saved_state(folder: io.Folder) -> State? {
+  saved = folder.read(state_path) catch io.Error { reason: :missing, .. } { return none }
   json.decode_saved<State>(saved) catch e {
-    fail error.other("{folder.name_of(state_path)} is damaged, so restore it or remove it: {e}")
+    fail error.other("{folder.name_of(state_path)} is damaged, so remove it: {e}")
   }
 }
 
-// The state is saved before anything is copied or shown, so a ship that has files but no state
-// isn't a new one, and has lost it.
-fn rebuild_state(folder: io.Folder, named_night: Date?) -> State {
+// Whether anything has been copied or shown since this state was saved.
+fn State.is_behind(self, latest: Witness, folder: io.Folder) -> Bool {
+  if latest.ledger.spent.any((night, bytes) => @ledger.spent_on(night) < bytes) { return true }
+  if @serial is some(serial) { return serial < latest.serial }
+
+  // Earlier versions left no witness, but they too charged each byte and marked each name first.
+  files = holdings_in(folder).filter(held => held.stat.kind is :file)
+  stored = Map.of(files, held => (held.sha256, i128(held.stat.size))).values().sum()
+  charged = @ledger.spent.values().sum(bytes => i128(bytes))
+  charged < stored or not @shelved.has_all(names_on_record(folder))
+}
+
+// The state is saved before anything is copied or shown, so a ship that has done either and has no
+// state isn't a new one, and has lost it.
+fn rebuild_state(folder: io.Folder, latest: Witness, named_night: Date?) -> State {
   partials = entries_in(folder, partial_folder)
-  shelved = Set.of(entries_in(folder, editions.editions_folder).map(entry => entry.name))
-  if partials.is_empty() and shelved.is_empty() and entries_in(folder, stored_folder).is_empty() {
-    return State { ledger: Ledger.new() }
-  }
+  shelved = names_on_record(folder)
+  is_new = latest.serial == 0
+    and partials.is_empty()
+    and shelved.is_empty()
+    and entries_in(folder, stored_folder).is_empty()
+
+  var ledger = copy latest.ledger
+  if not is_new { ledger.mark_lost(Night.new(named_night).date) }
 
   // If a power cut did leave garbage in a partial file, its checksum will tell.
   received = Map.of(partials, entry => (entry.name, Size(entry.stat.size)))
-  State { ledger: Ledger.lost_on(Night.new(named_night).date), received, shelved }
+  State { ledger, received, shelved, serial: latest.serial }
+}
+
+// The bundles that have an edition on record. A save that's cut short leaves a hidden file there.
+fn names_on_record(folder: io.Folder) -> Set<Text> {
+  names = entries_in(folder, editions.editions_folder).map(entry => entry.name)
+  Set.of(names.filter(name => BundleName.of(name) is not none))
 }
 
 fn entries_in(folder: io.Folder, path: Str) -> List<io.Entry> {
@@ -119,6 +169,17 @@ pub fn Ship.save_state(self) {
   }
 
   @folder.save(state_path, json.encode(@state))
+}
+
+// Call this before anything is copied or shown. The state is saved first, so that no crash can
+// leave it behind its witness.
+fn Ship.save_with_witness(edit self) {
+  claim before Witness.save(_, _) { Ship.save_state returned _ }
+
+  serial = (@state.serial else panic("it's set when the state is read")) + 1
+  @state.serial = serial
+  @save_state()
+  Witness { serial, ledger: @state.ledger }.save(@folder)
 }
 
 // These two take effect on the disk with the next save.
@@ -142,7 +203,7 @@ pub fn Ship.has_rejected(self, path: Str, indexed_at: FileTime) -> Bool {
 // A name is marked before its folder appears, and unmarked after it has gone.
 pub fn Ship.mark_shelved(edit self, bundle: Str) {
   _ = @state.shelved.add(bundle)
-  @save_state()
+  @save_with_witness()
 }
 
 pub fn Ship.unmark_shelved(edit self, bundle: Str) {
@@ -160,9 +221,12 @@ pub fn Ship.charge(edit self, night: Date, size: Size, allowance: Size) {
   }
 
   claim if succeeds { Ship.save_state returned _ }
+  claim if succeeds {
+    last Witness.save(saved, _) returned _ and identical(saved.ledger, @state.ledger)
+  }
 
   @state.ledger.charge(night, size, allowance)
-  @save_state()
+  @save_with_witness()
 }
 
 // The bytes of this file that are still to be copied. It's 0 only if the file is aboard and matches
@@ -237,11 +301,13 @@ pub fn Holding.path(self) -> Text {
   if @is_partial { "{partial_folder}/{@sha256}" } else { "{stored_folder}/{@sha256}" }
 }
 
+pub fn Ship.holdings(self) -> List<Holding> { holdings_in(@folder) }
+
 // What isn't named by a checksum wasn't put there by us, and is left out.
-pub fn Ship.holdings(self) -> List<Holding> {
+fn holdings_in(folder: io.Folder) -> List<Holding> {
   var holdings = List<Holding>()
   for is_partial in [false, true] {
-    for entry in entries_in(@folder, if is_partial { partial_folder } else { stored_folder }) {
+    for entry in entries_in(folder, if is_partial { partial_folder } else { stored_folder }) {
       sha256 = Digest.of(entry.name) else continue
       holdings.push(Holding { sha256, is_partial, stat: entry.stat })
     }
@@ -266,10 +332,10 @@ pub fn Ship.sync_store(self) {
   for folder in [stored_folder, partial_folder] { @folder.sync(folder) }
 }
 
-// Only its files show that a ship has lost its state. Without them it would pass for a new one,
-// with a whole allowance to spend.
+// If a ship has no witness, only its files show that it has lost its state. Without them it would
+// pass for a new one, with a whole allowance to spend.
 pub fn Ship.make_state_durable(self) {
-  if @folder.exists(state_path) { @folder.sync(mirror_folder) } else { @save_state() }
+  if @is_rebuilt { @save_state() } else { @folder.sync(mirror_folder) }
 }
 
 // Forgets the progress of files that are gone, and of all but these bundles, so that what's listed

@@ -57,4 +57,5 @@ stored = {file.stat().st_ino for file in ship.glob(".mirror/files/*")}
 assert stored == {file.stat().st_ino for file in ship.glob("library/*/*")}
 run("run", "shore", "ship", "--night", last_night)
 run("clear", "shore", "ship", "--night", last_night)
-assert [file.name for file in ship.rglob("*") if file.is_file()] == ["state.json"]
+left = sorted(file.name for file in ship.rglob("*") if file.is_file())
+assert left == ["state.json", "witness.json"]
