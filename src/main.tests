@@ -2452,3 +2452,37 @@ test "whatever fails in a run, restoring the state from before it doesn't oversp
     expect Meter.total() - read_before <= 4
   })
 }
+
+fn limit_file_size(bytes: Int) { main_host().edit_disk(disk => disk.max_file_size = bytes) }
+
+test "a file that the disk won't take doesn't stop the guide behind it, and is resumed later"
+    with scenarios {
+  set_time_limit(120s)
+  (film, guide) = ("film ".repeat(1_200_000), "port ".repeat(400_000))
+  with_shore([("film.mp4", film), ("guide.pdf", guide)], () => {
+    write_catalog(
+      5_000_000,
+      [entry("film", 50, 12, ["film.mp4"]), entry("guide", 40, 12, ["guide.pdf"], `, "port": "P"`)],
+      `, "ports": {"P": "2027-01-12"}`,
+    )
+    index_shore()
+    limit_file_size(4_000_000)
+
+    reason = "film.mp4: it's too large for the ship's disk"
+    for (day, bytes, complaint) in [
+      (7, 5_000_000, "{reason}; planning again without it"),
+      (8, 1_000_000, "film is held up: {reason}"),
+      (9, 0, "film is held up: {reason}"),
+    ] {
+      read_before = Meter.total()
+      result = on_night(day, "run")
+      expect result.exit_code == 1 and result.stderr == "shipmirror: {complaint}\n"
+      expect Meter.total() - read_before == bytes
+      expect result.stdout.contains("Now in the library: guide") == (day == 8)
+    }
+
+    limit_file_size(6_000_000)
+    expect read_ashore(() => expect on_night(10, "run").exit_code == 0) == 2_000_000
+    expect read_file("ship/library/film/film.mp4") == film
+  })
+}
