@@ -2486,3 +2486,37 @@ test "a file that the disk won't take doesn't stop the guide behind it, and is r
     expect read_file("ship/library/film/film.mp4") == film
   })
 }
+
+test "whatever size of file the disk takes, all that fits arrives and the rest costs no more" (
+  seed: u64,
+) with scenarios {
+  set_time_limit(120s)
+
+  // The files are in kilobytes, so that the ship's own records are within the limit.
+  var rng = random.new(seed)
+  paths: List<Text> = ["a", "b", "c", "d", "e"]
+  texts = Map.of(paths, path => (path, path.repeat(1000 + rng.below(9000))))
+  bundles = Map.of(
+    rough_names,
+    name => (name, Set.of(List.filled_by(1 + rng.below(2), _ => pick(edit rng, paths))).keys()),
+  )
+
+  with_shore(texts.map((path, text) => (path, text)), () => {
+    entries =
+      bundles.map((name, files) => entry(name, 1 + rng.below(9), 31, files.map(path => path[..])))
+    write_catalog(6000 + rng.below(6000), entries)
+    index_shore()
+
+    // The limit is raised twice, and each time nine nights are enough for every file.
+    for stage, limit in [4000 + rng.below(3000), 7000 + rng.below(3000), 10_000] {
+      limit_file_size(limit)
+      last_night = 10 * (stage + 1)
+      sail(last_night - 9, last_night)
+
+      fitting = rough_names.filter(name => bundles[name].all(path => texts[path].size <= limit))
+      exit_code: u8 = if fitting == rough_names { 0 } else { 1 }
+      expect read_ashore(() => expect on_night(last_night, "run").exit_code == exit_code) == 0
+      expect look_aboard().library.keys().sorted() == fitting.sorted()
+    }
+  })
+}
