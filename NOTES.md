@@ -70,7 +70,10 @@
   `clear` saves it before it deletes a file, or else stops.
 - A state that an earlier version wrote counts as missing if it lacks a charge that the witness has,
   or a bundle that's on show, or if the store holds more bytes than it has ever charged.
-- A crash or a failed read can waste up to 1 MB of that night's allowance.
+- A crash, a failed read or a failed write can waste up to 1 MB of that night's allowance.
+- The ship only learns of its disk's limit on a file's size when a copy reaches it. From then on,
+  each bundle that lacks a file of the refused size or more is held up. Every `run` asks the disk
+  again before it plans, and `plan` goes by the last answer.
 - A run stops at 06:00, unless it was given `--night`. A second run on the same ship waits its turn.
 - The library's files are read-only. Anything added inside a bundle's folder is removed, but other
   things in the library are left alone, and hold up a bundle of the same name.

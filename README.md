@@ -18,6 +18,9 @@ command line, catalog or index.
   that name different nights copy two allowances at once.
 - Only the bundles' files are charged. Reading the catalog and the index isn't, though every `plan`,
   `run` and `clear` reads both whole. The index has about 200 bytes for each file.
+- If the ship's disk won't take a file of some size, as FAT32 takes none over 4 GB, `run` names the
+  file, plans again without it, copies the rest and exits with 1. Later runs spend nothing on it
+  until the disk takes it, and then resume it. A full disk stops the run.
 
 ## Try it
 
@@ -189,9 +192,9 @@ The program makes these checks as it goes, and it's proved that they aren't skip
 - No allowance goes to a bundle that can't be finished. A plan only passes if each bundle that it
   copies for, or says will arrive, has all its files in the index and can be whole before its port
   and its last useful day, without using kept room. That supposes that no night is missed, the files
-  and allowances stay as they are, and the ship's disk has room. **It's no promise about later
-  plans:** each run plans afresh, and can drop a bundle even if nothing has changed. That plans
-  always pass and are worth the most, and the night shown for an arrival, are only tested.
+  and allowances stay as they are, and the ship's disk takes the files. **It's no promise about
+  later plans:** each run plans afresh, and can drop a bundle even if nothing has changed. That
+  plans always pass and are worth the most, and the night shown for an arrival, are only tested.
 - No night keeps more room than it has left, and no two issues are given the same room.
 - A file is only stored, or counted as aboard, if it matches its checksum.
 - A bundle's folder only goes into the library once it's found to hold all of the bundle's files. If
@@ -209,6 +212,7 @@ The program makes these checks as it goes, and it's proved that they aren't skip
   harmed aboard. Some have dailies, whose issues come early, late or never. Some are cleared
   before and after their runs.
 - Random voyages on which any earlier state is restored, and the clock goes back.
+- Random voyages on disks that limit a file's size, and later take more.
 - Small random plans with awaited issues, against brute force: they're worth the most possible.
 - Files that have gone bad ashore, and each of a small ship's files lost or made unusable in turn.
 - A night's run with kills, power cuts and disk errors, or with a file that changes ashore, and up

@@ -140,13 +140,14 @@ fn run(from: Path, to: Path, options: Options) -> u8 {
   claim before Shore.open(path) { path == from }
 
   // The ship comes first, since the night and the catalog may change while we wait for its lock.
-  vessel = Ship.open_to_edit(to, options.night)
+  var vessel = Ship.open_to_edit(to, options.night)
   source = Shore.open(from)
   this_night = Night.new(options.night)
   tonight = this_night.date
   allowance = source.catalog.allowances.on(tonight)
   spent_before = vessel.state.ledger.spent_on(tonight)
 
+  vessel.retry_refused_sizes()
   situation = survey.look(source, vessel, tonight)
   planned = plan.make(situation)
   io.write_stdout(report.preview(situation, planned) + "\n")

@@ -2520,3 +2520,35 @@ test "whatever size of file the disk takes, all that fits arrives and the rest c
     }
   })
 }
+
+test "a refusal holds up a bundle's other files, and any file that's as large" with scenarios {
+  files: List<(Text, Text)> = [("a", "a".repeat(6000)), ("subs", "s"), ("b", "b".repeat(5000))]
+  with_shore(files, () => {
+    write_catalog(2500, [entry("film", 2, 19, ["a", "subs"]), entry("sequel", 1, 20, ["b"])])
+    index_shore()
+    limit_file_size(4000)
+    expect read_ashore(() => sail(7, 10)) == 2500
+    expect on_night(10, "plan").stdout.count("too large for the ship's disk") == 2
+
+    limit_file_size(5999)
+    expect read_ashore(() => sail(10, 14)) == 5000
+    limit_file_size(6000)
+    expect read_ashore(() => sail(14, 16)) == 3501
+    expect on_show().size == 3 and not files_below("").has(".mirror/probe")
+  })
+}
+
+test "a full disk stops the run, and holds nothing up once there's room" with scenarios {
+  with_shore([("a", "a".repeat(6000)), ("b", "b")], () => {
+    write_catalog(7000, [entry("film", 2, 19, ["a"]), entry("guide", 1, 20, ["b"])])
+    index_shore()
+    main_host().edit_disk(disk => disk.free_bytes = 4000)
+    read_before = Meter.total()
+    result = on_night(7, "run")
+    expect result.exit_code == 1 and result.stderr.ends_with(": the disk is full\n")
+    expect Meter.total() - read_before == 6000
+
+    main_host().edit_disk(disk => disk.free_bytes = 1_000_000)
+    expect run_and_look(8).size == 2
+  })
+}

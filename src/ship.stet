@@ -17,9 +17,13 @@ pub const mirror_folder = ".mirror"
 const state_path = ".mirror/state.json"
 const stored_folder = ".mirror/files"
 const partial_folder = ".mirror/parts"
+const probe_path = ".mirror/probe"
 
 pub fn stored_path(file: Content) -> Text { "{stored_folder}/{file.sha256}" }
 fn partial_path(file: Content) -> Text { "{partial_folder}/{file.sha256}" }
+
+// A size of file that the disk has been found not to take.
+pub type RefusedSize = Size where it > 0
 
 // What the ship remembers from one run to the next.
 pub data State {
@@ -34,6 +38,8 @@ pub data State {
 
   // The paths ashore whose copies didn't match the index, and when that index was made.
   rejected: Map<Text, FileTime> = Map(),
+
+  refused_sizes: Set<RefusedSize> = Set(),
 
   // This goes up whenever something is copied or shown. Earlier versions didn't keep it.
   serial: Int? = none,
@@ -253,12 +259,44 @@ pub fn is_obstacle(e: io.Error) -> Bool {
 
 pub data Obstructed { reason: Text }
 
+pub fn too_large(path: Str) -> Text { "{path}: it's too large for the ship's disk" }
+
 // Call this before a piece is charged, so that none is paid for that has nowhere to go.
-pub fn Ship.check_can_resume(self, file: Content) {
-  _ = @folder.open_to_write(partial_path(file), create: false, durable: false) catch e {
+pub fn Ship.check_can_resume(self, file: Content, at: Size, size: Size) {
+  partial = @folder.open_to_write(partial_path(file), create: false, durable: false) catch e {
     if not is_obstacle(e) { fail e }
     fail Obstructed { reason: e.unquoted() }
   }
+
+  partial.resize(at + size)
+  partial.resize(at)
+}
+
+// Notes that the disk wouldn't let a file grow to `end` bytes. Its whole size is noted too, since
+// the limit may be raised by too little for it.
+pub fn Ship.note_refused(edit self, file: Content, end: Size) {
+  @state.refused_sizes.extend([RefusedSize(end), RefusedSize(file.size)])
+  @save_state()
+}
+
+pub fn Ship.refuses(self, file: Content) -> Bool {
+  @state.refused_sizes.any(size => size <= file.size)
+}
+
+// Forgets the sizes that the disk now takes. This takes effect on the disk with the next save.
+pub fn Ship.retry_refused_sizes(edit self) {
+  @state.refused_sizes = Set.of(@state.refused_sizes.keys().filter(size => not @takes(size)))
+}
+
+// Only ask this of a size that was refused, since some disks write out all that comes before the
+// last byte.
+fn Ship.takes(self, size: RefusedSize) -> Bool {
+  @folder.remove_tree(probe_path, durable: false)
+  var refusal: io.Error? = none
+  @folder.open_to_write(probe_path, durable: false).write_at(size - 1, [0]) catch e { refusal = e }
+  @folder.remove(probe_path)
+  if refusal is some(e) and e.reason is not :too_large | :full { fail e }
+  refusal is none
 }
 
 // A file's last piece arrived, but the whole didn't match its checksum, so it was thrown away.

@@ -146,6 +146,7 @@ fn supply_of(
       return :held_up("{path}: its copy failed its checksum, so index the shore again")
     } else {
       opened = source.open_file(path) catch e { return :held_up(e.reason) }
+      if vessel.refuses(opened.content) { return :held_up(ship.too_large(path)) }
       parts.push(Part { path, content: opened.content })
     }
   }

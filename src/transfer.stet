@@ -181,10 +181,17 @@ fn Transfer.copy_file(edit self, shipment: Shipment, kept: Size) -> Bool {
       return false
     }
 
-    if lacking < file.size { @vessel.check_can_resume(file) }
-    opened = @source.open_file(shipment.part.path)
-    @vessel.note_begun(@situation.offers[shipment.offer].bundle.name)
-    copy_piece(opened, edit @vessel, file.size - lacking, size, tonight, allowance)
+    start = file.size - lacking
+    {
+      if start > 0 { @vessel.check_can_resume(file, start, size) }
+      opened = @source.open_file(shipment.part.path)
+      @vessel.note_begun(@situation.offers[shipment.offer].bundle.name)
+      copy_piece(opened, edit @vessel, start, size, tonight, allowance)
+    } catch io.Error { reason: :too_large, .. } {
+      @vessel.note_refused(file, start + size)
+      fail ship.Obstructed { reason: ship.too_large(shipment.part.path) }
+    }
+
     lacking -= size
     @situation.lacking[file] = lacking
   }
