@@ -2552,3 +2552,70 @@ test "a full disk stops the run, and holds nothing up once there's room" with sc
     expect run_and_look(8).size == 2
   })
 }
+
+fn expect_spared(day: Int, path: Str, line: Str = "Nothing to clear.") {
+  expect on_night(day, "clear") == CommandResult {
+    stdout: "{line}\n",
+    stderr: "shipmirror: keeping the files that could be {path}, until that's in the index\n",
+  }
+}
+
+// 200 of a film's 250 bytes are aboard when it's moved ashore. It has to arrive on the next night.
+fn with_moved_film(scene: fn()) {
+  film = "film ".repeat(50)
+  with_shore([("film.mp4", film)], () => {
+    write_catalog(100, [entry("film", 1, 10, ["film.mp4"])])
+    index_shore()
+    sail(7, 9)
+    remove_file("shore/film.mp4")
+    write_file("shore/films/film.mp4", film)
+    write_catalog(100, [entry("film", 1, 10, ["films/film.mp4"])])
+    scene()
+    index_shore()
+    expect run_and_look(9) == ["film/films/film.mp4={film}"]
+  })
+}
+
+test "a begun film that's moved ashore isn't cleared before it's indexed" with scenarios {
+  with_moved_film(() => {
+    if each(false, true) { _ = on_night(8, "run") }
+    expect_spared(8, "films/film.mp4")
+  })
+}
+
+test "an issue that was copied early isn't cleared when it drops out of the index" with scenarios {
+  with_shore([("times/2027-01-11", "news")], () => {
+    write_dailies(100, [daily("times", 3, 10, 12, 4)])
+    index_shore()
+    _ = run_and_look(7)
+    remove_file("shore/times/2027-01-11")
+    index_shore()
+    expect_spared(8, "times/2027-01-11")
+  })
+}
+
+test "a file that was copied for a withdrawn bundle is kept for another that lists its path"
+    with scenarios {
+  with_shore([("map", "mmm"), ("menu", "soup")], () => {
+    write_catalog(100, [entry("one", 1, 20, ["map", "menu"])])
+    index_shore()
+    _ = run_and_look(7)
+    remove_file("shore/map")
+    write_catalog(100, [entry("two", 1, 20, ["map"])])
+    _ = run_command("index shore")
+    _ = on_night(8, "run")
+    expect_spared(8, "map", "Cleared 1 file, 4 B.")
+  })
+}
+
+test "a paper that's listed before it's written doesn't stop the clearing" with scenarios {
+  with_shore([("menu.pdf", "menu ")], () => {
+    write_catalog(100, [entry("menu", 1, 8, ["menu.pdf"])])
+    index_shore()
+    _ = run_and_look(7)
+    write_catalog(100, [entry("paper", 1, 12, ["paper.pdf"], `, "from": "2027-01-12"`)])
+    _ = run_command("index shore")
+    _ = on_night(10, "run")
+    expect_cleared(10, "Cleared 1 file, 5 B.")
+  })
+}
