@@ -978,6 +978,7 @@ type Event =
   | new_allowance
   | new_contents
   | lost_ashore
+  | moved_ashore
   | missed_night
   | damaged_on_show
   | lost_on_show
@@ -1063,6 +1064,17 @@ fn lose_ashore(path: Str, edit model: World) {
   _ = model.changed.add(path)
 }
 
+// Moves a file, and changes its path in the catalog's bundles.
+fn move_ashore(path: Str, edit model: World) {
+  text = model.ashore.get(path) else return
+  moved = "{path}-moved"
+  write_ashore(moved, text, edit model)
+  lose_ashore(path, edit model)
+  for edit listing in model.listings {
+    if listing.paths.find(path) is some(at) { listing.paths[at] = moved }
+  }
+}
+
 fn happen(event: Event, edit model: World, edit rng: Rng) {
   name = pick(edit rng, rough_names)
   path = pick(edit rng, rough_paths)
@@ -1074,6 +1086,7 @@ fn happen(event: Event, edit model: World, edit rng: Rng) {
     :new_allowance => model.exceptions[model.day + rng.below(3)] = rng.below(8)
     :new_contents => write_ashore(path, pick(edit rng, rough_texts), edit model)
     :lost_ashore => lose_ashore(path, edit model)
+    :moved_ashore => move_ashore(path, edit model)
     :missed_night => model.day += 1
     :damaged_on_show => harm_one(edit rng, "library/", scribble_on)
     :lost_on_show => harm_one(edit rng, "library/", remove_tree)
@@ -1249,6 +1262,15 @@ fn publish(edit model: World, edit rng: Rng) {
   }
 }
 
+fn keeping_line(path: Str) -> Text {
+  "shipmirror: keeping the files that could be {path}, until that's in the index"
+}
+
+// The contents that have a file in the store, even a partial or a damaged one.
+fn texts_stored() -> List<Text> {
+  files_below(".mirror/").filter_map((path, _) => rough_checksums.get(path.cut('/').1 else ""))
+}
+
 // Clears on the model's night, and checks that just the finished files are gone, and are counted.
 fn clear_and_check(model: World) {
   before = files_below("")
@@ -1256,16 +1278,13 @@ fn clear_and_check(model: World) {
   result = on_night(model.day, "clear")
   expect result.exit_code == 0 and Meter.total() == read_before
 
-  // It may only hold back for a path that's needed and unindexed, and then it has to say so.
-  is_holding_back = result.stderr != ""
-  if is_holding_back {
-    expect model.unindexed().any(path => result.stderr.contains("could be {path}, "))
-  }
-
-  var expected = copy before, sizes = Map<Text, Int>()
+  var expected = copy before, sizes = Map<Text, Int>(), warnings = Set<Text>()
   for path, held in before {
     text = rough_checksums.get(path.cut_last('/').1 else "") else continue
-    if model.has_finished_with(text) and (not is_holding_back or model.indexed.values().has(text)) {
+    if not model.has_finished_with(text) { continue }
+    sparing = model.paths_sparing(text)
+    warnings.extend(sparing.map(lost => keeping_line(lost)))
+    if sparing.is_empty() {
       _ = expected.swap_remove(path)
       sizes[text] = max(held.size, sizes.get(text) else 0)
     }
@@ -1275,6 +1294,7 @@ fn clear_and_check(model: World) {
   _ = after.swap_remove(".mirror/state.json")
   _ = expected.swap_remove(".mirror/state.json")
   expect after == expected
+  expect result.stderr.lines().map(line => Text(line)).sorted() == warnings.keys().sorted()
   expect result.stdout == match sizes.size {
     0 => "Nothing to clear.\n"
     1 => "Cleared 1 file, {sizes.values().sum()} B.\n"
@@ -1310,7 +1330,9 @@ fn sail_rough_voyage(seed: u64, has_dailies: Bool = false, is_cleared: Bool = fa
       }
 
       if is_cleared and rng.below(2) == 0 { clear_and_check(model) }
+      stored = texts_stored()
       run_and_check(edit model)
+      model.note_stored(stored, texts_stored())
       if is_cleared and rng.below(2) == 0 { clear_and_check(model) }
       model.day = min(model.day + rng.below(2), 24)
     }
@@ -2554,10 +2576,8 @@ test "a full disk stops the run, and holds nothing up once there's room" with sc
 }
 
 fn expect_spared(day: Int, path: Str, line: Str = "Nothing to clear.") {
-  expect on_night(day, "clear") == CommandResult {
-    stdout: "{line}\n",
-    stderr: "shipmirror: keeping the files that could be {path}, until that's in the index\n",
-  }
+  expect on_night(day, "clear")
+    == CommandResult { stdout: "{line}\n", stderr: keeping_line(path) + "\n" }
 }
 
 // 200 of a film's 250 bytes are aboard when it's moved ashore. It has to arrive on the next night.

@@ -46,6 +46,9 @@ pub data Aboard {
 pub fn Aboard.lacks(self, text: Str) -> Int { text.size - (@progress.get(text) else 0) }
 pub fn Aboard.has_all(self, files: Files) -> Bool { files.all((_, text) => @lacks(text) == 0) }
 
+// A run left some of these contents aboard, and the index had them for this path of a bundle.
+pub data Sighting { name: Text, path: Text, text: Text, is_own: Bool }
+
 pub data World {
   day: Int,
   nightly: Int,
@@ -57,6 +60,8 @@ pub data World {
   changed: Set<Text> = Set(),       // the paths that were written or removed since the last index
   spent: Map<Int, Int> = Map(),     // the bytes that were read ashore on each night
   shown: Map<Text, Files> = Map(),  // the editions that the last run left in the library
+  sightings: List<Sighting> = [],   // oldest first
+  had: List<Sighting> = [],         // the same, without the paths that a new edition has dropped
 }
 
 pub fn World.bundles(self) -> List<Listing> {
@@ -183,10 +188,43 @@ pub fn World.has_finished_with(self, text: Text) -> Bool {
     and not @shown.any((_, files) => files.values().has(text))
 }
 
-// The paths that a bundle which is still useful lists, and that the index lacks.
-pub fn World.unindexed(self) -> List<Text> {
-  @bundles()
-    .filter(listing => listing.until >= @day)
-    .flat_map(listing => listing.paths)
-    .filter(path => not @indexed.has(path))
+// Follows a run, given the contents that were in the store, whole or not, before it and after it.
+pub fn World.note_stored(edit self, before: [Text], after: [Text]) {
+  @sightings.retain(seen => before.has(seen.text))
+  @had.retain(seen => before.has(seen.text))
+  for listing in @bundles().filter(listing => listing.until >= @day) {
+    is_indexed = listing.paths.all(path => @indexed.has(path))
+    if is_indexed {
+      @had.retain(seen => seen.name != listing.name or listing.paths.has(seen.path))
+    }
+
+    for path in listing.paths {
+      text = @indexed.get(path) else continue
+      if not after.has(text) { continue }
+      is_own = is_indexed or not listing.undated().paths.has(path)
+      seen = Sighting { name: listing.name, path, text, is_own }
+      @sightings.push(seen)
+      @had.push(seen)
+    }
+  }
+}
+
+// The unindexed paths of bundles that are still useful, for which these contents have to be kept.
+pub fn World.paths_sparing(self, text: Text) -> List<Text> {
+  var paths = List<Text>()
+  for listing in @bundles().filter(listing => listing.until >= @day) {
+    its = @had.filter(seen => seen.name == listing.name)
+    had = its.filter(
+      seen => seen.text == text
+        and its.last_where(later => later.path == seen.path and later.is_own == seen.is_own) == seen
+    )
+    for path in listing.paths.filter(path => not @indexed.has(path)) {
+      may_have_moved =
+        listing.undated().paths.has(path) and had.any(seen => not listing.paths.has(seen.path))
+      was_last = @sightings.last_where(seen => seen.path == path)?.text == text
+      if had.any(seen => seen.is_own) or may_have_moved or was_last { paths.push(path) }
+    }
+  }
+
+  paths
 }
