@@ -1,13 +1,7 @@
 # Notes
 
 ## Open questions
-- **May `run` record which path each file was copied for?** The ticket leaves `run` unchanged, so
-  the ship only knows a file by its checksum. If a file drops out of the index, its copy aboard
-  looks like one that left the catalog. `clear` then goes by the signs below, and may keep too much
-  for a while. It can also miss one, which then crosses again if it comes back, against rule 4: a
-  dated file of an issue that was copied whole and early, one that was copied for another bundle
-  which has left the catalog or had it under another path, or one whose signs were lost with the
-  ship's state. Such a record would make this exact.
+None.
 
 ## Rules that must always hold
 1. The bytes copied in a night never exceed its allowance, however often the command is run or
@@ -26,6 +20,7 @@
 9. `clear` copies nothing and uses no allowance.
 10. `index` never changes a file that a bundle lists.
 11. Restoring an earlier run's `state.json` never lets a night exceed its allowance.
+12. `clear` keeps what's aboard of a listed, unexpired bundle, unless a new edition has replaced it.
 
 ## Other rules
 - A bundle's value is the same whichever night it arrives, so long as it's in time. The most urgent
@@ -94,10 +89,19 @@
   as that's too much to add up.
 - `clear` keeps a bundle's files through the night of its last useful day, even if it's held up,
   awaited, crowded out or too late for its port.
-- While the index lacks a file that an unexpired bundle lists and that may be aboard, `clear` only
-  deletes what the index still names. It says so, and exits with 0. The file may be aboard if the
-  bundle is begun. So it may if the bundle isn't in the library, and either shares the path with an
-  expired one or could have been copied ahead of its `from` (which leaves out dated files).
+- What a bundle "had aboard" is the last file that was aboard for each of its paths. A path that it
+  no longer lists stops counting once a run finds all of the bundle in the index.
+- An undated file that came for others, while a bundle wasn't all in the index, is only kept for
+  that bundle if the file's path is unindexed, or has left the bundle while an undated one is. So
+  awaited issues don't hold on to a font that has been replaced.
+- A file with no record in `SHIP/.mirror/purposes.json` is kept while the index lacks a path that an
+  unexpired bundle lists and that may be aboard, unless the index has that file for a path in the
+  catalog. The path may be aboard if its bundle is begun. So it may if the bundle isn't in the
+  library, and either shares the path with an expired one or could have been copied ahead of its
+  `from` (which leaves out dated files). A file that got its record later is kept in that way too,
+  until a run finds every unexpired bundle in the index.
+- A run that can't save that record stops before it copies anything. If the record or the witness is
+  damaged or out of reach, it counts as missing, and is replaced when it's next saved.
 - `clear` counts a file by its size on the disk, and once if it's there both whole and in part. If
   none could be deleted, its line is `Nothing to clear.`
 - `clear` also deletes `SHIP/.mirror/draft/` and `discard/`, without counting them. A stored file

@@ -147,8 +147,15 @@ that have been replaced. It prints `Nothing to clear.`, or a line such as:
   will have expired by then.** Where `plan` would refuse to start, it deletes nothing.
 - A file that can't be deleted is named on standard error and left out of the line. The rest are
   cleared, and the exit code is 1.
-- If a file that may be aboard has dropped out of the index, `clear` can't tell which one it is. It
-  says so, and keeps the files that it could be until that's indexed again or no longer needed.
+- While the index lacks a path that an unexpired bundle lists, `clear` keeps what that bundle had
+  aboard, and what was last aboard for that path under any bundle. If that spares a file, it names
+  the path on standard error, and still exits with 0.
+- **That goes by the names and paths that a run has seen, so index before you clear.** A file isn't
+  recognized if its path and its bundle's name have both changed since. Nor is one that's moved to a
+  path for which the index still has another file, as that looks like a new edition.
+- A file that an earlier version copied has no record until a run finds it in the index. `clear`
+  then has to guess, as NOTES.md describes. It may keep too much, and can still delete an early
+  issue, or a file that was copied for another bundle.
 
 ## How sure is it?
 
@@ -181,10 +188,11 @@ known bugs.
   the same after a power cut is only tested.
 - `clear` keeps the files that the ship has on record for the bundles in the library. For a bundle
   with no record, that's only tested.
-- `clear` keeps the files of bundles that are still useful, **if the index has them under the paths
-  that the catalog now gives.** Otherwise it can delete a needed file, as when one has been moved
-  ashore and not indexed again. That it deletes what's finished with, and the line that it prints,
+- `clear` keeps the files of bundles that are still useful, if the index has them under the paths
+  that the catalog now gives. That it deletes what's finished with, and the line that it prints,
   are only tested.
+- `clear` keeps the files that it finds to be needed for a path that the index lacks. Recording what
+  each file is for, and finding them from that, are only tested.
 
 **Checked on every run**
 
@@ -208,9 +216,9 @@ The program makes these checks as it goes, and it's proved that they aren't skip
 - Small random voyages, against brute force: they deliver the most value possible, waste no byte,
   and each run brings what its preview promised for that night.
 - Rough random voyages, against a model, with several mishaps between runs: changes to the catalog
-  and the allowance, missed nights, a link that's down, new editions, held-up bundles and files
-  harmed aboard. Some have dailies, whose issues come early, late or never. Some are cleared
-  before and after their runs.
+  and the allowance, missed nights, a link that's down, new editions, held-up bundles, files moved
+  ashore and files harmed aboard. Some have dailies, whose issues come early, late or never. Some
+  are cleared before and after their runs.
 - Random voyages on which any earlier state is restored, and the clock goes back.
 - Random voyages on disks that limit a file's size, and later take more.
 - Small random plans with awaited issues, against brute force: they're worth the most possible.

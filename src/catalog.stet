@@ -71,6 +71,10 @@ pub fn Allowances.on(self, night: Date) -> Size {
 
 pub data Catalog { allowances: Allowances, bundles: List<Bundle> }
 
+pub fn Catalog.unexpired(self, tonight: Date) -> List<Bundle> {
+  @bundles.filter(bundle => bundle.until >= tonight)
+}
+
 pub data Invalid { message: Text }
 
 // These two are the catalog as it's written.

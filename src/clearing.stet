@@ -6,6 +6,7 @@ import ./catalog { FilePath }
 import ./complaints
 import ./content { Digest }
 import ./library
+import ./purposes { Hold }
 import ./ship { Holding, Ship }
 import ./shore { Shore }
 
@@ -23,6 +24,10 @@ spec fn is_wanted(sha256: Digest, source: Shore, tonight: Date) -> Bool {
   }
 }
 
+spec fn is_held(sha256: Digest, holds: [Hold]) -> Bool {
+  any hold in holds { hold.checksums.has(sha256) }
+}
+
 pub fn clear(source: Shore, edit vessel: Ship, tonight: Date) -> Cleared {
   // No bundle that's still useful loses a file that the index has for it.
   claim before Ship.delete(_, held) { not is_wanted(held.sha256, source, tonight) }
@@ -30,6 +35,11 @@ pub fn clear(source: Shore, edit vessel: Ship, tonight: Date) -> Cleared {
   // Nor does one in the library lose a file that it was found to have.
   claim before Ship.delete(_, held) {
     last library.checksums_shown returned shown and not shown.has(held.sha256)
+  }
+
+  // Nor is one deleted that was found to be needed for a path that the index lacks.
+  claim before Ship.delete(_, held) {
+    last find_holds returned found and not is_held(held.sha256, found)
   }
 
   finished = find_finished(source, vessel, tonight)
@@ -40,7 +50,7 @@ pub fn clear(source: Shore, edit vessel: Ship, tonight: Date) -> Cleared {
   for _, copies in finished.group_by(held => held.sha256) { cleared.delete(vessel, copies, stuck) }
 
   // The state comes last, since a full disk has no room to save it until then.
-  unexpired = source.catalog.bundles.filter(bundle => bundle.until >= tonight)
+  unexpired = source.catalog.unexpired(tonight)
   {
     vessel.sync_store()
     vessel.forget_cleared(Set.of(unexpired.map(bundle => Text(bundle.name))))
@@ -61,21 +71,24 @@ fn find_finished(source: Shore, vessel: Ship, tonight: Date) -> List<Holding> {
       and every held in result { not on_show.has(held.sha256) }
   }
 
-  listed = checksums_listed(source, tonight)
-  shown = library.checksums_shown(vessel)
-  unlisted =
-    vessel.holdings().filter(held => not listed.has(held.sha256) and not shown.has(held.sha256))
-
-  // The ship only knows its files by their checksums, so any that the index doesn't name could be
-  // the one that it has lost.
-  lost = find_lost_path(source, vessel, tonight) else return unlisted
-  indexed = source.indexed_checksums()
-  finished = unlisted.filter(held => indexed.has(held.sha256))
-  if finished.size < unlisted.size {
-    complaints.warn("keeping the files that could be {lost}, until that's in the index")
+  claim if succeeds {
+    last find_holds returned found and every held in result { not is_held(held.sha256, found) }
   }
 
-  finished
+  listed = checksums_listed(source, tonight)
+  shown = library.checksums_shown(vessel)
+  holdings = vessel.holdings()
+  holds = find_holds(source, vessel, Set.of(holdings.map(held => held.sha256)), tonight)
+
+  sparing = holds.filter(
+    hold => hold.checksums.any(sha256 => not listed.has(sha256) and not shown.has(sha256))
+  )
+  for path in Set.of(sparing.flat_map(hold => hold.paths)) {
+    complaints.warn("keeping the files that could be {path}, until that's in the index")
+  }
+
+  kept = listed.union(shown).union(Set.of(holds.flat_map(hold => hold.checksums)))
+  holdings.filter(held => not kept.has(held.sha256))
 }
 
 // This goes by the catalog and not by a plan, since a bundle that's held up, awaited or crowded out
@@ -96,32 +109,37 @@ fn checksums_listed(source: Shore, tonight: Date) -> Set<Digest> {
   listed
 }
 
-// A file that's still needed, and that allowance may have gone to, but that the index lacks. Most
-// that it lacks just haven't come ashore yet.
-fn find_lost_path(source: Shore, vessel: Ship, tonight: Date) -> FilePath? {
+// What has to stay for the paths that the index lacks.
+fn find_holds(source: Shore, vessel: Ship, aboard: Set<Digest>, tonight: Date) -> List<Hold> {
+  record = purposes.read(vessel)
+  holds = record.holds(source, aboard, tonight)
+  paths = guess_lost_paths(source, vessel, tonight)
+  if paths.is_empty() { return holds }
+
+  // A file that has no record could be any of those, unless the catalog accounts for it.
+  listed = source.catalog.bundles.flat_map(bundle => bundle.files)
+  accounted = Set.of(listed.filter_map(path => source.indexed_content(path)?.sha256))
+  holds + [Hold { paths, checksums: record.unexplained(aboard).difference(accounted).keys() }]
+}
+
+// The files that are still needed, and that allowance may have gone to, but that the index lacks.
+// Most that it lacks just haven't come ashore yet.
+fn guess_lost_paths(source: Shore, vessel: Ship, tonight: Date) -> List<FilePath> {
   expired = source.catalog.bundles.filter(bundle => bundle.until < tonight)
   expired_paths = Set.of(expired.flat_map(bundle => bundle.files))
-  first_night = vessel.state.ledger.spent.keys().min() else return none
-  for bundle in source.catalog.bundles {
+  first_night = vessel.state.ledger.spent.keys().min() else return []
+  var lost = List<FilePath>()
+  for bundle in source.catalog.unexpired(tonight) {
     is_begun = vessel.state.begun.has(bundle.name)
-    if bundle.until < tonight or (vessel.state.shelved.has(bundle.name) and not is_begun) {
-      continue
-    }
-
-    // A whole bundle that's waiting for its first day is neither begun nor in the library.
-    may_be_waiting = if library.has_started(bundle, first_night) {
-      []
-    } else {
-      bundle.undated_files()
-    }
-
-    for path in bundle.files {
-      if source.indexed_content(path) is not none { continue }
-      if is_begun or expired_paths.has(path) or may_be_waiting.has(path) { return path }
+    if vessel.state.shelved.has(bundle.name) and not is_begun { continue }
+    for path in source.unindexed(bundle) {
+      // A whole bundle that's waiting for its first day is neither begun nor in the library.
+      may_be_waiting = not library.has_started(bundle, first_night) and not bundle.is_dated(path)
+      if is_begun or expired_paths.has(path) or may_be_waiting { lost.push(path) }
     }
   }
 
-  none
+  lost
 }
 
 // What all the hard links to one file have in common.

@@ -13,6 +13,10 @@ pub fn Bundle.undated_files(self) -> List<FilePath> {
   if @issue is some(issue) { issue.undated } else { @files }
 }
 
+pub fn Bundle.is_dated(self, path: FilePath) -> Bool {
+  @issue is some(issue) and not issue.undated.has(path)
+}
+
 pub spec fn Bundle.is_one_days_issue(self) -> Bool {
   @issue is not none and @from == @until and @port_call is none
 }

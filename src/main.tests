@@ -2248,6 +2248,8 @@ test "whatever a failed run leaves, no bundle is seen in part and cleared files 
   })
 }
 
+const purposes_file = "ship/.mirror/purposes.json"
+
 test "a file that drops out of the index isn't cleared, and needn't cross again" with scenarios {
   with_shore([("a", "012345"), ("b", "b"), ("c", "cc")], () => {
     // The file is begun, or is copied ahead, or is copied for a bundle that expires.
@@ -2262,20 +2264,23 @@ test "a file that drops out of the index isn't cleared, and needn't cross again"
     write_catalog(allowance, entries + [entry("withdrawn", 1, 8, ["c"])])
     _ = run_command("index shore")
     _ = on_night(7, "run")
+    has_record = each(true, false)
+    if not has_record { remove_file(purposes_file) }
 
     write_catalog(allowance, entries)
     remove_file("shore/a")
     _ = run_command("index shore")
     _ = on_night(10, "run")
-    expect on_night(10, "clear") == CommandResult {
-      stdout: "Cleared 1 file, 1 B.\n",
-      stderr: "shipmirror: keeping the files that could be a, until that's in the index\n",
-    }
+    expect_spared(
+      10,
+      "a",
+      if has_record { "Cleared 2 files, 3 B." } else { "Cleared 1 file, 1 B." },
+    )
 
     write_file("shore/a", "012345")
     write_file("shore/late", "")
     index_shore()
-    expect_cleared(10, "Cleared 1 file, 2 B.")
+    expect_cleared(10, if has_record { "Nothing to clear." } else { "Cleared 1 file, 2 B." })
     expect read_ashore(() => expect run_and_look(10).has("one/a=012345")) == left
   })
 }
@@ -2637,5 +2642,210 @@ test "a paper that's listed before it's written doesn't stop the clearing" with 
     _ = run_command("index shore")
     _ = on_night(10, "run")
     expect_cleared(10, "Cleared 1 file, 5 B.")
+  })
+}
+
+test "a moved film is kept though its record, or the ship's state, is lost" with scenarios {
+  with_moved_film(() => {
+    match each("lost", "damaged", "out of reach", "no state") {
+      "lost" => remove_file(purposes_file)
+      "damaged" => write_file(purposes_file, "\{")
+      "out of reach" => obstruct("ship/.mirror/purposes.json", :no_access)
+      else => {
+        remove_file(state_file)
+        _ = on_night(8, "run")  // The night that finds it missing copies nothing.
+      }
+    }
+
+    if each(false, true) { _ = on_night(8, "run") }
+    expect_spared(8, "films/film.mp4")
+  })
+}
+
+test "a file that came with no record isn't given up because one of its purposes is found"
+    with scenarios {
+  with_moved_film(() => {
+    remove_file(purposes_file)
+    write_file("shore/twin", "film ".repeat(50))
+    write_catalog(100, [entry("film", 1, 10, ["absent"]), entry("twin", 1, 10, ["twin"])])
+    _ = run_command("index shore")
+    _ = on_night(8, "run")
+    write_catalog(100, [entry("film", 1, 10, ["films/film.mp4"])])
+    expect_spared(8, "films/film.mp4")
+  })
+}
+
+test "a path keeps the last of its editions that came aboard, and no earlier one" with scenarios {
+  with_shore([], () => {
+    for (day, allowance, edition) in [(7, 9, "first"), (8, 9, "second"), (9, 0, "never came")] {
+      write_file("shore/a", edition)
+      write_catalog(allowance, [entry("one", 1, 20, ["a"], `, "from": "2027-01-20"`)])
+      index_shore()
+      _ = run_and_look(day)
+    }
+
+    remove_file("shore/a")
+    write_catalog(9, [entry(each("one", "other"), 1, 20, ["a"])])
+    _ = run_command("index shore")
+    expect_spared(9, "a", "Cleared 1 file, 5 B.")
+    expect copied() == ["second"]
+  })
+}
+
+test "awaited issues hold a font that may have moved, but not one that's been replaced"
+    with scenarios {
+  with_shore([("font", "ff"), ("times/2027-01-08", "news")], () => {
+    write_dailies(10, [daily("times", 3, 8, 15, 4, ["font"])])
+    index_shore()
+    _ = run_and_look(7)
+    write_file("shore/serif", "sss")
+    write_dailies(10, [daily("times", 3, 10, 15, 4, ["serif"])])
+    _ = on_night(9, "run")
+    expect_spared(9, "serif", "Cleared 1 file, 4 B.")
+    index_shore()
+    expect_cleared(9, "Cleared 1 file, 2 B.")
+  })
+}
+
+test "over 21 nights of papers that are listed early, only those on show are stored"
+    with scenarios {
+  with_shore([], () => {
+    for day in 1..=21 {
+      write_file("shore/p{day + 1}", "news of day {day + 1}")
+      entries = [day, day + 1, day + 2].map(
+        due => entry("p{due}", 1, due, ["p{due}"], ", \"from\": \"{january(due)}\"")
+      )
+      write_catalog(100, entries)
+      _ = run_command("index shore")
+      _ = on_night(day, "run")
+      expect on_night(day, "clear").stderr == "" and copied().size == min(day, 2)
+    }
+  })
+}
+
+test "whatever fails in a run, what it brought is kept when its path changes" with scenarios {
+  set_time_limit(120s)
+  with_shore([("a", "aa"), ("b", "01234")], () => {
+    write_catalog(4, [entry("one", 1, 20, ["a", "b"])])
+    index_shore()
+    _ = simulate(() => on_night(7, "run"))
+
+    // After a kill, the simulation cuts the power at the end of this command or the next. So the
+    // store is synced between them, and then only the clearing could change it.
+    index_shore()
+    main_host().run_function(() => {
+      vessel = io.Folder.open_to_edit("ship")
+      for folder in [".mirror/files", ".mirror/parts"] {
+        if vessel.exists(folder) { vessel.sync_tree(folder) }
+      }
+    })
+
+    brought = copied()
+    write_catalog(4, [entry("one", 1, 20, ["moved/a", "moved/b"])])
+    expect on_night(7, "clear").stdout == "Nothing to clear.\n" and copied() == brought
+  })
+}
+
+test "a voyage meets a late paper, a moved film and an earlier version's backup" with scenarios {
+  film = "film ".repeat(40)
+  files: List<(Text, Text)> = [
+    ("menu.pdf", "menu "),
+    ("site/index.json", `{"pages":["deck plan"]}`),
+    ("site/index.html", "deck ".repeat(19) + "de"),
+    ("film.mp4", film),
+  ]
+  with_shore(files, () => {
+    deck_plan = entry("deck-plan", 20, 9, ["site/index.json", "site/index.html"])
+    others = [deck_plan, entry("film", 45, 11, ["film.mp4"])]
+    write_catalog(100, [entry("menu", 10, 8, ["menu.pdf"])] + others)
+    expect run_command("index shore") == CommandResult { stdout: "Indexed 4 files.\n" }
+    expect on_night(7, "run") == CommandResult {
+      stdout: """
+        Night of 2027-01-07: 100 B allowed, 0 B used so far.
+
+        Night       Allowance  To copy
+        2027-01-07      100 B    100 B
+        2027-01-08      100 B    100 B
+        2027-01-09      100 B    100 B
+        2027-01-10      100 B     25 B
+
+        Will arrive  Value  To copy  On the night of  Needed for
+        menu            10      5 B  2027-01-07       2027-01-08
+        deck-plan       20    120 B  2027-01-08       2027-01-09
+        film            45    200 B  2027-01-10       2027-01-11
+
+        Now in the library: menu
+        Used 100 B of tonight's allowance, and 0 B is left.
+
+        """,
+    }
+
+    paper = entry("paper", 30, 12, ["paper.pdf"], `, "from": "2027-01-12"`)
+    write_catalog(100, [paper] + others)
+    expect run_command("index shore") == CommandResult {
+      exit_code: 1,
+      stdout: "Indexed 3 files.\n",
+      stderr: "shipmirror: not indexed: shore/paper.pdf: no such file or folder\n",
+    }
+
+    expect on_night(8, "run") == CommandResult {
+      exit_code: 1,
+      stderr: "shipmirror: paper is held up: shore/paper.pdf: no such file or folder\n",
+      stdout: """
+        Night of 2027-01-08: 100 B allowed, 0 B used so far.
+
+        Night       Allowance  To copy
+        2027-01-08      100 B    100 B
+        2027-01-09      100 B    100 B
+        2027-01-10      100 B     25 B
+
+        Will arrive  Value  To copy  On the night of  Needed for
+        deck-plan       20     25 B  2027-01-08       2027-01-09
+        film            45    200 B  2027-01-10       2027-01-11
+
+        Will miss out  Value  Why
+        paper             30  shore/paper.pdf: no such file or folder
+
+        Taken out of the library: menu
+        Now in the library: deck-plan
+        Used 100 B of tonight's allowance, and 0 B is left.
+
+        """,
+    }
+
+    write_file("shore/films/film.mp4", film)
+    write_catalog(100, [paper, deck_plan, entry("film", 45, 11, ["films/film.mp4"])])
+    expect_spared(8, "films/film.mp4", "Cleared 1 file, 5 B.")
+
+    write_file("shore/paper.pdf", "paper paper paper pa")
+    expect run_command("index shore") == CommandResult { stdout: "Indexed 4 files.\n" }
+    write_file(
+      state_file,
+      `{"ledger":{"spent":{"2027-01-07":100}},"received":{"`
+        + checksum("deck ".repeat(19) + "de")
+        + `":72},"begun":["deck-plan"],"shelved":["menu"],"rejected":{}}`,
+    )
+    expect on_night(8, "run") == CommandResult {
+      exit_code: 1,
+      stderr: record_was_lost,
+      stdout: """
+        Night of 2027-01-08: 100 B allowed, all taken to be used.
+
+        Night       Allowance  To copy
+        2027-01-08      100 B      0 B
+        2027-01-09      100 B    100 B
+        2027-01-10      100 B     45 B
+
+        Will arrive  Value  To copy  On the night of  Needed for
+        paper           30     20 B  2027-01-10       2027-01-12
+        film            45    125 B  2027-01-10       2027-01-11
+
+        Already aboard
+        deck-plan
+
+        Used 0 B of tonight's allowance, and 0 B is left.
+
+        """,
+    }
   })
 }

@@ -3,7 +3,7 @@
 import io
 import json { Json }
 import system { FileTime, Stat }
-import ./catalog { Catalog, Invalid, index_name }
+import ./catalog { Bundle, Catalog, FilePath, Invalid, index_name }
 import ./content { Content, Digest }
 
 const catalog_name = "catalog.json"
@@ -73,8 +73,8 @@ pub fn Shore.rule_out(edit self, path: Str, reason: Str) {
 
 pub fn Shore.indexed_content(self, path: Str) -> Content? { @index.files.get(path)?.content }
 
-pub fn Shore.indexed_checksums(self) -> Set<Digest> {
-  Set.of(@index.files.map((_, indexed) => indexed.content.sha256))
+pub fn Shore.unindexed(self, bundle: Bundle) -> List<FilePath> {
+  bundle.files.filter(path => not @index.files.has(path))
 }
 
 // Whether the index still has the last word on this path. It has if the file is gone.

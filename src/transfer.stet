@@ -5,6 +5,7 @@ import ./complaints
 import ./library
 import ./night { Night }
 import ./plan { Offer, Plan, Shipment, Situation }
+import ./purposes
 import ./ship { Ship }
 import ./shore { Shore, ShoreFile }
 import ./survey
@@ -62,6 +63,9 @@ pub fn Transfer.run(edit self, take first_plan: Plan) {
   proved require @may_follow(first_plan)
   claim before Ship.charge(vessel, date, size, _) { (old self).allows(vessel, date, size) }
 
+  // Nothing is copied until it's on record what the files are for.
+  claim before Ship.charge(_, _, _, _) { purposes.note returned _ }
+
   if @situation.ledger.was_lost_on(@night.date) {
     @complain("the ship's record was lost, so copying waits for the next night")
   }
@@ -72,6 +76,7 @@ pub fn Transfer.run(edit self, take first_plan: Plan) {
 
   @vessel.prepare()
   @update_library()
+  purposes.note(@source, @vessel, @night.date)
   var current = first_plan
   while @follow(current) is some(setback) {
     // The bundles that need this file can't be finished now, so the rest goes to others.

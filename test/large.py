@@ -58,4 +58,4 @@ assert stored == {file.stat().st_ino for file in ship.glob("library/*/*")}
 run("run", "shore", "ship", "--night", last_night)
 run("clear", "shore", "ship", "--night", last_night)
 left = sorted(file.name for file in ship.rglob("*") if file.is_file())
-assert left == ["state.json", "witness.json"]
+assert left == ["purposes.json", "state.json", "witness.json"]

@@ -42,4 +42,4 @@ sail 12 23100000 'madeira-guide whale-film'
 test "$(cat ship/.mirror/files/* | wc -c)" -eq "$(find ship/library -type f -exec cat {} + | wc -c)"
 "$PROGRAM" run shore ship --night 2027-01-31
 "$PROGRAM" clear shore ship --night 2027-01-31
-test "$(find ship -type f | sort)" = "$(printf 'ship/.mirror/%s.json\n' state witness)"
+test "$(find ship -type f | sort)" = "$(printf 'ship/.mirror/%s.json\n' purposes state witness)"

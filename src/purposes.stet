@@ -1,0 +1,112 @@
+// Remembers what each stored file is for. The store only knows a file by its checksum, so without
+// this nothing could say which one a path had, once the index lacks that path.
+import json { Json }
+import time { Date }
+import ./catalog { Bundle, FilePath }
+import ./content { Digest }
+import ./records
+import ./ship { Ship }
+import ./shore { Shore }
+
+const purposes_path = ".mirror/purposes.json"
+
+type Role =
+  | own      // The bundle could be copied with this file, or it's an issue's dated file.
+  | sharer   // The bundle wasn't all in the index, so the file can only have come for another.
+  | dropped  // A later edition of the bundle has no such path.
+
+data Purpose { bundle: Text, path: FilePath, sha256: Digest, role: Role }
+
+pub type Purposes {
+  known: List<Purpose> = [],  // oldest first
+
+  // The files that came aboard with no record. Any path that has been out of the index ever since
+  // may be a purpose of theirs, besides those that are known.
+  doubtful: Set<Digest> = Set(),
+}
+
+Purposes is Json { is_saved = true }
+
+// A record that's missing, damaged or out of reach explains no file.
+pub fn read(vessel: Ship) -> Purposes {
+  saved = records.read(vessel.folder, purposes_path) else return Purposes {}
+  json.decode_saved<Purposes>(saved) catch _ { Purposes {} }
+}
+
+// Call this before anything is copied. It notes each file that could be, so that none arrives
+// unexplained, however the run ends.
+pub fn note(source: Shore, vessel: Ship, tonight: Date) {
+  before = read(vessel)
+  aboard = Set.of(vessel.holdings().map(held => held.sha256))
+  unexpired = source.catalog.unexpired(tonight)
+
+  var current = Set<Purpose>(), wholly_indexed = Map<Text, Set<FilePath>>()
+  for bundle in unexpired {
+    is_indexed = source.unindexed(bundle).is_empty()
+    if is_indexed { wholly_indexed[bundle.name] = Set.of(bundle.files) }
+    for path in bundle.files {
+      file = source.indexed_content(path) else continue
+      role: Role = if is_indexed or bundle.is_dated(path) { :own } else { :sharer }
+      _ = current.add(Purpose { bundle: bundle.name, path, sha256: file.sha256, role })
+    }
+  }
+
+  var known = List<Purpose>()
+  for purpose in before.known {
+    if not aboard.has(purpose.sha256) or current.has(purpose) { continue }
+    is_dropped = wholly_indexed.get(purpose.bundle) is some(paths) and not paths.has(purpose.path)
+    known.push(Purpose { ..purpose, role: if is_dropped { :dropped } else { purpose.role } })
+  }
+
+  var after = Purposes { known: known + current.keys() }
+  if wholly_indexed.size < unexpired.size { after.doubtful = before.unexplained(aboard) }
+  if after != before {
+    records.save(vessel.folder, purposes_path, json.encode(after))
+  }
+}
+
+// The files that may be for more than the record says.
+pub fn Purposes.unexplained(self, aboard: Set<Digest>) -> Set<Digest> {
+  explained = Set.of(@known.map(purpose => purpose.sha256)).difference(@doubtful)
+  aboard.difference(explained)
+}
+
+// Stored files that have to stay, since each could be what one of these paths holds.
+pub data Hold { paths: List<FilePath>, checksums: List<Digest> }
+
+// For each path that the index lacks, this holds what its bundle had aboard, and what was last
+// aboard for that path under any bundle.
+pub fn Purposes.holds(self, source: Shore, aboard: Set<Digest>, tonight: Date) -> List<Hold> {
+  known = @known.filter(purpose => aboard.has(purpose.sha256))
+  last_by_path = Map.of(known, purpose => (purpose.path, purpose.sha256))
+  by_bundle = known.group_by(purpose => purpose.bundle)
+
+  var holds = List<Hold>()
+  for bundle in source.catalog.unexpired(tonight) {
+    lost = source.unindexed(bundle)
+    if lost.is_empty() { continue }
+    if by_bundle.get(bundle.name) is some(had) { holds.append(holds_of_bundle(bundle, lost, had)) }
+    for path in lost {
+      sha256 = last_by_path.get(path) else continue
+      holds.push(Hold { paths: [path], checksums: [sha256] })
+    }
+  }
+
+  holds
+}
+
+fn holds_of_bundle(bundle: Bundle, lost: [FilePath], had: [Purpose]) -> List<Hold> {
+  own = Hold { paths: lost, checksums: last_of_each_path(had.filter(one => one.role is :own)) }
+
+  // A file that it only shares is held if it may have moved. Otherwise the awaited issues of a
+  // daily would hold each font that it has ever had.
+  undated = lost.filter(path => not bundle.is_dated(path))
+  if undated.is_empty() { return [own] }
+  listed = Set.of(bundle.files)
+  moved = had.filter(one => one.role is :sharer and not listed.has(one.path))
+  [own, Hold { paths: undated, checksums: last_of_each_path(moved) }]
+}
+
+fn last_of_each_path(known: [Purpose]) -> List<Digest> {
+  Map.of(known, purpose => (purpose.path, purpose.sha256)).values()
+}
