@@ -2630,6 +2630,9 @@ test "a file that was copied for a withdrawn bundle is kept for another that lis
     _ = run_command("index shore")
     _ = on_night(8, "run")
     expect_spared(8, "map", "Cleared 1 file, 4 B.")
+
+    write_catalog(100, [entry("two", 1, 20, ["maps/map"])])
+    expect_spared(8, "maps/map")
   })
 }
 

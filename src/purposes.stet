@@ -38,6 +38,8 @@ pub fn read(vessel: Ship) -> Purposes {
 pub fn note(source: Shore, vessel: Ship, tonight: Date) {
   before = read(vessel)
   aboard = Set.of(vessel.holdings().map(held => held.sha256))
+  earlier = before.known.filter(purpose => aboard.has(purpose.sha256))
+  last_by_path = last_of_each_path(earlier)
   unexpired = source.catalog.unexpired(tonight)
 
   var current = Set<Purpose>(), wholly_indexed = Map<Text, Set<FilePath>>()
@@ -45,15 +47,15 @@ pub fn note(source: Shore, vessel: Ship, tonight: Date) {
     is_indexed = source.unindexed(bundle).is_empty()
     if is_indexed { wholly_indexed[bundle.name] = Set.of(bundle.files) }
     for path in bundle.files {
-      file = source.indexed_content(path) else continue
+      sha256 = (source.indexed_content(path)?.sha256 else last_by_path.get(path)) else continue
       role: Role = if is_indexed or bundle.is_dated(path) { :own } else { :sharer }
-      _ = current.add(Purpose { bundle: bundle.name, path, sha256: file.sha256, role })
+      _ = current.add(Purpose { bundle: bundle.name, path, sha256, role })
     }
   }
 
   var known = List<Purpose>()
-  for purpose in before.known {
-    if not aboard.has(purpose.sha256) or current.has(purpose) { continue }
+  for purpose in earlier {
+    if current.has(purpose) { continue }
     is_dropped = wholly_indexed.get(purpose.bundle) is some(paths) and not paths.has(purpose.path)
     known.push(Purpose { ..purpose, role: if is_dropped { :dropped } else { purpose.role } })
   }
@@ -78,7 +80,7 @@ pub data Hold { paths: List<FilePath>, checksums: List<Digest> }
 // aboard for that path under any bundle.
 pub fn Purposes.holds(self, source: Shore, aboard: Set<Digest>, tonight: Date) -> List<Hold> {
   known = @known.filter(purpose => aboard.has(purpose.sha256))
-  last_by_path = Map.of(known, purpose => (purpose.path, purpose.sha256))
+  last_by_path = last_of_each_path(known)
   by_bundle = known.group_by(purpose => purpose.bundle)
 
   var holds = List<Hold>()
@@ -96,7 +98,8 @@ pub fn Purposes.holds(self, source: Shore, aboard: Set<Digest>, tonight: Date) -
 }
 
 fn holds_of_bundle(bundle: Bundle, lost: [FilePath], had: [Purpose]) -> List<Hold> {
-  own = Hold { paths: lost, checksums: last_of_each_path(had.filter(one => one.role is :own)) }
+  owned = had.filter(one => one.role is :own)
+  own = Hold { paths: lost, checksums: last_of_each_path(owned).values() }
 
   // A file that it only shares is held if it may have moved. Otherwise the awaited issues of a
   // daily would hold each font that it has ever had.
@@ -104,9 +107,9 @@ fn holds_of_bundle(bundle: Bundle, lost: [FilePath], had: [Purpose]) -> List<Hol
   if undated.is_empty() { return [own] }
   listed = Set.of(bundle.files)
   moved = had.filter(one => one.role is :sharer and not listed.has(one.path))
-  [own, Hold { paths: undated, checksums: last_of_each_path(moved) }]
+  [own, Hold { paths: undated, checksums: last_of_each_path(moved).values() }]
 }
 
-fn last_of_each_path(known: [Purpose]) -> List<Digest> {
-  Map.of(known, purpose => (purpose.path, purpose.sha256)).values()
+fn last_of_each_path(known: [Purpose]) -> Map<FilePath, Digest> {
+  Map.of(known, purpose => (purpose.path, purpose.sha256))
 }

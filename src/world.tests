@@ -46,7 +46,7 @@ pub data Aboard {
 pub fn Aboard.lacks(self, text: Str) -> Int { text.size - (@progress.get(text) else 0) }
 pub fn Aboard.has_all(self, files: Files) -> Bool { files.all((_, text) => @lacks(text) == 0) }
 
-// A run left some of these contents aboard, and the index had them for this path of a bundle.
+// A run left some of these contents aboard, and they were the latest for this bundle's path.
 pub data Sighting { name: Text, path: Text, text: Text, is_own: Bool }
 
 pub data World {
@@ -199,7 +199,8 @@ pub fn World.note_stored(edit self, before: [Text], after: [Text]) {
     }
 
     for path in listing.paths {
-      text = @indexed.get(path) else continue
+      last = @sightings.last_where(earlier => earlier.path == path)?.text
+      text = (@indexed.get(path) else last) else continue
       if not after.has(text) { continue }
       is_own = is_indexed or not listing.undated().paths.has(path)
       seen = Sighting { name: listing.name, path, text, is_own }
