@@ -1,5 +1,9 @@
 # Reviews
 
+Bug 4 of the first review, and bugs 2, 4 and 5 of the second, are still open. The others are fixed,
+and so is the loss of an issue that was copied early. The owner has settled the other questions as
+built.
+
 ## 2027-01-07, of bdc4b6a
 
 Four bugs were seen in the built program. Below, each bundle has a value of 10 unless it says
