@@ -10,7 +10,8 @@ and a port guide arrives before its port or isn't sent. Two folders stand for th
     shipmirror clear SHORE SHIP   # deletes the stored files that the ship has finished with
 
 Use `run` every night, and **run `clear` after the night's last run,** or the ship's disk will fill.
-Both are safe to interrupt, or to run again. The exit code is 0 if all went to plan, even if some
+The plan doesn't look at free space. SHIP has to exist already, and a second run on it waits its turn.
+`run` and `clear` are safe to interrupt, or to run again. The exit code is 0 if all went to plan, even if some
 bundles don't fit or are still awaited, 1 if a file or a folder gave trouble, and 2 for a bad
 command line, catalog or index.
 
