@@ -2852,3 +2852,147 @@ test "a voyage meets a late paper, a moved film and an earlier version's backup"
     }
   })
 }
+
+test "a voyage meets a taken name, a better newcomer, a recut film and damaged records"
+    with scenarios {
+  files: List<(Text, Text)> = [
+    ("film.mp4", "film ".repeat(33)),
+    ("guide.pdf", "lisbon"),
+    ("menu.pdf", "menu"),
+  ]
+  with_shore(files, () => {
+    entries = [
+      entry("film", 10, 31, ["film.mp4"]),
+      entry("guide", 20, 12, ["guide.pdf"], `, "from": "2027-01-10"`),
+    ]
+    write_catalog(10, entries + [entry("menus", 5, 12, ["menu.pdf"])])
+    write_file("ship/library/menus/lunch.txt", "soup")
+    unindexed = on_night(7, "plan")
+    expect unindexed.exit_code == 2 and unindexed.stdout == ""
+    expect unindexed.stderr.contains("index.json")
+
+    expect run_command("index shore") == CommandResult { stdout: "Indexed 3 files.\n" }
+    expect on_night(7, "run") == CommandResult {
+      exit_code: 1,
+      stderr: "shipmirror: menus is held up: something else in the library has its name\n",
+      stdout: """
+        Night of 2027-01-07: 10 B allowed, 0 B used so far.
+
+        Night       Allowance  To copy
+        2027-01-07       10 B     10 B
+        2027-01-08       10 B     10 B
+        2027-01-09       10 B     10 B
+        2027-01-10       10 B     10 B
+        2027-01-11       10 B     10 B
+        2027-01-12       10 B     10 B
+        2027-01-13       10 B     10 B
+        2027-01-14       10 B     10 B
+        2027-01-15       10 B     10 B
+        2027-01-16       10 B     10 B
+        2027-01-17       10 B     10 B
+        2027-01-18       10 B     10 B
+        2027-01-19       10 B     10 B
+        2027-01-20       10 B     10 B
+        4 more                    31 B
+
+        Will arrive  Value  To copy  On the night of  Needed for
+        guide           20      6 B  2027-01-07       2027-01-12
+        film            10    165 B  2027-01-24       2027-01-31
+
+        Will miss out  Value  Why
+        menus              5  something else in the library has its name
+
+        Used 10 B of tonight's allowance, and 0 B is left.
+
+        """,
+    }
+
+    write_file("shore/concert.mp4", "song ".repeat(20))
+    write_catalog(10, entries + [entry("concert", 19, 31, ["concert.mp4"])])
+    expect run_command("index shore") == CommandResult { stdout: "Indexed 3 files.\n" }
+    write_file("ship/.mirror/witness.json", "\{")
+    write_file(purposes_file, "\{")
+    expect on_night(9, "run") == CommandResult {
+      stdout: """
+        Night of 2027-01-09: 10 B allowed, 0 B used so far.
+
+        Night       Allowance  To copy
+        2027-01-09       10 B     10 B
+        2027-01-10       10 B     10 B
+        2027-01-11       10 B     10 B
+        2027-01-12       10 B     10 B
+        2027-01-13       10 B     10 B
+        2027-01-14       10 B     10 B
+        2027-01-15       10 B     10 B
+        2027-01-16       10 B     10 B
+        2027-01-17       10 B     10 B
+        2027-01-18       10 B     10 B
+        2027-01-19       10 B     10 B
+        2027-01-20       10 B     10 B
+        2027-01-21       10 B     10 B
+        2027-01-22       10 B     10 B
+        3 more                    21 B
+
+        Will arrive  Value  To copy  On the night of  Needed for
+        film            10    161 B  2027-01-25       2027-01-31
+
+        Will miss out  Value  Why
+        concert           19  needs 100 B before 2027-01-31, and others make better use of it
+
+        Already aboard
+        guide
+
+        Now in the library: guide
+        Used 10 B of tonight's allowance, and 0 B is left.
+
+        """,
+    }
+
+    write_file("shore/film.mp4", "recut ".repeat(20))
+    expect on_night(10, "plan") == CommandResult {
+      stdout: """
+        Night of 2027-01-10: 10 B allowed, 0 B used so far.
+
+        Night       Allowance  To copy
+        2027-01-10       10 B     10 B
+        2027-01-11       10 B     10 B
+        2027-01-12       10 B     10 B
+        2027-01-13       10 B     10 B
+        2027-01-14       10 B     10 B
+        2027-01-15       10 B     10 B
+        2027-01-16       10 B     10 B
+        2027-01-17       10 B     10 B
+        2027-01-18       10 B     10 B
+        2027-01-19       10 B     10 B
+
+        Will arrive  Value  To copy  On the night of  Needed for
+        concert         19    100 B  2027-01-19       2027-01-31
+
+        Will miss out  Value  Why
+        film              10  shore/film.mp4: changed since it was indexed
+
+        Already aboard
+        guide
+
+        """,
+    }
+
+    expect_cleared(10, "Nothing to clear.")
+    write_file(state_file, "\{")
+    refused = on_night(10, "clear")
+    expect refused.exit_code == 1 and refused.stdout == "" and refused.stderr.contains("damaged")
+  })
+}
+
+test "a folder in the place of an edition's record is reported, and goes with its bundle"
+    with scenarios {
+  with_voyage_under_way(() => {
+    obstruct("ship/.mirror/editions/one", :folder)
+    result = on_night(8, "run")
+    expect result.exit_code == 1 and result.stderr.contains("can't update one in the library")
+    expect on_show() == ["one/a=a", "one/d/b=b", "three/c=c", "two/film=0123"]
+    expect main_host().run_function(() => io.exists("ship/.mirror/editions/one/inner"))
+    expect run_and_look(19) == ["three/c=c", "two/film=0123"]
+    expect not main_host().run_function(() => io.exists("ship/.mirror/editions/one"))
+  })
+}
