@@ -83,12 +83,14 @@ fn on_night(day: Int, command: Str) -> CommandResult {
   run_command("{command} shore ship --night 2027-01-{day.zero_pad(2)}")
 }
 
-// The bytes of the shore's files that are read while this goes on.
-fn read_ashore(work: fn()) -> Int {
+// The work's result, and the bytes of the shore's files that are read while it goes on.
+fn metered<T>(work: fn() -> T) -> (T, Int) {
   before = Meter.total()
-  work()
-  Meter.total() - before
+  result = work()
+  (result, Meter.total() - before)
 }
+
+fn read_ashore(work: fn()) -> Int { metered(work).1 }
 
 test "the preview shows each night, what will arrive and what will miss out" with scenarios {
   files: List<(Text, Text)> = [
@@ -274,9 +276,8 @@ test "a lost record gives no new allowance, and the voyage goes on the next nigh
 
     preview_shown = on_night(7, "plan").stdout
     for _ in 0..2 {
-      read_before = Meter.total()
-      result = on_night(7, "run")
-      expect Meter.total() == read_before
+      (result, bytes_read) = metered(() => on_night(7, "run"))
+      expect bytes_read == 0
       expect result == CommandResult {
         exit_code: 1,
         stdout: "{preview_shown}\nUsed 0 B of tonight's allowance, and 0 B is left.\n",
@@ -578,9 +579,8 @@ test "on a disk that ignores case, any two paths are either refused or shown" wi
     write_catalog(4, [entry("one", 1, 9, [paths[first], paths[second]])])
     _ = run_command("index shore")
 
-    read_before = Meter.total()
-    exit_code = on_night(7, "run").exit_code
-    outcome = (exit_code, Meter.total() - read_before, on_show().size)
+    (result, bytes_read) = metered(() => on_night(7, "run"))
+    outcome = (result.exit_code, bytes_read, on_show().size)
     expect outcome == if clashes { (2, 0, 0) } else { (0, 2, 2) }
   })
 }
@@ -612,10 +612,9 @@ test "once a file fails its checksum, its bundle's share goes to another" with s
     index_shore()
     change_unseen("shore/a", "a#aa")
 
-    read_before = Meter.total()
-    result = on_night(7, "run")
+    (result, bytes_read) = metered(() => on_night(7, "run"))
     expect result.exit_code == 1
-    expect Meter.total() - read_before == 4 + 3
+    expect bytes_read == 4 + 3
     expect result.stderr
       == "shipmirror: a: its copy doesn't match the index's checksum; planning again without it\n"
     expect on_show() == ["two/b=bbb"] and copied() == ["bbb"]
@@ -723,14 +722,15 @@ test "whichever file aboard is of no use, the other bundles arrive and none is s
     )
     if each(false, true) { remove_tree("ship/library/one/a") }
 
-    read_before = Meter.total()
-    for day in 8..=10 {
-      _ = on_night(day, "run")
-      expect (open_one() else ["a", "b"]) == ["a", "b"]
-    }
+    bytes_read = read_ashore(() => {
+      for day in 8..=10 {
+        _ = on_night(day, "run")
+        expect (open_one() else ["a", "b"]) == ["a", "b"]
+      }
+    })
 
     // That's the most that "two" and "three" can need.
-    expect Meter.total() - read_before <= 4 + 1
+    expect bytes_read <= 4 + 1
     expect read_file("ship/library/three/c") == "c"
   })
 }
@@ -903,13 +903,13 @@ test "a voyage keeps every rule, wastes no byte and delivers the most value" (se
   with_shore(texts.map(text => (text, text)), () => {
     write_voyage(bundles, allowances)
     index_shore()
-    read_before = Meter.total()
-    var on_time = List<Model>()
+    var on_time = List<Model>(), total_read = 0
     for n, allowance in allowances {
       before = bytes_copied()
-      result = on_night(7 + n, "run")
+      (result, bytes_read) = metered(() => on_night(7 + n, "run"))
+      total_read += bytes_read
       expect result.exit_code == 0 and bytes_copied() - before <= allowance
-      expect Meter.total() - read_before == bytes_copied()
+      expect total_read == bytes_copied()
 
       shown = on_show()
       for bundle in bundles {
@@ -1157,9 +1157,7 @@ fn issues_with_room(
 // Runs on the model's night, and checks each of the rules in NOTES.md.
 fn run_and_check(edit model: World) {
   before = look_aboard()
-  read_before = Meter.total()
-  result = on_night(model.day, "run")
-  bytes_read = Meter.total() - read_before
+  (result, bytes_read) = metered(() => on_night(model.day, "run"))
   after = look_aboard()
 
   unexpired = model.bundles().filter(listing => listing.until >= model.day)
@@ -1274,9 +1272,8 @@ fn texts_stored() -> List<Text> {
 // Clears on the model's night, and checks that just the finished files are gone, and are counted.
 fn clear_and_check(model: World) {
   before = files_below("")
-  read_before = Meter.total()
-  result = on_night(model.day, "clear")
-  expect result.exit_code == 0 and Meter.total() == read_before
+  (result, bytes_read) = metered(() => on_night(model.day, "clear"))
+  expect result.exit_code == 0 and bytes_read == 0
 
   var expected = copy before, sizes = Map<Text, Int>(), warnings = Set<Text>()
   for path, held in before {
@@ -1392,8 +1389,7 @@ const after_busy_nights: List<Text> = [
 test "whatever fails, no night is overspent and no bundle is seen in part" with scenarios {
   set_time_limit(120s)
   with_busy_night(() => {
-    read_before = Meter.total()
-    _ = simulate(() => on_night(8, "run"))
+    first_read = read_ashore(() => _ = simulate(() => on_night(8, "run")))
     whole_bundles = [
       "film/film=0123456789ab",
       "gone/gone=g",
@@ -1405,9 +1401,9 @@ test "whatever fails, no night is overspent and no bundle is seen in part" with 
       expect whole_bundles.has(lines.join(" "))
     }
 
-    expect on_night(8, "run").exit_code == 0
+    second_read = read_ashore(() => expect on_night(8, "run").exit_code == 0)
     expect bytes_copied() <= 9 + 16
-    expect Meter.total() - read_before <= 16
+    expect first_read + second_read <= 16
     _ = run_and_look(9)
     expect run_and_look(10) == after_busy_nights
   })
@@ -1417,15 +1413,13 @@ test "whichever one thing is lost from .mirror, no night is overspent and the vo
     with scenarios {
   set_time_limit(120s)
   with_busy_night(() => {
-    read_before = Meter.total()
-    if each(false, true) { _ = run_and_look(8) }
+    first_read = if each(false, true) { read_ashore(() => _ = run_and_look(8)) } else { 0 }
     names =
       main_host().run_function(() => io.walk("ship/.mirror", _ => true).map(found => found.name))
     mirror: Path = "ship/.mirror"
     remove_tree(mirror.inside(names[each(0..names.size)]) else panic("it's aboard"))
 
-    _ = on_night(8, "run")
-    expect Meter.total() - read_before <= 16
+    expect first_read + read_ashore(() => _ = on_night(8, "run")) <= 16
     for day in 9..=10 {
       expect read_ashore(() => expect on_night(day, "run").exit_code == 0) <= 16
     }
@@ -1463,18 +1457,19 @@ test "a file that changes ashore during a run gets no more bytes, and the change
   with_shore([("a", "aaaa"), ("rest", "rr"), ("b", "bbb")], () => {
     write_catalog(6, [entry("one", 9, 8, ["a", "rest"]), entry("two", 1, 8, ["b"])])
     index_shore()
-    read_before = Meter.total()
     last_operation = 100
     operation = each(1..=last_operation)
-    (result, _) = sim.pause_at_file_operation(
-      operation,
-      1m,
-      () => on_night(7, "run"),
-      _ => scribble_on("shore/a"),
+    ((result, _), bytes_read) = metered(
+      () => sim.pause_at_file_operation(
+        operation,
+        1m,
+        () => on_night(7, "run"),
+        _ => scribble_on("shore/a"),
+      )
     )
 
     // The change came too late to matter, or before the file was charged, or as it was being read.
-    outcome = (result.exit_code, Meter.total() - read_before, on_show().join(" "))
+    outcome = (result.exit_code, bytes_read, on_show().join(" "))
     expect outcome is (0, 6, "one/a=aaaa one/rest=rr") | (1, 3, "two/b=bbb") | (1, 4, "")
     if operation == last_operation { expect result.exit_code == 0 }
   })
@@ -1491,15 +1486,18 @@ test "two commands at once act as if one ran after the other" with scenarios {
   })
 }
 
+fn run_three_at_once(day: Int) {
+  results = simulate(only: [], () => tasks.map_index(3, _ => on_night(day, "run")))
+  expect results.all(result => result.exit_code == 0)
+}
+
 test "three runs at once read one allowance between them" with scenarios {
   set_time_limit(120s)
   with_shore([("a", "aa"), ("b", "bbbbbbbb")], () => {
     write_catalog(4, [entry("one", 1, 9, ["a"]), entry("two", 1, 20, ["b"])])
     index_shore()
-    read_before = Meter.total()
-    results = simulate(only: [], () => tasks.map_index(3, _ => on_night(8, "run")))
-    expect results.all(result => result.exit_code == 0)
-    expect Meter.total() - read_before == 4 and on_show() == ["one/a=aa"]
+    expect read_ashore(() => run_three_at_once(8)) == 4
+    expect on_show() == ["one/a=aa"]
   })
 }
 
@@ -1805,10 +1803,8 @@ test "a second plan after a setback keeps room too" with scenarios {
 test "whatever fails, the room that's kept is there for the paper" with scenarios {
   set_time_limit(120s)
   with_paper_to_come(() => {
-    read_before = Meter.total()
-    _ = simulate(() => on_night(7, "run"))
-    expect on_night(7, "run").exit_code == 0
-    expect Meter.total() - read_before <= 6
+    first_read = read_ashore(() => _ = simulate(() => on_night(7, "run")))
+    expect first_read + read_ashore(() => expect on_night(7, "run").exit_code == 0) <= 6
     expect_late_paper_to_arrive()
   })
 }
@@ -1816,9 +1812,7 @@ test "whatever fails, the room that's kept is there for the paper" with scenario
 test "three runs at once leave the kept room between them" with scenarios {
   set_time_limit(120s)
   with_paper_to_come(() => {
-    read_before = Meter.total()
-    results = simulate(only: [], () => tasks.map_index(3, _ => on_night(7, "run")))
-    expect results.all(result => result.exit_code == 0) and Meter.total() - read_before == 6
+    expect read_ashore(() => run_three_at_once(7)) == 6
     expect_late_paper_to_arrive()
   })
 }
@@ -2135,13 +2129,12 @@ test "whatever fails as it clears, passengers see the same, and clearing again f
     with scenarios {
   set_time_limit(120s)
   with_files_to_clear(() => {
-    read_before = Meter.total()
-    result = simulate(() => on_night(9, "clear"))
+    (result, first_read) = metered(() => simulate(() => on_night(9, "clear")))
     expect on_show() == ["two/c=ccc"] and copied().has("ccc")
     if result.exit_code == 0 { expect copied() == ["ccc"] }
 
-    expect on_night(9, "clear").exit_code == 0
-    expect on_show() == ["two/c=ccc"] and copied() == ["ccc"] and Meter.total() == read_before
+    expect first_read + read_ashore(() => expect on_night(9, "clear").exit_code == 0) == 0
+    expect on_show() == ["two/c=ccc"] and copied() == ["ccc"]
     expect on_night(9, "plan").stdout.contains("8 B allowed, 0 B used so far.")
   })
 }
@@ -2365,9 +2358,8 @@ test "restoring last night's state gives no new allowance, and strands no bundle
     _ = run_and_look(8)
 
     write_file(state_file, backup)
-    read_before = Meter.total()
-    result = on_night(8, "run")
-    expect Meter.total() == read_before
+    (result, bytes_read) = metered(() => on_night(8, "run"))
+    expect bytes_read == 0
     expect result.exit_code == 1 and result.stderr == record_was_lost
     expect run_and_look(10) == ["c/c={"c".repeat(100)}"]
 
@@ -2404,9 +2396,7 @@ test "whichever state is restored, no night is overspent, and one that's behind 
         if rng.below(2) == 0 { expect on_night(model.day, "clear").exit_code == 0 }
       }
 
-      read_before = Meter.total()
-      result = on_night(night, "run")
-      bytes_read = Meter.total() - read_before
+      (result, bytes_read) = metered(() => on_night(night, "run"))
       expect bytes_read <= model.left_on(night)
       model.spent.get_or_insert(night, 0) += bytes_read
       if bytes_read > 0 or result.stdout.contains("Now in the library") { behind = backups.size }
@@ -2470,13 +2460,14 @@ test "whatever fails in a run, restoring the state from before it doesn't oversp
     index_shore()
     _ = run_and_look(7)
     backup = back_up_state()
-    read_before = Meter.total()
-    _ = simulate(() => on_night(8, "run"))
-    expect on_night(8, "plan").stdout.contains(" used so far.")
+    bytes_read = read_ashore(() => {
+      _ = simulate(() => on_night(8, "run"))
+      expect on_night(8, "plan").stdout.contains(" used so far.")
+      write_file(state_file, backup)
+      _ = on_night(8, "run")
+    })
 
-    write_file(state_file, backup)
-    _ = on_night(8, "run")
-    expect Meter.total() - read_before <= 4
+    expect bytes_read <= 4
   })
 }
 
@@ -2501,10 +2492,9 @@ test "a file that the disk won't take doesn't stop the guide behind it, and is r
       (8, 1_000_000, "film is held up: {reason}"),
       (9, 0, "film is held up: {reason}"),
     ] {
-      read_before = Meter.total()
-      result = on_night(day, "run")
+      (result, bytes_read) = metered(() => on_night(day, "run"))
       expect result.exit_code == 1 and result.stderr == "shipmirror: {complaint}\n"
-      expect Meter.total() - read_before == bytes
+      expect bytes_read == bytes
       expect result.stdout.contains("Now in the library: guide") == (day == 8)
     }
 
@@ -2570,10 +2560,9 @@ test "a full disk stops the run, and holds nothing up once there's room" with sc
     write_catalog(7000, [entry("film", 2, 19, ["a"]), entry("guide", 1, 20, ["b"])])
     index_shore()
     main_host().edit_disk(disk => disk.free_bytes = 4000)
-    read_before = Meter.total()
-    result = on_night(7, "run")
+    (result, bytes_read) = metered(() => on_night(7, "run"))
     expect result.exit_code == 1 and result.stderr.ends_with(": the disk is full\n")
-    expect Meter.total() - read_before == 6000
+    expect bytes_read == 6000
 
     main_host().edit_disk(disk => disk.free_bytes = 1_000_000)
     expect run_and_look(8).size == 2
