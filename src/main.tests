@@ -16,11 +16,14 @@ import ./world { Aboard, Daily, Listing, World }
 with Meter = Tally.new()
 
 // A bundle's entry in the catalog. Its dates are in January 2027.
-fn entry(name: Str, value: Int, until: Int, files: [Str], more: Str = "") -> Text {
+fn entry(name: Str, value: Int, until: Int, files: [Text], more: Str = "") -> Text {
   paths = files.map(path => "\"{path}\"").join(", ")
-  dates = "\"until\": \"2027-01-{until.zero_pad(2)}\"{more}"
+  dates = "\"until\": \"{january(until)}\"{more}"
   "\{\"name\": \"{name}\", \"value\": {value}, \"files\": [{paths}], {dates}}"
 }
+
+// The `more` of an entry that has a first useful day.
+fn starting(day: Int) -> Text { ", \"from\": \"{january(day)}\"" }
 
 fn write_catalog(allowance: Int, entries: [Text], more: Str = "") {
   bundles = entries.join(", ")
@@ -80,7 +83,7 @@ test "a bad catalog or command line is refused" with scenarios {
 fn index_shore() { expect run_command("index shore").exit_code == 0 }
 
 fn on_night(day: Int, command: Str) -> CommandResult {
-  run_command("{command} shore ship --night 2027-01-{day.zero_pad(2)}")
+  run_command("{command} shore ship --night {january(day)}")
 }
 
 // The work's result, and the bytes of the shore's files that are read while it goes on.
@@ -172,6 +175,10 @@ test "a bundle misses out if a file of its isn't ready ashore" with scenarios {
   })
 }
 
+fn exists(path: Path) -> Bool { main_host().run_function(() => io.exists(path)) }
+
+fn names_in(folder: Path) -> List<Text> { main_host().run_function(() => io.list_names(folder)) }
+
 // The ship's files below a folder, by their paths from there.
 fn files_below(folder: Str) -> Map<Text, Text> {
   main_host().run_function(() => {
@@ -259,10 +266,7 @@ test "a damaged record of what's been spent doesn't give a new allowance" with s
     write_catalog(4, [entry("one", 1, 20, ["a"])])
     index_shore()
     _ = on_night(7, "run")
-    write_file(
-      "ship/.mirror/state.json",
-      each("", "\{}", `{"ledger": {"spent": {"2027-01-07": -4}}}`),
-    )
+    write_file(state_file, each("", "\{}", `{"ledger": {"spent": {"2027-01-07": -4}}}`))
     expect read_ashore(() => expect on_night(7, "run").exit_code == 1) == 0
   })
 }
@@ -272,7 +276,7 @@ test "a lost record gives no new allowance, and the voyage goes on the next nigh
     write_catalog(4, [entry("one", 9, 8, ["a"]), entry("two", 1, 20, ["b"])])
     index_shore()
     expect run_and_look(7) == ["one/a=aa"]
-    remove_file("ship/.mirror/state.json")
+    remove_file(state_file)
 
     preview_shown = on_night(7, "plan").stdout
     for _ in 0..2 {
@@ -281,7 +285,7 @@ test "a lost record gives no new allowance, and the voyage goes on the next nigh
       expect result == CommandResult {
         exit_code: 1,
         stdout: "{preview_shown}\nUsed 0 B of tonight's allowance, and 0 B is left.\n",
-        stderr: "shipmirror: the ship's record was lost, so copying waits for the next night\n",
+        stderr: record_was_lost,
       }
     }
 
@@ -315,7 +319,7 @@ test "a begun bundle holds its place against a slightly better newcomer" with sc
 test "a run with its folders swapped leaves nothing ashore" with scenarios {
   with_shore([("a", "a")], () => {
     expect run_command("run ship shore").exit_code == 1
-    expect main_host().run_function(() => io.list_names("shore")) == ["a"]
+    expect names_in("shore") == ["a"]
   })
 }
 
@@ -353,7 +357,7 @@ test "a bundle appears once all its files have arrived, on any kind of disk" wit
 test "a bundle is shown from the night before its first day until its last day is over"
     with scenarios {
   with_shore([("a", "a")], () => {
-    write_catalog(4, [entry("one", 1, 11, ["a"], `, "from": "2027-01-10"`)])
+    write_catalog(4, [entry("one", 1, 11, ["a"], starting(10))])
     index_shore()
     expect [7, 8, 9, 10, 11, 12].map(day => run_and_look(day).size) == [0, 0, 1, 1, 1, 0]
   })
@@ -418,6 +422,10 @@ test "a bundle that loses a file aboard is put right" with scenarios {
 fn scribble_on(path: Path) {
   main_host().edit_disk(disk => disk.ignores_modes = true)
   main_host().run_function(() => io.open_to_write(path).write_at(0, "#"))
+}
+
+fn chmod(path: Path, mode: Int) {
+  main_host().run_function(() => file_details.chmod(path, mode))
 }
 
 fn remove_tree(path: Path) { main_host().run_function(() => io.remove_tree(path)) }
@@ -642,7 +650,7 @@ test "a bundle that can't be put in the library doesn't hold up the others" with
     _ = on_night(6, "run")
     write_catalog(8, [entry("one", 1, 8, ["c"]), entry("two", 1, 9, ["a", "b"])])
     index_shore()
-    main_host().run_function(() => file_details.chmod("ship/library/one", 0))
+    chmod("ship/library/one", 0)
 
     result = on_night(7, "run")
     expect result.exit_code == 1 and result.stderr.contains("can't update one in the library")
@@ -697,7 +705,7 @@ test "a bundle that has lost a file isn't kept on show by a record or a folder t
     remove_file("shore/a")
     obstruct(each("ship/.mirror/editions/one", "ship/library/one/d"), :no_access)
     _ = on_night(8, "run")
-    expect not main_host().run_function(() => io.exists("ship/library/one"))
+    expect not exists("ship/library/one")
   })
 }
 
@@ -772,7 +780,7 @@ test "whichever folder aboard is of no use, the other bundles still come and go"
 
     for (day, shown) in [(8, "two three"), (20, "three"), (21, "")] {
       _ = on_night(day, "run")
-      names = main_host().run_function(() => io.list_names("ship/library"))
+      names = names_in("ship/library")
       expect ["two", "three"].filter(name => names.has(name)).join(" ") == shown
     }
   })
@@ -780,7 +788,7 @@ test "whichever folder aboard is of no use, the other bundles still come and go"
 
 test "a bundle that was copied ahead needs nothing more from the shore's files" with scenarios {
   with_shore([("a", "a")], () => {
-    write_catalog(4, [entry("one", 1, 11, ["a"], `, "from": "2027-01-10"`)])
+    write_catalog(4, [entry("one", 1, 11, ["a"], starting(10))])
     index_shore()
     expect run_and_look(7).is_empty()
     remove_file("shore/a")
@@ -843,45 +851,39 @@ test "a slow run stops in the morning, and leaves the next night's allowance alo
   })
 }
 
-// A bundle in the model. Each of its files is a run of one letter, and is named by its contents.
-data Model { name: Text, value: Int, due: Int, is_guide: Bool, files: List<Text> }
+// Each of its files is a run of one letter, and is named by its contents.
+fn draw_plain_listing(edit rng: Rng, number: Int, until: Int, texts: [Text]) -> Listing {
+  Listing {
+    name: "bundle{number}",
+    value: 1 + rng.below(9),
+    paths: pick_some(edit rng, texts, 3),
+    from: none,
+    until,
+    port_day: none,
+  }
+}
 
-fn bytes_of(bundles: [Model]) -> Int {
-  Set.of(bundles.flat_map(bundle => bundle.files)).keys().sum(text => text.size)
+fn bytes_of(bundles: [Listing]) -> Int {
+  Set.of(bundles.flat_map(bundle => bundle.paths)).keys().sum(text => text.size)
 }
 
 // The most value that any voyage could deliver, where allowances[0] is for the night of the 7th.
-fn best_value(bundles: [Model], allowances: [Int]) -> Int {
+fn best_value(bundles: [Listing], allowances: [Int]) -> Int {
   var best = 0
   for subset in 0..1 << bundles.size {
-    var chosen = List<Model>()
+    var chosen = List<Listing>()
     for at, bundle in bundles {
       if ((subset >> at) & 1) == 1 { chosen.push(bundle) }
     }
 
     fits = chosen.all(
-      last => bytes_of(chosen.filter(bundle => bundle.due <= last.due))
-        <= allowances[..last.due - 7].sum()
+      last => bytes_of(chosen.filter(bundle => bundle.due() <= last.due()))
+        <= allowances[..last.due() - 7].sum()
     )
     if fits { best = max(best, chosen.sum(bundle => bundle.value)) }
   }
 
   best
-}
-
-fn write_voyage(bundles: [Model], allowances: [Int]) {
-  nights = List.filled_by(allowances.size, n => "\"{january(7 + n)}\": {allowances[n]}").join(", ")
-  ports = bundles.map(bundle => "\"{bundle.name}\": \"{january(bundle.due)}\"").join(", ")
-  entries = bundles.map(bundle => {
-    paths = bundle.files.map(text => text[..])
-    if bundle.is_guide {
-      entry(bundle.name, bundle.value, 20, paths, ", \"port\": \"{bundle.name}\"")
-    } else {
-      entry(bundle.name, bundle.value, bundle.due, paths)
-    }
-  })
-
-  write_catalog(0, entries, ", \"nights\": \{{nights}}, \"ports\": \{{ports}}")
 }
 
 fn bytes_copied() -> Int { copied().sum(text => text.size) }
@@ -892,18 +894,18 @@ test "a voyage keeps every rule, wastes no byte and delivers the most value" (se
   var rng = random.new(seed)
   texts = ["a", "b", "c", "d", "e", "f"].map(letter => letter.repeat(1 + rng.below(9)))
   allowances = List.filled_by(3, _ => rng.below(12))
-  bundles = List.filled_by(5, n => Model {
-    name: "bundle{n}",
-    value: 1 + rng.below(9),
-    due: 7 + rng.below(4),
-    is_guide: rng.below(2) == 0,
-    files: Set.of(List.filled_by(1 + rng.below(3), _ => texts[rng.below(texts.size)])).keys(),
+  bundles = List.filled_by(5, n => {
+    due = 7 + rng.below(4)
+    listing = draw_plain_listing(edit rng, n, due, texts)
+    is_guide = rng.below(2) == 0
+    if is_guide { Listing { ..listing, until: 20, port_day: due } } else { listing }
   })
 
   with_shore(texts.map(text => (text, text)), () => {
-    write_voyage(bundles, allowances)
+    exceptions = Map.of_pairs(List.filled_by(allowances.size, n => (7 + n, allowances[n])))
+    write_world_catalog(World { day: 7, nightly: 0, exceptions, listings: bundles })
     index_shore()
-    var on_time = List<Model>(), total_read = 0
+    var on_time = List<Listing>(), total_read = 0
     for n, allowance in allowances {
       before = bytes_copied()
       (result, bytes_read) = metered(() => on_night(7 + n, "run"))
@@ -915,8 +917,8 @@ test "a voyage keeps every rule, wastes no byte and delivers the most value" (se
       for bundle in bundles {
         its_files = shown.filter(line => line.starts_with("{bundle.name}/"))
         expect its_files.is_empty()
-          or its_files == bundle.files.map(text => "{bundle.name}/{text}={text}").sorted()
-        is_new = not its_files.is_empty() and 7 + n < bundle.due and not on_time.has(bundle)
+          or its_files == bundle.paths.map(text => "{bundle.name}/{text}={text}").sorted()
+        is_new = not its_files.is_empty() and 7 + n < bundle.due() and not on_time.has(bundle)
         if is_new { on_time.push(bundle) }
 
         // What the preview promised for tonight is what arrived.
@@ -936,23 +938,17 @@ test "whichever files have gone bad ashore, none crosses twice until it's indexe
   var rng = random.new(seed)
   texts = ["a", "b", "c", "d", "e"].map(letter => letter.repeat(1 + rng.below(6)))
   bad = texts.filter(_ => rng.below(3) == 0)
-  bundles = List.filled_by(4, n => Model {
-    name: "bundle{n}",
-    value: 1 + rng.below(9),
-    due: 31,
-    is_guide: false,
-    files: Set.of(List.filled_by(1 + rng.below(3), _ => texts[rng.below(texts.size)])).keys(),
-  })
+  bundles = List.filled_by(4, n => draw_plain_listing(edit rng, n, 31, texts))
 
   // Six nights are enough for every file to cross once.
   allowance = max(bytes_of(bundles).ceil_div(6), 1 + rng.below(9))
   with_shore(texts.map(text => (text, text)), () => {
-    write_voyage(bundles, List.filled(24, allowance))
+    write_world_catalog(World { day: 7, nightly: allowance, listings: bundles })
     index_shore()
     for text in bad { change_unseen("shore/{text}", "#".repeat(text.size)) }
     expect read_ashore(() => sail(7, 13)) <= bytes_of(bundles)
     expect on_show()
-      == lines_of(bundles.filter(bundle => not bad.any(text => bundle.files.has(text))))
+      == lines_of(bundles.filter(bundle => not bad.any(text => bundle.paths.has(text))))
 
     // The index comes out the same as before, as it would if the link had done the damage.
     for text in bad { change_unseen("shore/{text}", text) }
@@ -967,8 +963,8 @@ fn sail(first_night: Int, end: Int) {
 }
 
 // What `on_show` gives if just these bundles are in the library.
-fn lines_of(bundles: [Model]) -> List<Text> {
-  bundles.flat_map(bundle => bundle.files.map(text => "{bundle.name}/{text}={text}")).sorted()
+fn lines_of(bundles: [Listing]) -> List<Text> {
+  bundles.flat_map(bundle => bundle.paths.map(text => "{bundle.name}/{text}={text}")).sorted()
 }
 
 // What can happen between two runs of a rough voyage.
@@ -999,43 +995,44 @@ const rough_texts: List<Text> = ["", "g", "hh", "iii", "jjjj", "kkkkk", "lmnopq"
 
 fn pick(edit rng: Rng, texts: [Text]) -> Text { rng.choice(texts) else panic("there's a choice") }
 
+// Makes from 1 to `most` picks, and leaves out the repeats.
+fn pick_some(edit rng: Rng, texts: [Text], most: Int) -> List<Text> {
+  Set.of(List.filled_by(1 + rng.below(most), _ => pick(edit rng, texts))).keys()
+}
+
 fn draw_listing(edit rng: Rng, name: Str, today: Int) -> Listing {
   until = today + rng.below(8)
   port_day = if rng.below(3) == 0 { some(today + rng.below(5)) } else { none }
   Listing {
     name,
     value: 1 + rng.below(9),
-    paths: Set.of(List.filled_by(1 + rng.below(3), _ => pick(edit rng, rough_paths))).keys(),
+    paths: pick_some(edit rng, rough_paths, 3),
     from: min(today - 2 + rng.below(5), min(until, port_day else until)),
     until,
     port_day,
   }
 }
 
+fn draw_rough_world(edit rng: Rng, nightly: Int) -> World {
+  var model = World { day: 3, nightly }
+  model.listings = rough_names.map(name => draw_listing(edit rng, name, model.day))
+  for path in rough_paths { model.ashore[path] = pick(edit rng, rough_texts) }
+  model
+}
+
 fn write_world_catalog(model: World) {
   nights = model.exceptions.map((day, bytes) => "\"{january(day)}\": {bytes}").join(", ")
   var ports = List<Text>(), entries = List<Text>()
   for listing in model.listings {
-    var more = ", \"from\": \"{january(listing.from)}\""
-    if listing.port_day is some(day) {
-      ports.push("\"{listing.name}\": \"{january(day)}\"")
-      more.add(", \"port\": \"{listing.name}\"")
-    }
-
-    entries.push(
-      entry(listing.name, listing.value, listing.until, listing.paths.map(path => path[..]), more)
-    )
+    // Each bundle has a port of its own name, which only a guide is for.
+    ports.push("\"{listing.name}\": \"{january(listing.port_day else listing.until)}\"")
+    var more = listing.from.map(day => starting(day)) else ""
+    if listing.port_day is not none { more.add(", \"port\": \"{listing.name}\"") }
+    entries.push(entry(listing.name, listing.value, listing.until, listing.paths, more))
   }
 
   dailies = model.dailies.map(
-    one => daily(
-      one.name,
-      one.value,
-      one.from,
-      one.until,
-      one.expected,
-      one.undated.map(path => path[..]),
-    )
+    one => daily(one.name, one.value, one.from, one.until, one.expected, one.undated)
   )
   more = if dailies.is_empty() { "" } else { ", \"dailies\": [{dailies.join(", ")}]" }
   write_catalog(
@@ -1300,10 +1297,9 @@ fn clear_and_check(model: World) {
 }
 
 fn sail_rough_voyage(seed: u64, has_dailies: Bool = false, is_cleared: Bool = false) {
-  var rng = random.new(seed), model = World { day: 3, nightly: 0 }
-  model.nightly = 2 + rng.below(6)
-  model.listings = rough_names.map(name => draw_listing(edit rng, name, 3))
-  for path in rough_paths { model.ashore[path] = pick(edit rng, rough_texts) }
+  var rng = random.new(seed)
+  nightly = 2 + rng.below(6)
+  var model = draw_rough_world(edit rng, nightly)
 
   with_shore(model.ashore.map((path, text) => (path, text)), () => {
     (has_links, has_swaps) = (rng.below(4) > 0, rng.below(4) > 0)
@@ -1502,7 +1498,7 @@ test "three runs at once read one allowance between them" with scenarios {
 }
 
 // A daily's entry in the catalog. Its dated file is NAME/DATE, and its days are in January 2027.
-fn daily(name: Str, value: Int, from: Int, until: Int, bytes: Int, undated: [Str] = []) -> Text {
+fn daily(name: Str, value: Int, from: Int, until: Int, bytes: Int, undated: [Text] = []) -> Text {
   paths = (undated.map(path => "\"{path}\"") + ["\"{name}/\{date}\""]).join(", ")
   dates = "\"from\": \"{january(from)}\", \"until\": \"{january(until)}\""
   "\{\"name\": \"{name}\", \"value\": {value}, {dates}, \"expect\": {bytes}, \"files\": [{paths}]}"
@@ -1934,7 +1930,7 @@ test "clearing a new ship leaves nothing on it" with scenarios {
     write_catalog(4, [])
     index_shore()
     expect_cleared(7, "Nothing to clear.")
-    expect main_host().run_function(() => io.list_names("ship")) == ["keep"]
+    expect names_in("ship") == ["keep"]
   })
 }
 
@@ -1967,7 +1963,7 @@ test "a file stays for a bundle that was copied ahead, or for an issue that's da
   with_shore([("font", "ff"), ("map", "mmm"), ("news", "n")], () => {
     write_dailies(10, dailies: [daily("times", 3, 15, 15, 4, ["font"])], entries: [
       entry("paper", 1, 8, ["font", "map", "news"]),
-      entry("guide", 1, 20, ["map"], `, "from": "2027-01-18"`),
+      entry("guide", 1, 20, ["map"], starting(18)),
     ])
     index_shore()
     _ = run_and_look(7)
@@ -2012,7 +2008,7 @@ test "where a preview would refuse to start, clearing does the same and changes 
       2 => write_catalog(8, [entry("one", 1, 9, [])])
       3 => remove_file("shore/index.json")
       4 => write_file("shore/index.json", "\{")
-      5 => write_file("ship/.mirror/state.json", "\{")
+      5 => write_file(state_file, "\{")
       6 => command = "clear shore sihp"
       else => command = "TZ=Nowhere/Atlantis clear shore ship"
     }
@@ -2056,7 +2052,7 @@ test "each file in a read-only store is named, and is cleared once that's mended
     expect result.exit_code == 1 and result.stdout == "Cleared 1 file, 2 B.\n"
     expect ["a", "bb"].all(text => result.stderr.contains(checksum(text)))
 
-    main_host().run_function(() => file_details.chmod("ship/.mirror/files", 0o755))
+    chmod("ship/.mirror/files", 0o755)
     expect_cleared(9, "Cleared 2 files, 3 B.")
   })
 }
@@ -2078,8 +2074,7 @@ test "a cleared file that's listed anew is copied from its start, and with no he
     _ = run_and_look(7)
     write_catalog(4, [])
     expect_cleared(7, "Cleared 1 file, 4 B.")
-    expect read_file("ship/.mirror/state.json") is some(saved)
-      and not saved.contains(checksum("01234567"))
+    expect read_file(state_file) is some(saved) and not saved.contains(checksum("01234567"))
 
     write_catalog(8, [entry("one", 10, 20, ["a"]), entry("two", 15, 20, ["b"])])
     index_shore()
@@ -2106,7 +2101,7 @@ test "whatever fails, clearing gives no new allowance, even if the ship's record
     with scenarios {
   set_time_limit(120s)
   with_spent_night(() => {
-    if each(false, true) { remove_file("ship/.mirror/state.json") }
+    if each(false, true) { remove_file(state_file) }
     _ = simulate(() => on_night(7, "clear"))
     expect on_night(7, "clear").exit_code == 0 and copied().is_empty()
   })
@@ -2207,7 +2202,7 @@ test "a file isn't said to be cleared while a folder that can't be deleted holds
     expect result.stderr.contains("discard/0/d") and result.stderr.contains(checksum("a"))
     expect anywhere_aboard() == ["a"]
 
-    main_host().run_function(() => file_details.chmod("ship/.mirror/discard/0/d", 0o755))
+    chmod("ship/.mirror/discard/0/d", 0o755)
     expect_cleared(9, "Cleared 1 file, 1 B.")
     expect anywhere_aboard().is_empty()
   })
@@ -2229,7 +2224,7 @@ test "whatever a failed run leaves, no bundle is seen in part and cleared files 
     expect on_night(8, "clear").exit_code == 0
     shown = on_show()
     expect shown.all(line => line == "one/a=old" or line == "one/a=new" or line == "two/b=b")
-    expect main_host().run_function(() => io.list_names("ship/library")).size == shown.size
+    expect names_in("ship/library").size == shown.size
 
     // If the run failed to sync a move, and then removed the folder that it was to, no later sync
     // can stop the power cut from undoing it. So the next clearing has to find what came back.
@@ -2248,7 +2243,7 @@ test "a file that drops out of the index isn't cleared, and needn't cross again"
     // The file is begun, or is copied ahead, or is copied for a bundle that expires.
     cases: List<(Int, List<Text>)> = [
       (2, [entry("one", 1, 20, ["a"])]),
-      (0, [entry("one", 1, 20, ["a"], `, "from": "2027-01-11"`)]),
+      (0, [entry("one", 1, 20, ["a"], starting(11))]),
       (0, [entry("one", 1, 20, ["a", "late"]), entry("sharer", 1, 8, ["a"])]),
     ]
     (left, listed) = cases[each(0..cases.size)]
@@ -2285,7 +2280,7 @@ test "a file that never came, or whose bundle is on show, doesn't hold up the cl
     write_dailies(8, dailies: [daily("times", 3, 9, 15, 4)], entries: [
       entry("two", 1, 19, ["c"]),
       entry("new", 1, 19, ["late"]),
-      entry("newer", 1, 19, ["later"], `, "from": "2027-01-08"`),
+      entry("newer", 1, 19, ["later"], starting(8)),
     ])
     expect run_command("index shore").exit_code == 1
     expect_cleared(9, "Cleared 3 files, 5 B.")
@@ -2342,6 +2337,7 @@ test "index changes no listed file, however that's spelled or linked" with scena
   })
 }
 
+const witness_file = "ship/.mirror/witness.json"
 const state_file = "ship/.mirror/state.json"
 
 const record_was_lost =
@@ -2373,9 +2369,7 @@ test "whichever state is restored, no night is overspent, and one that's behind 
   seed: u64,
 ) with scenarios {
   set_time_limit(120s)
-  var rng = random.new(seed), model = World { day: 3, nightly: 3 }
-  model.listings = rough_names.map(name => draw_listing(edit rng, name, 3))
-  for path in rough_paths { model.ashore[path] = pick(edit rng, rough_texts) }
+  var rng = random.new(seed), model = draw_rough_world(edit rng, nightly: 3)
 
   with_shore(model.ashore.map((path, text) => (path, text)), () => {
     // The first `behind` backups are from before a run that copied or showed something.
@@ -2427,16 +2421,16 @@ test "an earlier version's state is trusted, unless something was copied or show
   with_shore([("a", "aa")], () => {
     // The night of the 8th either only copies or only shows.
     (allowance, from) = each((1, 10), (2, 9))
-    write_catalog(allowance, [entry("one", 1, 20, ["a"], ", \"from\": \"{january(from)}\"")])
+    write_catalog(allowance, [entry("one", 1, 20, ["a"], starting(from))])
     index_shore()
     _ = run_and_look(7)
     backup = back_up_state().cut_text(`,"serial"`).0 + "}"
     write_file(state_file, backup)
-    remove_file("ship/.mirror/witness.json")
+    remove_file(witness_file)
     _ = run_and_look(8)
 
     write_file(state_file, backup)
-    if each(true, false) { remove_file("ship/.mirror/witness.json") }
+    if each(true, false) { remove_file(witness_file) }
     expect on_night(8, "run").stderr == record_was_lost
     expect run_and_look(21).is_empty()
   })
@@ -2445,7 +2439,7 @@ test "an earlier version's state is trusted, unless something was copied or show
 test "a witness that's of no use is replaced, and then gives an old state away" with scenarios {
   with_voyage_under_way(() => {
     backup = back_up_state()
-    obstruct("ship/.mirror/witness.json", each(Obstacle.all))
+    obstruct(witness_file, each(Obstacle.all))
     expect read_ashore(() => _ = run_and_look(8)) == 3
     write_file(state_file, backup)
     expect on_night(8, "run").stderr == record_was_lost
@@ -2513,14 +2507,10 @@ test "whatever size of file the disk takes, all that fits arrives and the rest c
   var rng = random.new(seed)
   paths: List<Text> = ["a", "b", "c", "d", "e"]
   texts = Map.of(paths, path => (path, path.repeat(1000 + rng.below(9000))))
-  bundles = Map.of(
-    rough_names,
-    name => (name, Set.of(List.filled_by(1 + rng.below(2), _ => pick(edit rng, paths))).keys()),
-  )
+  bundles = Map.of(rough_names, name => (name, pick_some(edit rng, paths, 2)))
 
   with_shore(texts.map((path, text) => (path, text)), () => {
-    entries =
-      bundles.map((name, files) => entry(name, 1 + rng.below(9), 31, files.map(path => path[..])))
+    entries = bundles.map((name, files) => entry(name, 1 + rng.below(9), 31, files))
     write_catalog(6000 + rng.below(6000), entries)
     index_shore()
 
@@ -2630,7 +2620,7 @@ test "a paper that's listed before it's written doesn't stop the clearing" with 
     write_catalog(100, [entry("menu", 1, 8, ["menu.pdf"])])
     index_shore()
     _ = run_and_look(7)
-    write_catalog(100, [entry("paper", 1, 12, ["paper.pdf"], `, "from": "2027-01-12"`)])
+    write_catalog(100, [entry("paper", 1, 12, ["paper.pdf"], starting(12))])
     _ = run_command("index shore")
     _ = on_night(10, "run")
     expect_cleared(10, "Cleared 1 file, 5 B.")
@@ -2671,7 +2661,7 @@ test "a path keeps the last of its editions that came aboard, and no earlier one
   with_shore([], () => {
     for (day, allowance, edition) in [(7, 9, "first"), (8, 9, "second"), (9, 0, "never came")] {
       write_file("shore/a", edition)
-      write_catalog(allowance, [entry("one", 1, 20, ["a"], `, "from": "2027-01-20"`)])
+      write_catalog(allowance, [entry("one", 1, 20, ["a"], starting(20))])
       index_shore()
       _ = run_and_look(day)
     }
@@ -2704,9 +2694,8 @@ test "over 21 nights of papers that are listed early, only those on show are sto
   with_shore([], () => {
     for day in 1..=21 {
       write_file("shore/p{day + 1}", "news of day {day + 1}")
-      entries = [day, day + 1, day + 2].map(
-        due => entry("p{due}", 1, due, ["p{due}"], ", \"from\": \"{january(due)}\"")
-      )
+      entries =
+        [day, day + 1, day + 2].map(due => entry("p{due}", 1, due, ["p{due}"], starting(due)))
       write_catalog(100, entries)
       _ = run_command("index shore")
       _ = on_night(day, "run")
@@ -2772,7 +2761,7 @@ test "a voyage meets a late paper, a moved film and an earlier version's backup"
         """,
     }
 
-    paper = entry("paper", 30, 12, ["paper.pdf"], `, "from": "2027-01-12"`)
+    paper = entry("paper", 30, 12, ["paper.pdf"], starting(12))
     write_catalog(100, [paper] + others)
     expect run_command("index shore") == CommandResult {
       exit_code: 1,
@@ -2852,7 +2841,7 @@ test "a voyage meets a taken name, a better newcomer, a recut film and damaged r
   with_shore(files, () => {
     entries = [
       entry("film", 10, 31, ["film.mp4"]),
-      entry("guide", 20, 12, ["guide.pdf"], `, "from": "2027-01-10"`),
+      entry("guide", 20, 12, ["guide.pdf"], starting(10)),
     ]
     write_catalog(10, entries + [entry("menus", 5, 12, ["menu.pdf"])])
     write_file("ship/library/menus/lunch.txt", "soup")
@@ -2899,7 +2888,7 @@ test "a voyage meets a taken name, a better newcomer, a recut film and damaged r
     write_file("shore/concert.mp4", "song ".repeat(20))
     write_catalog(10, entries + [entry("concert", 19, 31, ["concert.mp4"])])
     expect run_command("index shore") == CommandResult { stdout: "Indexed 3 files.\n" }
-    write_file("ship/.mirror/witness.json", "\{")
+    write_file(witness_file, "\{")
     write_file(purposes_file, "\{")
     expect on_night(9, "run") == CommandResult {
       stdout: """
@@ -2980,8 +2969,8 @@ test "a folder in the place of an edition's record is reported, and goes with it
     result = on_night(8, "run")
     expect result.exit_code == 1 and result.stderr.contains("can't update one in the library")
     expect on_show() == ["one/a=a", "one/d/b=b", "three/c=c", "two/film=0123"]
-    expect main_host().run_function(() => io.exists("ship/.mirror/editions/one/inner"))
+    expect exists("ship/.mirror/editions/one/inner")
     expect run_and_look(19) == ["three/c=c", "two/film=0123"]
-    expect not main_host().run_function(() => io.exists("ship/.mirror/editions/one"))
+    expect not exists("ship/.mirror/editions/one")
   })
 }

@@ -10,7 +10,7 @@ pub data Listing {
   name: Text,
   value: Int,
   paths: List<Text>,
-  from: Int,
+  from: Int?,
   until: Int,
   port_day: Int?,
   daily: Daily? = none,  // what it's an issue of
@@ -170,7 +170,7 @@ pub fn World.can_finish(self, listings: [Listing], aboard: Aboard, first: Int) -
 pub fn World.library(self, before: Aboard, after: Aboard) -> Map<Text, Files> {
   var library = Map<Text, Files>()
   for listing in @bundles() {
-    if not (listing.from - 1 <= @day <= listing.until) { continue }
+    if @day > listing.until or (listing.from is some(from) and @day < from - 1) { continue }
     if @edition(listing, before) is some(latest) and after.has_all(latest) {
       library[listing.name] = latest
     } else if @shown.get(listing.name) is some(earlier)
