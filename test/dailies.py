@@ -1,35 +1,10 @@
 #!/usr/bin/env python3
 """Runs the built program with ten year-long dailies beside 200 other bundles."""
-import datetime
-import json
-import os
-import pathlib
-import random
 import re
-import subprocess
+
+from voyage import bytes_copied, day, index_shore, new_file, on_night, rng, ship, write_catalog
 
 ALLOWANCE = 60_000
-FIRST_NIGHT = datetime.date(2027, 1, 7)
-rng = random.Random(1)
-shore, ship = pathlib.Path("shore"), pathlib.Path("ship")
-shore.mkdir()
-ship.mkdir()
-
-
-def day(n):
-    return str(FIRST_NIGHT + datetime.timedelta(n))
-
-
-def new_file(name, size):
-    (shore / name).write_bytes(rng.randbytes(size))
-    return name
-
-
-def run(*arguments):
-    # A plan takes under a second. The limit leaves room for a slow machine.
-    command = [os.environ["PROGRAM"], *arguments]
-    return subprocess.run(command, check=True, capture_output=True, text=True, timeout=20).stdout
-
 
 font = new_file("font", 2000)
 dailies = [
@@ -52,25 +27,21 @@ bundles = [
     }
     for n in range(200)
 ]
-catalog = {"allowance": ALLOWANCE, "bundles": bundles, "dailies": dailies}
-(shore / "catalog.json").write_text(json.dumps(catalog))
+write_catalog(allowance=ALLOWANCE, bundles=bundles, dailies=dailies)
 
 # Each night's papers come late, so a second run has to bring them.
-run("index", "shore")
+index_shore()
 for n in range(3):
-    shown = run("run", "shore", "ship", "--night", day(n))
+    shown = on_night(n, "run")
     assert len(re.findall(rf"{366 - n} of {366 - n} +-", shown)) == 10, shown
 
     for daily in dailies:
         new_file(f"{daily['name']}-{day(n + 1)}", daily["expect"])
-    run("index", "shore")
-    run("run", "shore", "ship", "--night", day(n))
+    index_shore()
+    on_night(n, "run")
     assert len(list(ship.glob(f"library/paper*-{day(n + 1)}"))) == 10
-
-    arrived = [*ship.glob(".mirror/files/*"), *ship.glob(".mirror/parts/*")]
-    copied = sum(file.stat().st_size for file in arrived)
-    assert copied == (n + 1) * ALLOWANCE, copied
+    assert bytes_copied() == (n + 1) * ALLOWANCE, bytes_copied()
 
 # The first day's papers have been taken out, and thousands of awaited issues don't hold that up.
 expected = sum(daily["expect"] for daily in dailies)
-assert run("clear", "shore", "ship", "--night", day(2)) == f"Cleared 10 files, {expected / 1000} kB.\n"
+assert on_night(2, "clear") == f"Cleared 10 files, {expected / 1000} kB.\n"

@@ -1,48 +1,26 @@
 #!/usr/bin/env python3
 """Runs the built program on a long, crowded voyage: 2,000 bundles over 120 nights."""
-import datetime
-import json
-import os
-import pathlib
-import random
-import subprocess
+from voyage import bytes_copied, day, index_shore, new_file, on_night, rng, ship, shore, write_catalog
 
 ALLOWANCE = 300_000
-FIRST_NIGHT = datetime.date(2027, 1, 7)
-rng = random.Random(1)
-shore, ship = pathlib.Path("shore"), pathlib.Path("ship")
-shore.mkdir()
-ship.mkdir()
 
-
-def new_file(name, max_size):
-    (shore / name).write_bytes(rng.randbytes(rng.randint(100, max_size)))
-    return name
-
-
-def run(*arguments):
-    subprocess.run([os.environ["PROGRAM"], *arguments], check=True, stdout=subprocess.DEVNULL)
-
-
-shared = [new_file(f"shared{n}", 100_000) for n in range(200)]
+shared = [new_file(f"shared{n}", rng.randint(100, 100_000)) for n in range(200)]
 bundles = {
     f"bundle{n}": {
         "name": f"bundle{n}",
         "value": rng.randint(1, 100),
-        "until": str(FIRST_NIGHT + datetime.timedelta(rng.randint(1, 120))),
-        "files": rng.sample(shared, 2) + [new_file(f"own{n}-{k}", 20_000) for k in range(3)],
+        "until": day(rng.randint(1, 120)),
+        "files": rng.sample(shared, 2)
+        + [new_file(f"own{n}-{k}", rng.randint(100, 20_000)) for k in range(3)],
     }
     for n in range(2000)
 }
-catalog = {"allowance": ALLOWANCE, "bundles": list(bundles.values())}
-(shore / "catalog.json").write_text(json.dumps(catalog))
+write_catalog(allowance=ALLOWANCE, bundles=list(bundles.values()))
 
-run("index", "shore")
+index_shore()
 for n in range(3):
-    run("run", "shore", "ship", "--night", str(FIRST_NIGHT + datetime.timedelta(n)))
-    arrived = [*ship.glob(".mirror/files/*"), *ship.glob(".mirror/parts/*")]
-    copied = sum(file.stat().st_size for file in arrived)
-    assert copied == (n + 1) * ALLOWANCE, copied
+    on_night(n, "run")
+    assert bytes_copied() == (n + 1) * ALLOWANCE, bytes_copied()
 
 shelves = list((ship / "library").iterdir())
 assert shelves
@@ -51,11 +29,11 @@ for shelf in shelves:
         assert (shelf / name).read_bytes() == (shore / name).read_bytes()
 
 # Nothing that's on show is cleared, and after the voyage everything is.
-last_night = str(FIRST_NIGHT + datetime.timedelta(121))
-run("clear", "shore", "ship", "--night", last_night)
+last_night = 121
+on_night(last_night, "clear")
 stored = {file.stat().st_ino for file in ship.glob(".mirror/files/*")}
 assert stored == {file.stat().st_ino for file in ship.glob("library/*/*")}
-run("run", "shore", "ship", "--night", last_night)
-run("clear", "shore", "ship", "--night", last_night)
+on_night(last_night, "run")
+on_night(last_night, "clear")
 left = sorted(file.name for file in ship.rglob("*") if file.is_file())
 assert left == ["purposes.json", "state.json", "witness.json"]
