@@ -1,45 +1,31 @@
 // These tests run the real main on a simulated machine.
-import codec
 import file_details
 import random { Rng }
-import sha256
 import sim
-import tasks
 import server/scenarios {
-  CommandResult, check_concurrent, main_host, move_clock, set_disk_fault, read_file, remove_file,
-  run_command, write_file,
+  CommandResult, check_concurrent, main_host, read_file, remove_file, run_command, set_disk_fault,
+  write_file,
 }
 import ./helpers { january }
 import ./link { Meter, Tally, Tap }
 import ./world { Aboard, Daily, Listing, World }
+import ./scenes/helpers/aboard {
+  bytes_copied, checksum, copied, exists, files_below, names_in, on_show, purposes_file, state_file,
+  witness_file,
+}
+import ./scenes/helpers/catalogs {
+  daily, entry, starting, write_catalog, write_dailies, write_world_catalog,
+}
+import ./scenes/helpers/commands {
+  expect_cleared, expect_spared, index_shore, keeping_line, metered, on_night, read_ashore,
+  record_was_lost, run_and_look, run_three_at_once, sail, set_clock, with_shore,
+}
+import ./scenes/helpers/harm { Obstacle, change_unseen, chmod, obstruct, remove_tree, scribble_on }
 
 with Meter = Tally.new()
 
-// A bundle's entry in the catalog. Its dates are in January 2027.
-fn entry(name: Str, value: Int, until: Int, files: [Text], more: Str = "") -> Text {
-  paths = files.map(path => "\"{path}\"").join(", ")
-  dates = "\"until\": \"{january(until)}\"{more}"
-  "\{\"name\": \"{name}\", \"value\": {value}, \"files\": [{paths}], {dates}}"
-}
-
-// The `more` of an entry that has a first useful day.
-fn starting(day: Int) -> Text { ", \"from\": \"{january(day)}\"" }
-
-fn write_catalog(allowance: Int, entries: [Text], more: Str = "") {
-  bundles = entries.join(", ")
-  write_file("shore/catalog.json", "\{\"allowance\": {allowance}, \"bundles\": [{bundles}]{more}}")
-}
-
-fn metered_main() -> u8 {
+pub fn metered_main() -> u8 {
   with Fs = Tap {}, Disk = Tap {} { main() }
-}
-
-// Runs a scene on a machine that has an empty ship, and these files ashore.
-fn with_shore(files: [(Text, Text)], scene: fn()) {
-  scenarios.run(metered_main, autostart: false, files: [("ship/keep", "")], () => {
-    for (path, text) in files { write_file("shore/{path}", text) }
-    scene()
-  })
 }
 
 test "the index has each listed file's checksum, once" with scenarios {
@@ -79,21 +65,6 @@ test "a bad catalog or command line is refused" with scenarios {
     expect run_command("index").exit_code == 2
   })
 }
-
-fn index_shore() { expect run_command("index shore").exit_code == 0 }
-
-fn on_night(day: Int, command: Str) -> CommandResult {
-  run_command("{command} shore ship --night {january(day)}")
-}
-
-// The work's result, and the bytes of the shore's files that are read while it goes on.
-fn metered<T>(work: fn() -> T) -> (T, Int) {
-  before = Meter.total()
-  result = work()
-  (result, Meter.total() - before)
-}
-
-fn read_ashore(work: fn()) -> Int { metered(work).1 }
 
 test "the preview shows each night, what will arrive and what will miss out" with scenarios {
   files: List<(Text, Text)> = [
@@ -173,35 +144,6 @@ test "a bundle misses out if a file of its isn't ready ashore" with scenarios {
 
       """)
   })
-}
-
-fn exists(path: Path) -> Bool { main_host().run_function(() => io.exists(path)) }
-
-fn names_in(folder: Path) -> List<Text> { main_host().run_function(() => io.list_names(folder)) }
-
-// The ship's files below a folder, by their paths from there.
-fn files_below(folder: Str) -> Map<Text, Text> {
-  main_host().run_function(() => {
-    var files = Map<Text, Text>()
-    vessel = io.Folder.open_to_read("ship")
-    for found in vessel.walk("", _ => true) {
-      if found.stat.kind is :file and found.name.strip_prefix(folder) is some(path) {
-        files[path] = vessel.read_text(found.name)
-      }
-    }
-
-    files
-  })
-}
-
-// What has crossed the link and is still aboard: the whole files, and then the partial ones.
-fn copied() -> List<Text> {
-  whole = files_below(".mirror/files/")
-
-  // A power cut during a move can leave one file under both of its names.
-  var partial = files_below(".mirror/parts/")
-  partial.retain((checksum, text) => whole.get(checksum) != text)
-  whole.values().sorted() + partial.values().sorted()
 }
 
 test "a run shows the plan, and a file carries on from night to night" with scenarios {
@@ -330,16 +272,6 @@ test "a ship's folder has to exist" with scenarios {
   })
 }
 
-// What passengers see, as a line such as "times/front=text" for each file.
-fn on_show() -> List<Text> {
-  files_below("library/").map((path, text) => "{path}={text}").sorted()
-}
-
-fn run_and_look(day: Int) -> List<Text> {
-  expect on_night(day, "run").exit_code == 0
-  on_show()
-}
-
 test "a bundle appears once all its files have arrived, on any kind of disk" with scenarios {
   with_shore([("font", "ff"), ("a/1", "aaa"), ("a/empty", ""), ("b", "bbb"), ("c", "ff")], () => {
     has_links = each(true, false)
@@ -417,18 +349,6 @@ test "a bundle that loses a file aboard is put right" with scenarios {
     expect run_and_look(8) == whole
   })
 }
-
-// This writes in place, so it damages the file under all of its names.
-fn scribble_on(path: Path) {
-  main_host().edit_disk(disk => disk.ignores_modes = true)
-  main_host().run_function(() => io.open_to_write(path).write_at(0, "#"))
-}
-
-fn chmod(path: Path, mode: Int) {
-  main_host().run_function(() => file_details.chmod(path, mode))
-}
-
-fn remove_tree(path: Path) { main_host().run_function(() => io.remove_tree(path)) }
 
 // Why a bundle that's on show can't simply be put up afresh from the catalog.
 type Hitch = new_edition | held_up
@@ -605,15 +525,6 @@ test "a run copies the rest, but exits with 1 if a bundle is held up" with scena
   })
 }
 
-// Changes a file but not its date, as a bad disk or `cp -p` can.
-fn change_unseen(path: Path, text: Str) {
-  main_host().run_function(() => {
-    modified = io.open(path).stat().modified
-    io.save(path, text)
-    file_details.set_times(path, modified, modified)
-  })
-}
-
 test "once a file fails its checksum, its bundle's share goes to another" with scenarios {
   with_shore([("a", "aaaa"), ("rest", "rrrr"), ("b", "bbb")], () => {
     write_catalog(8, [entry("one", 9, 8, ["a", "rest"]), entry("two", 1, 8, ["b"])])
@@ -657,21 +568,6 @@ test "a bundle that can't be put in the library doesn't hold up the others" with
     expect read_file("ship/library/two/a") == "a"
   })
 }
-
-// Ways in which a file or a folder aboard can be there, and yet be of no use.
-type Obstacle = no_access | read_only | folder | link
-
-fn obstruct(path: Path, obstacle: Obstacle) {
-  main_host().run_function(() => {
-    if obstacle is :no_access { return file_details.chmod(path, 0) }
-    if obstacle is :read_only { return file_details.chmod(path, 0o555) }
-    io.remove_tree(path)
-    if obstacle is :folder { io.make_folders("{path}/inner") }
-    if obstacle is :link { file_details.make_symlink("nowhere", path) }
-  })
-}
-
-fn checksum(text: Str) -> Text { codec.hex(sha256.sha256(text)) }
 
 // After the night of the 7th, "one" is on show, "two" is begun and "three" is waiting.
 fn with_voyage_under_way(scene: fn()) {
@@ -815,11 +711,6 @@ test "an earlier file that's aboard doesn't stand in for one that has changed as
   })
 }
 
-fn set_clock(time_text: Str) {
-  target = time.parse(time_text) else panic("that's a time")
-  move_clock(target - main_host().run_function(() => Clock.now()))
-}
-
 test "by the ship's clock, a night's allowance lasts past midnight until six" with scenarios {
   with_shore([("a", "0123456789")], () => {
     write_catalog(4, [entry("one", 1, 20, ["a"])])
@@ -885,8 +776,6 @@ fn best_value(bundles: [Listing], allowances: [Int]) -> Int {
 
   best
 }
-
-fn bytes_copied() -> Int { copied().sum(text => text.size) }
 
 test "a voyage keeps every rule, wastes no byte and delivers the most value" (seed: u64)
     with scenarios {
@@ -958,10 +847,6 @@ test "whichever files have gone bad ashore, none crosses twice until it's indexe
   })
 }
 
-fn sail(first_night: Int, end: Int) {
-  for day in first_night..end { _ = on_night(day, "run") }
-}
-
 // What `on_show` gives if just these bundles are in the library.
 fn lines_of(bundles: [Listing]) -> List<Text> {
   bundles.flat_map(bundle => bundle.paths.map(text => "{bundle.name}/{text}={text}")).sorted()
@@ -1018,28 +903,6 @@ fn draw_rough_world(edit rng: Rng, nightly: Int) -> World {
   model.listings = rough_names.map(name => draw_listing(edit rng, name, model.day))
   for path in rough_paths { model.ashore[path] = pick(edit rng, rough_texts) }
   model
-}
-
-fn write_world_catalog(model: World) {
-  nights = model.exceptions.map((day, bytes) => "\"{january(day)}\": {bytes}").join(", ")
-  var ports = List<Text>(), entries = List<Text>()
-  for listing in model.listings {
-    // Each bundle has a port of its own name, which only a guide is for.
-    ports.push("\"{listing.name}\": \"{january(listing.port_day else listing.until)}\"")
-    var more = listing.from.map(day => starting(day)) else ""
-    if listing.port_day is not none { more.add(", \"port\": \"{listing.name}\"") }
-    entries.push(entry(listing.name, listing.value, listing.until, listing.paths, more))
-  }
-
-  dailies = model.dailies.map(
-    one => daily(one.name, one.value, one.from, one.until, one.expected, one.undated)
-  )
-  more = if dailies.is_empty() { "" } else { ", \"dailies\": [{dailies.join(", ")}]" }
-  write_catalog(
-    model.nightly,
-    entries,
-    ", \"nights\": \{{nights}}, \"ports\": \{{ports.join(", ")}}{more}",
-  )
 }
 
 // Harms one of the ship's files below a folder, if there are any.
@@ -1255,10 +1118,6 @@ fn publish(edit model: World, edit rng: Rng) {
     if rng.below(3) == 0 { write_ashore(path, pick(edit rng, rough_texts), edit model) }
     if rng.below(8) == 0 { lose_ashore(path, edit model) }
   }
-}
-
-fn keeping_line(path: Str) -> Text {
-  "shipmirror: keeping the files that could be {path}, until that's in the index"
 }
 
 // The contents that have a file in the store, even a partial or a damaged one.
@@ -1482,11 +1341,6 @@ test "two commands at once act as if one ran after the other" with scenarios {
   })
 }
 
-fn run_three_at_once(day: Int) {
-  results = simulate(only: [], () => tasks.map_index(3, _ => on_night(day, "run")))
-  expect results.all(result => result.exit_code == 0)
-}
-
 test "three runs at once read one allowance between them" with scenarios {
   set_time_limit(120s)
   with_shore([("a", "aa"), ("b", "bbbbbbbb")], () => {
@@ -1495,17 +1349,6 @@ test "three runs at once read one allowance between them" with scenarios {
     expect read_ashore(() => run_three_at_once(8)) == 4
     expect on_show() == ["one/a=aa"]
   })
-}
-
-// A daily's entry in the catalog. Its dated file is NAME/DATE, and its days are in January 2027.
-fn daily(name: Str, value: Int, from: Int, until: Int, bytes: Int, undated: [Text] = []) -> Text {
-  paths = (undated.map(path => "\"{path}\"") + ["\"{name}/\{date}\""]).join(", ")
-  dates = "\"from\": \"{january(from)}\", \"until\": \"{january(until)}\""
-  "\{\"name\": \"{name}\", \"value\": {value}, {dates}, \"expect\": {bytes}, \"files\": [{paths}]}"
-}
-
-fn write_dailies(allowance: Int, dailies: [Text], entries: [Text] = []) {
-  write_catalog(allowance, entries, ", \"dailies\": [{dailies.join(", ")}]")
 }
 
 test "the index has the dated files that exist, and says nothing of the others" with scenarios {
@@ -1840,13 +1683,6 @@ test "an issue keeps its room while the library can't be looked at" with scenari
     expect shown.contains("Keeping 4 B tonight for times-2027-01-08.\n")
     expect shown.contains("ship/library/menu: ") and not shown.contains("ship/library/times")
   })
-}
-
-fn expect_cleared(day: Int, line: Str) {
-  shown = on_show()
-  expect read_ashore(() => expect on_night(day, "clear") == CommandResult { stdout: "{line}\n" })
-    == 0
-  expect on_show() == shown
 }
 
 test "what has expired, left the catalog or been replaced is cleared once it's off show"
@@ -2236,8 +2072,6 @@ test "whatever a failed run leaves, no bundle is seen in part and cleared files 
   })
 }
 
-const purposes_file = "ship/.mirror/purposes.json"
-
 test "a file that drops out of the index isn't cleared, and needn't cross again" with scenarios {
   with_shore([("a", "012345"), ("b", "b"), ("c", "cc")], () => {
     // The file is begun, or is copied ahead, or is copied for a bundle that expires.
@@ -2336,12 +2170,6 @@ test "index changes no listed file, however that's spelled or linked" with scena
     expect main_host().run_function(() => io.Folder.open_to_read("shore").read_text(path)) == "mine"
   })
 }
-
-const witness_file = "ship/.mirror/witness.json"
-const state_file = "ship/.mirror/state.json"
-
-const record_was_lost =
-  "shipmirror: the ship's record was lost, so copying waits for the next night\n"
 
 fn back_up_state() -> Text { read_file(state_file) else panic("a run has saved it") }
 
@@ -2557,11 +2385,6 @@ test "a full disk stops the run, and holds nothing up once there's room" with sc
     main_host().edit_disk(disk => disk.free_bytes = 1_000_000)
     expect run_and_look(8).size == 2
   })
-}
-
-fn expect_spared(day: Int, path: Str, line: Str = "Nothing to clear.") {
-  expect on_night(day, "clear")
-    == CommandResult { stdout: "{line}\n", stderr: keeping_line(path) + "\n" }
 }
 
 // 200 of a film's 250 bytes are aboard when it's moved ashore. It has to arrive on the next night.
