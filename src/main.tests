@@ -8,7 +8,7 @@ import server/scenarios {
 }
 import ./helpers { january }
 import ./link { Meter, Tally, Tap }
-import ./world { Aboard, Daily, Listing, World }
+import ./world { Aboard, Listing, World }
 import ./scenes/helpers/aboard {
   bytes_copied, checksum, copied, exists, files_below, names_in, on_show, purposes_file, state_file,
   witness_file,
@@ -20,7 +20,14 @@ import ./scenes/helpers/commands {
   expect_cleared, expect_spared, index_shore, keeping_line, metered, on_night, read_ashore,
   record_was_lost, run_and_look, run_three_at_once, sail, set_clock, with_shore,
 }
+import ./scenes/helpers/draws {
+  Event, draw_rough_world, happen, pick_some, publish, rough_events, rough_names, rough_texts,
+}
 import ./scenes/helpers/harm { Obstacle, change_unseen, chmod, obstruct, remove_tree, scribble_on }
+import ./scenes/helpers/setups {
+  Hitch, after_busy_nights, with_bundle_on_show, with_busy_night, with_files_to_clear,
+  with_voyage_under_way,
+}
 
 with Meter = Tally.new()
 
@@ -350,28 +357,6 @@ test "a bundle that loses a file aboard is put right" with scenarios {
   })
 }
 
-// Why a bundle that's on show can't simply be put up afresh from the catalog.
-type Hitch = new_edition | held_up
-
-// Shows a bundle of the files a and b on the night of the 7th, which then has no allowance left.
-fn with_bundle_on_show(hitch: Hitch?, scene: fn()) {
-  with_shore([("a", "aa"), ("b", "bb")], () => {
-    has_links = each(true, false)
-    main_host().edit_disk(disk => disk.supports_links = has_links)
-    write_catalog(4, [entry("one", 1, 20, ["a", "b"])])
-    index_shore()
-    expect run_and_look(7) == ["one/a=aa", "one/b=bb"]
-    match hitch {
-      none => {}
-      some(:new_edition) => write_file("shore/a", "newer")
-      some(:held_up) => remove_file("shore/b")
-    }
-
-    _ = run_command("index shore")
-    scene()
-  })
-}
-
 test "a bundle that can't be made whole again is taken out, whatever else is amiss" with scenarios {
   with_bundle_on_show(each(none, some(Hitch.new_edition), some(Hitch.held_up)), () => {
     if each(true, false) {
@@ -566,20 +551,6 @@ test "a bundle that can't be put in the library doesn't hold up the others" with
     result = on_night(7, "run")
     expect result.exit_code == 1 and result.stderr.contains("can't update one in the library")
     expect read_file("ship/library/two/a") == "a"
-  })
-}
-
-// After the night of the 7th, "one" is on show, "two" is begun and "three" is waiting.
-fn with_voyage_under_way(scene: fn()) {
-  with_shore([("a", "a"), ("d/b", "b"), ("film", "0123"), ("c", "c")], () => {
-    write_catalog(4, [
-      entry("one", 1, 18, ["a", "d/b"]),
-      entry("two", 1, 19, ["film"]),
-      entry("three", 1, 20, ["c"]),
-    ])
-    index_shore()
-    expect run_and_look(7) == ["one/a=a", "one/d/b=b"]
-    scene()
   })
 }
 
@@ -852,112 +823,6 @@ fn lines_of(bundles: [Listing]) -> List<Text> {
   bundles.flat_map(bundle => bundle.paths.map(text => "{bundle.name}/{text}={text}")).sorted()
 }
 
-// What can happen between two runs of a rough voyage.
-type Event =
-  | new_listing
-  | withdrawal
-  | new_allowance
-  | new_contents
-  | lost_ashore
-  | moved_ashore
-  | missed_night
-  | damaged_on_show
-  | lost_on_show
-  | added_on_show
-  | lost_shelf
-  | damaged_in_store
-  | lost_from_store
-
-// Bundles and files have to be renewed more often than they're lost, or a voyage would soon be
-// idle.
-const rough_events: List<Event> =
-  Event.all[..] + [Event.new_listing, :new_listing, :new_contents, :new_contents]
-
-// There are few of each, so that bundles often share files and editions replace each other.
-const rough_names: List<Text> = ["times", "guide", "film", "quiz"]
-const rough_paths: List<Text> = ["a", "b", "c", "d/e", "d/f"]
-const rough_texts: List<Text> = ["", "g", "hh", "iii", "jjjj", "kkkkk", "lmnopq", "rstuvwxyz"]
-
-fn pick(edit rng: Rng, texts: [Text]) -> Text { rng.choice(texts) else panic("there's a choice") }
-
-// Makes from 1 to `most` picks, and leaves out the repeats.
-fn pick_some(edit rng: Rng, texts: [Text], most: Int) -> List<Text> {
-  Set.of(List.filled_by(1 + rng.below(most), _ => pick(edit rng, texts))).keys()
-}
-
-fn draw_listing(edit rng: Rng, name: Str, today: Int) -> Listing {
-  until = today + rng.below(8)
-  port_day = if rng.below(3) == 0 { some(today + rng.below(5)) } else { none }
-  Listing {
-    name,
-    value: 1 + rng.below(9),
-    paths: pick_some(edit rng, rough_paths, 3),
-    from: min(today - 2 + rng.below(5), min(until, port_day else until)),
-    until,
-    port_day,
-  }
-}
-
-fn draw_rough_world(edit rng: Rng, nightly: Int) -> World {
-  var model = World { day: 3, nightly }
-  model.listings = rough_names.map(name => draw_listing(edit rng, name, model.day))
-  for path in rough_paths { model.ashore[path] = pick(edit rng, rough_texts) }
-  model
-}
-
-// Harms one of the ship's files below a folder, if there are any.
-fn harm_one(edit rng: Rng, folder: Str, harm: fn(Path)) {
-  name = rng.choice(files_below(folder).keys()) else return
-  vessel: Path = "ship"
-  harm(vessel.inside("{folder}{name}") else panic("it's aboard"))
-}
-
-fn write_ashore(path: Str, text: Str, edit model: World) {
-  write_file("shore/{path}", text)
-  model.ashore[path] = text
-  _ = model.changed.add(path)
-}
-
-fn lose_ashore(path: Str, edit model: World) {
-  if model.ashore.swap_remove(path) is none { return }
-  remove_file("shore/{path}")
-  _ = model.changed.add(path)
-}
-
-// Moves a file, and changes its path in the catalog's bundles.
-fn move_ashore(path: Str, edit model: World) {
-  text = model.ashore.get(path) else return
-  moved = "{path}-moved"
-  write_ashore(moved, text, edit model)
-  lose_ashore(path, edit model)
-  for edit listing in model.listings {
-    if listing.paths.find(path) is some(at) { listing.paths[at] = moved }
-  }
-}
-
-fn happen(event: Event, edit model: World, edit rng: Rng) {
-  name = pick(edit rng, rough_names)
-  path = pick(edit rng, rough_paths)
-  match event {
-    :new_listing | :withdrawal => {
-      model.listings.retain(listing => listing.name != name)
-      if event is :new_listing { model.listings.push(draw_listing(edit rng, name, model.day)) }
-    }
-    :new_allowance => model.exceptions[model.day + rng.below(3)] = rng.below(8)
-    :new_contents => write_ashore(path, pick(edit rng, rough_texts), edit model)
-    :lost_ashore => lose_ashore(path, edit model)
-    :moved_ashore => move_ashore(path, edit model)
-    :missed_night => model.day += 1
-    :damaged_on_show => harm_one(edit rng, "library/", scribble_on)
-    :lost_on_show => harm_one(edit rng, "library/", remove_tree)
-    :added_on_show => if model.shown.has(name) { write_file("ship/library/{name}/note", "hello") }
-    :lost_shelf => remove_tree("ship/library/{name}")
-    :damaged_in_store => harm_one(edit rng, ".mirror/files/", scribble_on)
-    :lost_from_store =>
-      harm_one(edit rng, ".mirror/{pick(edit rng, ["files", "parts"])}/", remove_tree)
-  }
-}
-
 const rough_checksums = Map.of(rough_texts, text => (checksum(text), text))
 
 fn look_aboard() -> Aboard {
@@ -1095,31 +960,6 @@ fn run_cut_off_and_check(edit model: World, edit rng: Rng) {
   expect look_aboard() == Aboard { progress: before.progress, library: model.shown }
 }
 
-// Now and then this lists a daily for the next few days, and brings an issue ashore or loses it.
-fn publish(edit model: World, edit rng: Rng) {
-  for name in ["sun", "post"] {
-    listed = model.dailies.first_where(one => one.name == name and one.until >= model.day)
-    if listed is none or rng.below(8) == 0 {
-      from = model.day + rng.below(3)
-      model.dailies.retain(one => one.name != name)
-      model.dailies.push(Daily {
-        name,
-        value: 1 + rng.below(9),
-        from,
-        until: from + rng.below(3),
-        expected: 1 + rng.below(4),
-        undated: Set.of(List.filled_by(rng.below(3), _ => pick(edit rng, rough_paths))).keys(),
-      })
-    }
-  }
-
-  for one in copy model.dailies {
-    path = one.dated_path(model.day + rng.below(3))
-    if rng.below(3) == 0 { write_ashore(path, pick(edit rng, rough_texts), edit model) }
-    if rng.below(8) == 0 { lose_ashore(path, edit model) }
-  }
-}
-
 // The contents that have a file in the store, even a partial or a damaged one.
 fn texts_stored() -> List<Text> {
   files_below(".mirror/").filter_map((path, _) => rough_checksums.get(path.cut('/').1 else ""))
@@ -1211,35 +1051,6 @@ test "such a voyage keeps every rule when it's cleared before and after its runs
   set_time_limit(120s)
   sail_rough_voyage(seed, has_dailies, is_cleared: true)
 }
-
-// On the night of the 8th, this ship has a bundle to take out, one to replace, a partial file to
-// finish and another to begin. 9 bytes are aboard, and each night allows 16 more.
-fn with_busy_night(scene: fn()) {
-  with_shore([("gone", "g"), ("font", "ff"), ("news", "old"), ("film", "0123456789ab")], () => {
-    entries = [
-      entry("gone", 1, 7, ["gone"]),
-      entry("paper", 1, 12, ["font", "news"]),
-      entry("film", 1, 20, ["film"]),
-    ]
-    write_catalog(9, entries)
-    index_shore()
-    expect on_night(6, "run").exit_code == 0 and bytes_copied() == 9
-
-    write_file("shore/news", "newer")
-    write_file("shore/film2", "ABCDEFGH")
-    write_catalog(16, entries + [entry("sequel", 1, 21, ["font", "film2"])])
-    index_shore()
-    scene()
-  })
-}
-
-const after_busy_nights: List<Text> = [
-  "film/film=0123456789ab",
-  "paper/font=ff",
-  "paper/news=newer",
-  "sequel/film2=ABCDEFGH",
-  "sequel/font=ff",
-]
 
 test "whatever fails, no night is overspent and no bundle is seen in part" with scenarios {
   set_time_limit(120s)
@@ -1815,21 +1626,6 @@ test "an old edition on show can still be mended after clearing" with scenarios 
     remove_tree("ship/library/one/a")
     _ = on_night(7, "run")
     expect on_show() == ["one/a=aa", "one/b=bb"]
-  })
-}
-
-// On the night of the 9th, the ship has finished with "a" and "bb", and with 2 bytes of a film.
-// "ccc" is still on show.
-fn with_files_to_clear(scene: fn()) {
-  with_shore([("a", "a"), ("d/b", "bb"), ("c", "ccc"), ("film", "0123456789")], () => {
-    entries = [entry("one", 1, 8, ["a", "d/b"]), entry("two", 1, 19, ["c"])]
-    write_catalog(8, entries + [entry("film", 1, 20, ["film"])])
-    index_shore()
-    _ = run_and_look(7)
-    write_catalog(8, entries)
-    index_shore()
-    expect run_and_look(9) == ["two/c=ccc"] and copied() == ["a", "bb", "ccc", "01"]
-    scene()
   })
 }
 
