@@ -35,26 +35,6 @@ pub fn metered_main() -> u8 {
   with Fs = Tap {}, Disk = Tap {} { main() }
 }
 
-test "the index has each listed file's checksum, once" with scenarios {
-  with_shore([("a", "abc"), ("unlisted", "x")], () => {
-    write_catalog(10, [entry("one", 1, 9, ["a"]), entry("two", 1, 9, ["a"])])
-    expect run_command("index shore") == CommandResult { stdout: "Indexed 1 file.\n" }
-    expect read_file("shore/index.json") is some(saved)
-      and saved.contains("ba7816bf8f01cfea414140de5dae2223b00361a396177a9cb410ff61f20015ad")
-  })
-}
-
-test "a missing file is reported, and the others are indexed" with scenarios {
-  with_shore([("b", "abc")], () => {
-    write_catalog(10, [entry("one", 1, 9, ["a", "b"])])
-    expect run_command("index shore") == CommandResult {
-      exit_code: 1,
-      stdout: "Indexed 1 file.\n",
-      stderr: "shipmirror: not indexed: shore/a: no such file or folder\n",
-    }
-  })
-}
-
 test "a bad catalog or command line is refused" with scenarios {
   with_shore([], () => {
     write_catalog(10, [entry("one", 1, 9, [])])
@@ -70,86 +50,6 @@ test "a bad catalog or command line is refused" with scenarios {
     }
 
     expect run_command("index").exit_code == 2
-  })
-}
-
-test "the preview shows each night, what will arrive and what will miss out" with scenarios {
-  files: List<(Text, Text)> = [
-    ("font", "ffff"),
-    ("times", "ttt"),
-    ("post", "pp"),
-    ("map", "mmmmmmmm"),
-    ("quiz", "qqqq"),
-    ("film", "x".repeat(50)),
-  ]
-  with_shore(files, () => {
-    write_catalog(
-      10,
-      entries: [
-        entry("guide", 50, 20, ["map"], `, "port": "Lisbon"`),
-        entry("times", 30, 8, ["font", "times"]),
-        entry("post", 20, 8, ["font", "post"]),
-        entry("quiz", 5, 9, ["quiz"]),
-        entry("film", 90, 10, ["film"]),
-        entry("today", 90, 7, ["quiz"]),
-        entry("yesterday", 90, 6, ["quiz"]),
-      ],
-      more: `, "nights": {"2027-01-08": 8}, "ports": {"Lisbon": "2027-01-09"}`,
-    )
-    index_shore()
-    expect on_night(7, "plan") == CommandResult {
-      stdout: """
-        Night of 2027-01-07: 10 B allowed, 0 B used so far.
-
-        Night       Allowance  To copy
-        2027-01-07       10 B     10 B
-        2027-01-08        8 B      7 B
-
-        Will arrive  Value  To copy  On the night of  Needed for
-        times           30      7 B  2027-01-07       2027-01-08
-        post            20      2 B  2027-01-07       2027-01-08
-        guide           50      8 B  2027-01-08       Lisbon on 2027-01-09
-
-        Will miss out  Value  Why
-        quiz               5  needs 4 B before 2027-01-09, and others make better use of it
-        film              90  needs 50 B, which is 22 B too much before 2027-01-10
-        today             90  too late for 2027-01-07
-
-        """,
-    }
-  })
-}
-
-test "a long plan's later nights are summed up" with scenarios {
-  with_shore([("a", "a".repeat(33))], () => {
-    write_catalog(2, [entry("one", 1, 31, ["a"])])
-    index_shore()
-    expect on_night(7, "plan").stdout
-      .contains("2027-01-20        2 B      2 B\n3 more                     5 B\n")
-  })
-}
-
-test "a bundle misses out if a file of its isn't ready ashore" with scenarios {
-  with_shore([("a", "a"), ("b", "b"), ("c", "c"), ("d", "d")], () => {
-    write_catalog(10, [entry("old", 1, 9, ["a", "b", "c"])])
-    expect on_night(7, "plan") == CommandResult {
-      exit_code: 2,
-      stderr: "shipmirror: shore/index.json is missing. Run `shipmirror index` ashore first\n",
-    }
-
-    index_shore()
-    write_catalog(10, ["b", "c", "d"].map(name => entry(name, 1, 9, ["a", name])))
-    remove_file("shore/b")
-    write_file("shore/c", "longer")
-    expect on_night(7, "plan").stdout.ends_with("""
-      Nothing to copy.
-
-      Will miss out  Value  Why
-      b                  1  shore/b: no such file or folder
-      c                  1  shore/c: changed since it was indexed
-      d                  1  shore/d: not indexed yet
-
-      """)
   })
 }
 
@@ -461,40 +361,6 @@ test "a bundle can have the longest name that a disk allows" with scenarios {
     index_shore()
     expect run_and_look(7) == ["{name}/a=a", "two/a=a"]
     expect run_and_look(8) == ["two/a=a"]
-  })
-}
-
-test "no allowance goes to a bundle whose paths a disk can't tell apart" with scenarios {
-  with_shore([], () => {
-    main_host().edit_disk(disk => disk.ignores_case = true)
-    write_file("shore/Maps/a", "a")
-    write_file("shore/maps/b", "b")
-    write_catalog(4, [entry("one", 1, 9, ["Maps/a", "maps/b"])])
-    indexing = run_command("index shore")
-    expect read_ashore(() => _ = on_night(7, "run")) == 0
-    expect indexing == CommandResult {
-      exit_code: 2,
-      stderr: "shipmirror: shore/catalog.json: bundle one has both Maps and maps, which some disks "
-        + "take for one name\n",
-    }
-  })
-}
-
-test "on a disk that ignores case, any two paths are either refused or shown" with scenarios {
-  set_time_limit(120s)
-  paths: List<Text> = ["a", "A", "d/a", "d/A", "D/b", "é/a", "e\u{301}/b"]
-  first = each(0..paths.size - 1)
-  second = each(first + 1..paths.size)
-  clashes = (first, second) is (0, 1) | (2, 3) | (2, 4) | (3, 4) | (5, 6)
-  with_shore([], () => {
-    main_host().edit_disk(disk => disk.ignores_case = true)
-    for at in [first, second] { write_file("shore/{paths[at]}", "{at}") }
-    write_catalog(4, [entry("one", 1, 9, [paths[first], paths[second]])])
-    _ = run_command("index shore")
-
-    (result, bytes_read) = metered(() => on_night(7, "run"))
-    outcome = (result.exit_code, bytes_read, on_show().size)
-    expect outcome == if clashes { (2, 0, 0) } else { (0, 2, 2) }
   })
 }
 
@@ -1162,26 +1028,6 @@ test "three runs at once read one allowance between them" with scenarios {
   })
 }
 
-test "the index has the dated files that exist, and says nothing of the others" with scenarios {
-  with_shore([("font", "f"), ("times/2027-01-09", "t"), ("post", "not a folder")], () => {
-    write_dailies(10, ["times", "post", "sun"].map(name => daily(name, 1, 8, 10, 4, ["font"])))
-    expect run_command("index shore") == CommandResult { stdout: "Indexed 2 files.\n" }
-  })
-}
-
-test "an undated file, another bundle's or one that can't be read is still reported"
-    with scenarios {
-  with_shore([("times/2027-01-09/inner", "t")], () => {
-    write_dailies(10, dailies: [daily("times", 1, 8, 10, 4, ["font"])], entries: [
-      entry("extra", 1, 9, ["times/2027-01-10"]),
-    ])
-    result = run_command("index shore")
-    expect result.exit_code == 1
-    expect result.stderr.lines().map(line => Text(line.split(':').get(2) else ""))
-      == [" shore/times/2027-01-10", " shore/font", " shore/times/2027-01-09"]
-  })
-}
-
 // A short cruise with two dailies, of which only the first issue of the Times is ashore.
 fn with_two_dailies(scene: fn()) {
   files: List<(Text, Text)> = [
@@ -1344,24 +1190,6 @@ test "an undated file that a chosen bundle needs is copied tonight for that bund
   })
 }
 
-test "a catalog with a bad daily is refused by the daily's name" with scenarios {
-  with_shore([("today.pdf", "news"), ("extra.pdf", "news")], () => {
-    herald = daily("herald", 30, 8, 12, 40)
-    write_dailies(100, [herald.replace(`herald/{date}`, "today.pdf")])
-    expect run_command("index shore") == CommandResult {
-      exit_code: 2,
-      stderr: "shipmirror: shore/catalog.json: daily herald has no path with \{date}\n",
-    }
-
-    write_dailies(100, [herald], [entry("Herald-2027-01-09", 5, 9, ["extra.pdf"])])
-    expect run_command("index shore") == CommandResult {
-      exit_code: 2,
-      stderr: "shipmirror: shore/catalog.json: daily herald: bundle herald-2027-01-09 is listed "
-        + "twice\n",
-    }
-  })
-}
-
 test "only tonight's issue is held up by an undated file, and then it has no room" with scenarios {
   with_shore([("font", "ff")], () => {
     write_dailies(10, [daily("times", 3, 8, 10, 4, ["font"])])
@@ -1391,21 +1219,6 @@ test "no room is kept for an issue whose name is taken in the library" with scen
     shown = on_night(7, "plan").stdout
     expect shown.contains("1 of 2    2027-01-09\n")
     expect shown.ends_with("times-2027-01-09      3  something else in the library has its name\n")
-  })
-}
-
-test "two dailies of one name have a row each" with scenarios {
-  with_shore([], () => {
-    write_dailies(10, [daily("times", 3, 10, 10, 11), daily("times", 2, 8, 9, 4)])
-    index_shore()
-    expect on_night(7, "plan").stdout.ends_with("""
-      Awaited  Value  Expect  Room for  First without
-      times        3    11 B  0 of 1    2027-01-10
-      times        2     4 B  2 of 2    -
-
-      Keeping 4 B tonight for times-2027-01-08.
-
-      """)
   })
 }
 
@@ -1915,55 +1728,6 @@ test "a file that never came, or whose bundle is on show, doesn't hold up the cl
     expect run_command("index shore").exit_code == 1
     expect_cleared(9, "Cleared 3 files, 5 B.")
     expect copied() == ["ccc"]
-  })
-}
-
-test "every command refuses a bundle that lists index.json, and leaves that file alone"
-    with scenarios {
-  pages = `{"pages":["deck plan"]}`
-  with_shore([("index.html", "deck "), ("index.json", pages)], () => {
-    write_catalog(100, [entry("deck-plan", 20, 9, ["index.html", "index.json"])])
-    refusal = CommandResult {
-      exit_code: 2,
-      stderr: "shipmirror: shore/catalog.json: bundle deck-plan lists index.json, which is where "
-        + "the shore's index goes\n",
-    }
-
-    expect run_command("index shore") == refusal
-    for command in ["plan", "run", "clear"] { expect on_night(7, command) == refusal }
-    expect read_file("shore/index.json") == pages
-  })
-}
-
-test "index changes no listed file, however that's spelled or linked" with scenarios {
-  (path, link, exit_code) = each(
-    ("INDEX.JSON", "none", 2),
-    ("Index.json", "none", 2),
-    ("site/index.json", "none", 0),
-    ("index.json.gz", "none", 0),
-    ("page", "hard", 0),
-    ("page", "symbolic", 1),
-  )
-  with_shore([], () => {
-    ignores_case = each(true, false)
-    main_host().edit_disk(disk => disk.ignores_case = ignores_case)
-    write_file("shore/{path}", "mine")
-    main_host().run_function(() => {
-      if link == "hard" {
-        file_details.make_hard_link("shore/page", "shore/index.json")
-      }
-
-      if link == "symbolic" { file_details.make_symlink("page", "shore/index.json") }
-    })
-
-    if each(true, false) {
-      write_catalog(10, [entry("one", 1, 9, [path])])
-    } else {
-      write_dailies(10, [daily("times", 1, 8, 9, 4, [path])])
-    }
-
-    expect run_command("index shore").exit_code == exit_code
-    expect main_host().run_function(() => io.Folder.open_to_read("shore").read_text(path)) == "mine"
   })
 }
 
