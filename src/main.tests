@@ -1,10 +1,8 @@
 // These tests run the real main on a simulated machine.
 import file_details
 import random { Rng }
-import sim
 import server/scenarios {
-  CommandResult, check_concurrent, main_host, read_file, remove_file, run_command, set_disk_fault,
-  write_file,
+  CommandResult, check_concurrent, main_host, read_file, remove_file, run_command, write_file,
 }
 import ./helpers { january }
 import ./link { Meter, Tally, Tap }
@@ -21,7 +19,7 @@ import ./scenes/helpers/commands {
   record_was_lost, run_and_look, run_three_at_once, sail, set_clock, with_shore,
 }
 import ./scenes/helpers/draws {
-  Event, draw_rough_world, happen, pick_some, publish, rough_events, rough_names, rough_texts,
+  Event, draw_rough_world, happen, pick_some, publish, rough_events, rough_texts,
 }
 import ./scenes/helpers/harm { Obstacle, change_unseen, chmod, obstruct, remove_tree, scribble_on }
 import ./scenes/helpers/setups {
@@ -50,63 +48,6 @@ test "a bad catalog or command line is refused" with scenarios {
     }
 
     expect run_command("index").exit_code == 2
-  })
-}
-
-test "a run shows the plan, and a file carries on from night to night" with scenarios {
-  with_shore([("a", "0123456789")], () => {
-    write_catalog(4, [entry("one", 1, 10, ["a"])])
-    index_shore()
-    plan_shown = on_night(7, "plan").stdout
-    expect files_below("").keys() == ["keep"]
-    expect on_night(7, "run") == CommandResult {
-      stdout: "{plan_shown}\nUsed 4 B of tonight's allowance, and 0 B is left.\n",
-    }
-
-    expect copied() == ["0123"]
-    _ = on_night(8, "run")
-    expect copied() == ["01234567"]
-    expect on_night(9, "run").stdout
-      .ends_with("Used 2 B of tonight's allowance, and 2 B is left.\n")
-    expect copied() == ["0123456789"]
-  })
-}
-
-test "only tonight's portion is read ashore, and a preview reads none" with scenarios {
-  files: List<(Text, Text)> = [("font", "fff"), ("twin", "fff"), ("a/1", "aaaaaa"), ("b", "bb")]
-  with_shore(files + [("film", "x".repeat(99))], () => {
-    write_catalog(4, [
-      entry("one", 2, 20, ["font", "a/1"]),
-      entry("two", 1, 20, ["twin", "font", "b"]),
-      entry("film", 9, 20, ["film"]),
-    ])
-    expect read_ashore(index_shore) == 3 + 3 + 6 + 2 + 99  // The meter sees whole files too.
-    for (day, portion) in [(7, 4), (7, 0), (8, 4), (9, 3), (10, 0)] {
-      expect read_ashore(() => expect on_night(day, "plan").exit_code == 0) == 0
-      expect read_ashore(() => expect on_night(day, "run").exit_code == 0) == portion
-    }
-  })
-}
-
-test "a file of several pieces is read once, and no further than the allowance" with scenarios {
-  film = "0123456".repeat(300_000)
-  with_shore([("film", film)], () => {
-    write_catalog(1_000_001, [entry("film", 1, 20, ["film"])])
-    index_shore()
-    expect [7, 8, 9].map(day => read_ashore(() => expect on_night(day, "run").exit_code == 0))
-      == [1_000_001, 1_000_001, 99_998]
-    expect read_file("ship/library/film/film") == film
-  })
-}
-
-test "the runs of one night share its allowance, even if that changes" with scenarios {
-  with_shore([("a", "0123456789")], () => {
-    for (allowance, expected) in [(4, "0123"), (4, "0123"), (3, "0123"), (6, "012345")] {
-      write_catalog(allowance, [entry("one", 1, 20, ["a"])])
-      index_shore()
-      expect on_night(7, "run").exit_code == 0
-      expect copied() == [expected]
-    }
   })
 }
 
@@ -140,28 +81,6 @@ test "a lost record gives no new allowance, and the voyage goes on the next nigh
 
     expect preview_shown.starts_with("Night of 2027-01-07: 4 B allowed, all taken to be used.\n")
     expect read_ashore(() => expect run_and_look(9) == ["two/b=01234"]) == 3
-  })
-}
-
-test "no more goes to a bundle once a missed night has made it too late" with scenarios {
-  with_shore([("a", "0123456789"), ("b", "bb")], () => {
-    write_catalog(4, [entry("one", 9, 10, ["a"]), entry("two", 1, 20, ["b"])])
-    index_shore()
-    _ = on_night(7, "run")
-    expect on_night(9, "run").stdout.contains("needs 6 B, which is 2 B too much before 2027-01-10")
-    expect copied() == ["bb", "0123"]
-  })
-}
-
-test "a begun bundle holds its place against a slightly better newcomer" with scenarios {
-  with_shore([("a", "01234567"), ("b", "bbbb")], () => {
-    write_catalog(4, [entry("one", 10, 9, ["a"])])
-    index_shore()
-    _ = on_night(7, "run")
-    write_catalog(4, [entry("one", 10, 9, ["a"]), entry("two", 15, 9, ["b"])])
-    index_shore()
-    _ = on_night(8, "run")
-    expect copied() == ["01234567"]
   })
 }
 
@@ -364,47 +283,6 @@ test "a bundle can have the longest name that a disk allows" with scenarios {
   })
 }
 
-test "a run copies the rest, but exits with 1 if a bundle is held up" with scenarios {
-  with_shore([("a", "a"), ("b", "b"), ("c", "c")], () => {
-    write_catalog(4, [entry("one", 1, 9, ["a", "b"]), entry("two", 1, 9, ["c"])])
-    index_shore()
-    remove_file("shore/b")
-    result = on_night(7, "run")
-    expect result.exit_code == 1
-    expect result.stderr == "shipmirror: one is held up: shore/b: no such file or folder\n"
-    expect on_show() == ["two/c=c"] and copied() == ["c"]
-  })
-}
-
-test "once a file fails its checksum, its bundle's share goes to another" with scenarios {
-  with_shore([("a", "aaaa"), ("rest", "rrrr"), ("b", "bbb")], () => {
-    write_catalog(8, [entry("one", 9, 8, ["a", "rest"]), entry("two", 1, 8, ["b"])])
-    index_shore()
-    change_unseen("shore/a", "a#aa")
-
-    (result, bytes_read) = metered(() => on_night(7, "run"))
-    expect result.exit_code == 1
-    expect bytes_read == 4 + 3
-    expect result.stderr
-      == "shipmirror: a: its copy doesn't match the index's checksum; planning again without it\n"
-    expect on_show() == ["two/b=bbb"] and copied() == ["bbb"]
-  })
-}
-
-test "a file that has failed its checksum doesn't take the next night too" with scenarios {
-  with_shore([("a", "aaaa"), ("b", "bbb")], () => {
-    write_catalog(4, [entry("one", 9, 12, ["a"]), entry("two", 1, 12, ["b"])])
-    index_shore()
-    change_unseen("shore/a", "a#aa")
-    expect on_night(7, "run").exit_code == 1
-
-    result = on_night(8, "run")
-    expect on_show() == ["two/b=bbb"] and result.exit_code == 1
-    expect result.stderr
-      == "shipmirror: one is held up: a: its copy failed its checksum, so index the shore again\n"
-  })
-}
-
 test "a bundle that can't be put in the library doesn't hold up the others" with scenarios {
   with_shore([("a", "a"), ("b", "b"), ("c", "c")], () => {
     write_catalog(8, [entry("one", 1, 8, ["a"]), entry("two", 1, 9, ["b"])])
@@ -529,56 +407,6 @@ test "a bundle that was copied ahead needs nothing more from the shore's files" 
   })
 }
 
-test "an earlier file that's aboard doesn't stand in for one that has changed ashore"
-    with scenarios {
-  with_shore([("today", each("monday", ""))], () => {
-    write_catalog(8, [entry("monday", 1, 8, ["today"])])
-    index_shore()
-    _ = run_and_look(7)
-
-    write_file("shore/today", "tuesday")
-    write_catalog(8, [entry("tuesday", 1, 9, ["today"])])
-    result = on_night(8, "run")
-    expect on_show().is_empty() and result.exit_code == 1
-    expect result.stderr
-      == "shipmirror: tuesday is held up: shore/today: changed since it was indexed\n"
-
-    index_shore()
-    expect run_and_look(8) == ["tuesday/today=tuesday"]
-  })
-}
-
-test "by the ship's clock, a night's allowance lasts past midnight until six" with scenarios {
-  with_shore([("a", "0123456789")], () => {
-    write_catalog(4, [entry("one", 1, 20, ["a"])])
-    index_shore()
-    for (clock, expected) in [
-      ("2027-01-07T23:00:00+09:00", "0123"),
-      ("2027-01-08T05:59:00+09:00", "0123"),
-      ("2027-01-08T06:01:00+09:00", "01234567"),
-      ("2027-01-08T05:00:00+09:00", "01234567"),
-    ] {
-      set_clock(clock)
-      expect run_command("TZ=JST-9 run shore ship").exit_code == 0
-      expect copied() == [expected]
-    }
-  })
-}
-
-test "a slow run stops in the morning, and leaves the next night's allowance alone" with scenarios {
-  with_shore([("a", "a"), ("b", "b")], () => {
-    write_catalog(4, [entry("one", 2, 20, ["a"]), entry("two", 1, 20, ["b"])])
-    index_shore()
-    set_clock("2027-01-08T05:59:50Z")
-    set_disk_fault(:slow(1s))
-    result = run_command("run shore ship")
-    expect result.exit_code == 1
-    expect result.stderr
-      == "shipmirror: the night of 2027-01-07 ended before its portion was copied\n"
-    expect on_show() == ["one/a=a"] and copied() == ["a"]
-  })
-}
-
 // Each of its files is a run of one letter, and is named by its contents.
 fn draw_plain_listing(edit rng: Rng, number: Int, until: Int, texts: [Text]) -> Listing {
   Listing {
@@ -691,7 +519,7 @@ fn lines_of(bundles: [Listing]) -> List<Text> {
 
 const rough_checksums = Map.of(rough_texts, text => (checksum(text), text))
 
-fn look_aboard() -> Aboard {
+pub fn look_aboard() -> Aboard {
   var aboard = Aboard { progress: Map(), library: Map() }
   for path, held in files_below("") {
     if path.strip_prefix("library/") is some(shown) and shown.cut('/') is (name, some(below)) {
@@ -918,29 +746,6 @@ test "such a voyage keeps every rule when it's cleared before and after its runs
   sail_rough_voyage(seed, has_dailies, is_cleared: true)
 }
 
-test "whatever fails, no night is overspent and no bundle is seen in part" with scenarios {
-  set_time_limit(120s)
-  with_busy_night(() => {
-    first_read = read_ashore(() => _ = simulate(() => on_night(8, "run")))
-    whole_bundles = [
-      "film/film=0123456789ab",
-      "gone/gone=g",
-      "paper/font=ff paper/news=old",
-      "paper/font=ff paper/news=newer",
-      "sequel/film2=ABCDEFGH sequel/font=ff",  // This takes the film's turn if that can't be read.
-    ]
-    for _, lines in on_show().group_by(line => Text(line.cut('/').0)) {
-      expect whole_bundles.has(lines.join(" "))
-    }
-
-    second_read = read_ashore(() => expect on_night(8, "run").exit_code == 0)
-    expect bytes_copied() <= 9 + 16
-    expect first_read + second_read <= 16
-    _ = run_and_look(9)
-    expect run_and_look(10) == after_busy_nights
-  })
-}
-
 test "whichever one thing is lost from .mirror, no night is overspent and the voyage ends well"
     with scenarios {
   set_time_limit(120s)
@@ -980,51 +785,6 @@ test "whatever fails as an edition is replaced, one of the two stays on show" wi
 
     // Neither is the catalog's now, so only the ship's own record can vouch for it.
     expect run_and_look(9) == left_on_show
-  })
-}
-
-test "a file that changes ashore during a run gets no more bytes, and the change is never shown"
-    with scenarios {
-  set_time_limit(120s)
-  with_shore([("a", "aaaa"), ("rest", "rr"), ("b", "bbb")], () => {
-    write_catalog(6, [entry("one", 9, 8, ["a", "rest"]), entry("two", 1, 8, ["b"])])
-    index_shore()
-    last_operation = 100
-    operation = each(1..=last_operation)
-    ((result, _), bytes_read) = metered(
-      () => sim.pause_at_file_operation(
-        operation,
-        1m,
-        () => on_night(7, "run"),
-        _ => scribble_on("shore/a"),
-      )
-    )
-
-    // The change came too late to matter, or before the file was charged, or as it was being read.
-    outcome = (result.exit_code, bytes_read, on_show().join(" "))
-    expect outcome is (0, 6, "one/a=aaaa one/rest=rr") | (1, 3, "two/b=bbb") | (1, 4, "")
-    if operation == last_operation { expect result.exit_code == 0 }
-  })
-}
-
-test "two commands at once act as if one ran after the other" with scenarios {
-  set_time_limit(120s)
-  (first, second) = each(("run", "run"), ("run", "plan"), ("plan", "run"))
-  arguments = "shore ship --night 2027-01-08"
-  with_shore([("a", "aa"), ("b", "bbbb")], () => {
-    write_catalog(4, [entry("one", 1, 9, ["a"]), entry("two", 1, 20, ["b"])])
-    index_shore()
-    check_concurrent("{first} {arguments}", "{second} {arguments}")
-  })
-}
-
-test "three runs at once read one allowance between them" with scenarios {
-  set_time_limit(120s)
-  with_shore([("a", "aa"), ("b", "bbbbbbbb")], () => {
-    write_catalog(4, [entry("one", 1, 9, ["a"]), entry("two", 1, 20, ["b"])])
-    index_shore()
-    expect read_ashore(() => run_three_at_once(8)) == 4
-    expect on_show() == ["one/a=aa"]
   })
 }
 
@@ -1850,100 +1610,6 @@ test "whatever fails in a run, restoring the state from before it doesn't oversp
     })
 
     expect bytes_read <= 4
-  })
-}
-
-fn limit_file_size(bytes: Int) { main_host().edit_disk(disk => disk.max_file_size = bytes) }
-
-test "a file that the disk won't take doesn't stop the guide behind it, and is resumed later"
-    with scenarios {
-  set_time_limit(120s)
-  (film, guide) = ("film ".repeat(1_200_000), "port ".repeat(400_000))
-  with_shore([("film.mp4", film), ("guide.pdf", guide)], () => {
-    write_catalog(
-      5_000_000,
-      [entry("film", 50, 12, ["film.mp4"]), entry("guide", 40, 12, ["guide.pdf"], `, "port": "P"`)],
-      `, "ports": {"P": "2027-01-12"}`,
-    )
-    index_shore()
-    limit_file_size(4_000_000)
-
-    reason = "film.mp4: it's too large for the ship's disk"
-    for (day, bytes, complaint) in [
-      (7, 5_000_000, "{reason}; planning again without it"),
-      (8, 1_000_000, "film is held up: {reason}"),
-      (9, 0, "film is held up: {reason}"),
-    ] {
-      (result, bytes_read) = metered(() => on_night(day, "run"))
-      expect result.exit_code == 1 and result.stderr == "shipmirror: {complaint}\n"
-      expect bytes_read == bytes
-      expect result.stdout.contains("Now in the library: guide") == (day == 8)
-    }
-
-    limit_file_size(6_000_000)
-    expect read_ashore(() => expect on_night(10, "run").exit_code == 0) == 2_000_000
-    expect read_file("ship/library/film/film.mp4") == film
-  })
-}
-
-test "whatever size of file the disk takes, all that fits arrives and the rest costs no more" (
-  seed: u64,
-) with scenarios {
-  set_time_limit(120s)
-
-  // The files are in kilobytes, so that the ship's own records are within the limit.
-  var rng = random.new(seed)
-  paths: List<Text> = ["a", "b", "c", "d", "e"]
-  texts = Map.of(paths, path => (path, path.repeat(1000 + rng.below(9000))))
-  bundles = Map.of(rough_names, name => (name, pick_some(edit rng, paths, 2)))
-
-  with_shore(texts.map((path, text) => (path, text)), () => {
-    entries = bundles.map((name, files) => entry(name, 1 + rng.below(9), 31, files))
-    write_catalog(6000 + rng.below(6000), entries)
-    index_shore()
-
-    // The limit is raised twice, and each time nine nights are enough for every file.
-    for stage, limit in [4000 + rng.below(3000), 7000 + rng.below(3000), 10_000] {
-      limit_file_size(limit)
-      last_night = 10 * (stage + 1)
-      sail(last_night - 9, last_night)
-
-      fitting = rough_names.filter(name => bundles[name].all(path => texts[path].size <= limit))
-      exit_code: u8 = if fitting == rough_names { 0 } else { 1 }
-      expect read_ashore(() => expect on_night(last_night, "run").exit_code == exit_code) == 0
-      expect look_aboard().library.keys().sorted() == fitting.sorted()
-    }
-  })
-}
-
-test "a refusal holds up a bundle's other files, and any file that's as large" with scenarios {
-  files: List<(Text, Text)> = [("a", "a".repeat(6000)), ("subs", "s"), ("b", "b".repeat(5000))]
-  with_shore(files, () => {
-    write_catalog(2500, [entry("film", 2, 19, ["a", "subs"]), entry("sequel", 1, 20, ["b"])])
-    index_shore()
-    limit_file_size(4000)
-    expect read_ashore(() => sail(7, 10)) == 2500
-    expect on_night(10, "plan").stdout.count("too large for the ship's disk") == 2
-
-    limit_file_size(5999)
-    expect read_ashore(() => sail(10, 14)) == 5000
-    limit_file_size(6000)
-    expect read_ashore(() => sail(14, 16)) == 3501
-    expect on_show().size == 3 and not files_below("").has(".mirror/probe")
-  })
-}
-
-test "a full disk stops the run, and holds nothing up once there's room" with scenarios {
-  with_shore([("a", "a".repeat(6000)), ("b", "b")], () => {
-    write_catalog(7000, [entry("film", 2, 19, ["a"]), entry("guide", 1, 20, ["b"])])
-    index_shore()
-    main_host().edit_disk(disk => disk.free_bytes = 4000)
-    (result, bytes_read) = metered(() => on_night(7, "run"))
-    expect result.exit_code == 1 and result.stderr.ends_with(": the disk is full\n")
-    expect bytes_read == 6000
-
-    main_host().edit_disk(disk => disk.free_bytes = 1_000_000)
-    expect run_and_look(8).size == 2
   })
 }
 
