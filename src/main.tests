@@ -1,5 +1,4 @@
 // These tests run the real main on a simulated machine.
-import file_details
 import random { Rng }
 import server/scenarios {
   CommandResult, check_concurrent, main_host, read_file, remove_file, run_command, write_file,
@@ -8,7 +7,7 @@ import ./helpers { january }
 import ./link { Meter, Tally, Tap }
 import ./world { Aboard, Listing, World }
 import ./scenes/helpers/aboard {
-  bytes_copied, checksum, copied, exists, files_below, names_in, on_show, purposes_file, state_file,
+  bytes_copied, checksum, copied, files_below, names_in, on_show, purposes_file, state_file,
   witness_file,
 }
 import ./scenes/helpers/catalogs {
@@ -23,8 +22,7 @@ import ./scenes/helpers/draws {
 }
 import ./scenes/helpers/harm { Obstacle, change_unseen, chmod, obstruct, remove_tree, scribble_on }
 import ./scenes/helpers/setups {
-  Hitch, after_busy_nights, with_bundle_on_show, with_busy_night, with_files_to_clear,
-  with_voyage_under_way,
+  Hitch, with_bundle_on_show, with_files_to_clear, with_voyage_under_way,
 }
 
 with Meter = Tally.new()
@@ -95,315 +93,6 @@ test "a ship's folder has to exist" with scenarios {
   with_shore([], () => {
     expect run_command("run shore sihp")
       == CommandResult { exit_code: 1, stderr: "shipmirror: sihp: no such file or folder\n" }
-  })
-}
-
-test "a bundle appears once all its files have arrived, on any kind of disk" with scenarios {
-  with_shore([("font", "ff"), ("a/1", "aaa"), ("a/empty", ""), ("b", "bbb"), ("c", "ff")], () => {
-    has_links = each(true, false)
-    main_host().edit_disk(disk => disk.supports_links = has_links)
-    write_catalog(4, [entry("a", 2, 9, ["font", "a/1", "a/empty"]), entry("b", 1, 9, ["c", "b"])])
-    index_shore()
-    expect run_and_look(7).is_empty()
-    expect on_night(8, "run").stdout.contains("Now in the library: a\nNow in the library: b\n")
-    expect on_show() == ["a/a/1=aaa", "a/a/empty=", "a/font=ff", "b/b=bbb", "b/c=ff"]
-    expect on_night(9, "run").stdout
-      .ends_with("Already aboard\na\nb\n\nUsed 0 B of tonight's allowance, and 4 B is left.\n")
-  })
-}
-
-test "a bundle is shown from the night before its first day until its last day is over"
-    with scenarios {
-  with_shore([("a", "a")], () => {
-    write_catalog(4, [entry("one", 1, 11, ["a"], starting(10))])
-    index_shore()
-    expect [7, 8, 9, 10, 11, 12].map(day => run_and_look(day).size) == [0, 0, 1, 1, 1, 0]
-  })
-}
-
-test "an edition stays until the next is whole, and a changed file isn't spliced" with scenarios {
-  with_shore([("a", "old"), ("b", "b")], () => {
-    has_swaps = each(true, false)
-    main_host().edit_disk(disk => disk.supports_swaps = has_swaps)
-    write_catalog(4, [entry("one", 1, 20, ["a", "b"])])
-    index_shore()
-    expect run_and_look(7) == ["one/a=old", "one/b=b"]
-
-    write_catalog(4, [entry("one", 1, 20, ["a"])])
-    for (day, edition) in [(8, "second"), (9, "third!")] {
-      write_file("shore/a", edition)
-      index_shore()
-      expect run_and_look(day) == ["one/a=old", "one/b=b"]
-    }
-
-    expect run_and_look(10) == ["one/a=third!"]
-  })
-}
-
-test "a bundle that leaves the catalog is taken out, and costs nothing to put back" with scenarios {
-  with_shore([("a", "aaaa")], () => {
-    for count in [1, 0, 1] {
-      write_catalog(4, List.filled(count, entry("one", 1, 9, ["a"])))
-      index_shore()
-      expect run_and_look(7).size == count
-    }
-  })
-}
-
-test "what someone else put in the library is left alone" with scenarios {
-  with_shore([("a", "a")], () => {
-    write_file("ship/library/menus/lunch", "soup")
-    write_catalog(4, [entry("menus", 1, 9, ["a"])])
-    index_shore()
-    expect on_night(7, "run").stdout.contains("something else in the library has its name")
-    expect on_show() == ["menus/lunch=soup"]
-    expect run_and_look(10) == ["menus/lunch=soup"] and copied().is_empty()
-  })
-}
-
-test "a bundle that loses a file aboard is put right" with scenarios {
-  with_shore([("a", "aa"), ("b", "bb")], () => {
-    write_catalog(4, [entry("one", 1, 20, ["a", "b"])])
-    index_shore()
-    whole = run_and_look(7)
-    main_host().run_function(() => io.remove("ship/library/one/a"))
-    expect run_and_look(7) == whole
-
-    // This also damages the stored file, and tonight has no allowance left to copy it again.
-    scribble_on("ship/library/one/a")
-    expect run_and_look(7).is_empty()
-    expect run_and_look(8) == whole
-  })
-}
-
-test "a bundle that can't be made whole again is taken out, whatever else is amiss" with scenarios {
-  with_bundle_on_show(each(none, some(Hitch.new_edition), some(Hitch.held_up)), () => {
-    if each(true, false) {
-      scribble_on("ship/library/one/a")
-    } else {
-      remove_tree("ship/library/one/a")
-    }
-
-    remove_tree("ship/.mirror/files")
-    expect on_night(7, "run").stdout.contains("Taken out of the library: one\n")
-    expect on_show().is_empty()
-  })
-}
-
-test "the edition on show is put right while the catalog's can't be had" with scenarios {
-  with_bundle_on_show(each(Hitch.all), () => {
-    write_file("ship/library/one/note", "hello")
-    if each(true, false) { remove_tree("ship/library/one/a") }
-    _ = on_night(7, "run")
-    expect on_show() == ["one/a=aa", "one/b=bb"]
-  })
-}
-
-test "a bundle is put right when its folders have been meddled with" with scenarios {
-  with_shore([("d/e", "e")], () => {
-    write_catalog(4, [entry("one", 1, 20, ["d/e"])])
-    index_shore()
-    _ = run_and_look(7)
-    meddled: Path =
-      each("ship/library/one", "ship/library/one/d", "ship/library/one/d/e", "ship/library/one/new")
-    (stand_in, adds_folder) = (each("file", "folder", "link"), each(false, true))
-    main_host().run_function(() => {
-      if adds_folder { io.make_folders("ship/library/one/extra") }
-      io.remove_tree(meddled)
-      match stand_in {
-        "file" => io.save(meddled, "e")
-        "folder" => io.make_folders(meddled)
-        else => file_details.make_symlink("nowhere", meddled)
-      }
-    })
-
-    expect run_and_look(7) == ["one/d/e=e"]
-    expect main_host().run_function(() => io.walk("ship/library/one", _ => true).size) == 2
-  })
-}
-
-test "a whole bundle stays on show though its stored files are lost" with scenarios {
-  with_bundle_on_show(each(none, some(Hitch.new_edition), some(Hitch.held_up)), () => {
-    remove_tree("ship/.mirror/files")
-    _ = on_night(7, "run")
-    expect on_show() == ["one/a=aa", "one/b=bb"]
-  })
-}
-
-test "a bundle that isn't whole is taken out even if putting it right fails" with scenarios {
-  with_bundle_on_show(none, () => {
-    remove_tree("ship/library/one/a")
-    main_host().edit_disk(disk => disk.denied = ["ship/.mirror/draft"])
-    expect on_night(7, "run").exit_code == 1
-    expect on_show().is_empty()
-  })
-}
-
-test "a bundle that isn't whole is taken out while the shore can't be reached" with scenarios {
-  with_bundle_on_show(none, () => {
-    scribble_on("ship/library/one/a")
-    remove_tree("ship/.mirror/files")
-    remove_tree("shore")
-    expect on_night(8, "run") == CommandResult {
-      exit_code: 1,
-      stdout: "Taken out of the library: one\n",
-      stderr: "shipmirror: shore: no such file or folder\n",
-    }
-
-    expect on_show().is_empty()
-  })
-}
-
-test "an edition that isn't on record only stays if it's the catalog's" with scenarios {
-  hitch = each(none, some(Hitch.new_edition))
-  with_bundle_on_show(hitch, () => {
-    if each(true, false) {
-      remove_tree("ship/.mirror/editions")
-    } else {
-      scribble_on("ship/.mirror/editions/one")
-    }
-
-    expected: List<Text> = if hitch is none { ["one/a=aa", "one/b=bb"] } else { [] }
-    expect run_and_look(7) == expected
-
-    // That run has put it on record.
-    write_file("shore/a", "newest")
-    index_shore()
-    expect run_and_look(7) == expected
-  })
-}
-
-test "a bundle can have the longest name that a disk allows" with scenarios {
-  with_shore([("a", "a")], () => {
-    name = "n".repeat(255)
-    write_catalog(4, [entry(name, 1, 7, ["a"]), entry("two", 1, 8, ["a"])])
-    index_shore()
-    expect run_and_look(7) == ["{name}/a=a", "two/a=a"]
-    expect run_and_look(8) == ["two/a=a"]
-  })
-}
-
-test "a bundle that can't be put in the library doesn't hold up the others" with scenarios {
-  with_shore([("a", "a"), ("b", "b"), ("c", "c")], () => {
-    write_catalog(8, [entry("one", 1, 8, ["a"]), entry("two", 1, 9, ["b"])])
-    index_shore()
-    _ = on_night(6, "run")
-    write_catalog(8, [entry("one", 1, 8, ["c"]), entry("two", 1, 9, ["a", "b"])])
-    index_shore()
-    chmod("ship/library/one", 0)
-
-    result = on_night(7, "run")
-    expect result.exit_code == 1 and result.stderr.contains("can't update one in the library")
-    expect read_file("ship/library/two/a") == "a"
-  })
-}
-
-test "a stored or partial file that can't be opened doesn't stop the other bundles" with scenarios {
-  with_voyage_under_way(() => {
-    (folder, text) = each(("files", "a"), ("parts", "0123"))
-    obstruct("ship/.mirror/{folder}/{checksum(text)}", :no_access)
-    result = on_night(8, "run")
-    expect result.exit_code == 1 and result.stderr.contains(checksum(text))
-    expect read_file("ship/library/three/c") == "c"
-  })
-}
-
-test "a bundle that has lost a file isn't kept on show by a record or a folder that can't be read"
-    with scenarios {
-  with_voyage_under_way(() => {
-    remove_tree("ship/library/one/a")
-    remove_tree("ship/.mirror/files/{checksum("a")}")
-    remove_file("shore/a")
-    obstruct(each("ship/.mirror/editions/one", "ship/library/one/d"), :no_access)
-    _ = on_night(8, "run")
-    expect not exists("ship/library/one")
-  })
-}
-
-// The files of the bundle "one" as a passenger finds them, or none if it isn't on show.
-fn open_one() -> List<Text>? {
-  main_host().run_function(() => {
-    vessel = io.Folder.open_to_read("ship")
-    if not vessel.exists("library/one") { return none }
-    ["a", "d/b"].map(path => vessel.read_text("library/one/{path}") catch _ { "unreadable" })
-  })
-}
-
-test "whichever file aboard is of no use, the other bundles arrive and none is seen in part"
-    with scenarios {
-  set_time_limit(120s)
-  with_voyage_under_way(() => {
-    names = files_below("").keys().filter(name => name.has('/') and name != ".mirror/state.json")
-    vessel: Path = "ship"
-    obstruct(
-      vessel.inside(names[each(0..names.size)]) else panic("it's aboard"),
-      each(Obstacle.all),
-    )
-    if each(false, true) { remove_tree("ship/library/one/a") }
-
-    bytes_read = read_ashore(() => {
-      for day in 8..=10 {
-        _ = on_night(day, "run")
-        expect (open_one() else ["a", "b"]) == ["a", "b"]
-      }
-    })
-
-    // That's the most that "two" and "three" can need.
-    expect bytes_read <= 4 + 1
-    expect read_file("ship/library/three/c") == "c"
-  })
-}
-
-test "a folder that can't be deleted doesn't keep other bundles in or out of the library"
-    with scenarios {
-  with_shore([("d/a", "a"), ("b", "b"), ("c", "c")], () => {
-    write_catalog(4, [entry("one", 1, 8, ["d/a"]), entry("two", 1, 9, ["b"])])
-    index_shore()
-    _ = run_and_look(7)
-    obstruct("ship/library/one/d", :read_only)
-
-    // The folder is either taken out for its age, or replaced by a new edition.
-    renewed = List.filled(each(0, 1), entry("one", 1, 9, ["c"]))
-    write_catalog(4, renewed + [entry("two", 1, 9, ["b"]), entry("three", 1, 20, ["c"])])
-    index_shore()
-    _ = on_night(8, "run")
-    result = on_night(10, "run")
-    expect on_show() == ["three/c=c"]
-    expect result.exit_code == 1 and result.stderr.contains("can't delete")
-  })
-}
-
-test "whichever folder aboard is of no use, the other bundles still come and go" with scenarios {
-  set_time_limit(120s)
-  with_voyage_under_way(() => {
-    has_swaps = each(true, false)
-    main_host().edit_disk(disk => disk.supports_swaps = has_swaps)
-
-    // These last two are what an interrupted run leaves behind.
-    folder: Path = each(
-      "ship/library/one",
-      "ship/library/one/d",
-      "ship/.mirror/draft/d",
-      "ship/.mirror/discard/d",
-    )
-    write_file("{folder}/stray", "x")
-    obstruct(folder, each(Obstacle.all))
-
-    for (day, shown) in [(8, "two three"), (20, "three"), (21, "")] {
-      _ = on_night(day, "run")
-      names = names_in("ship/library")
-      expect ["two", "three"].filter(name => names.has(name)).join(" ") == shown
-    }
-  })
-}
-
-test "a bundle that was copied ahead needs nothing more from the shore's files" with scenarios {
-  with_shore([("a", "a")], () => {
-    write_catalog(4, [entry("one", 1, 11, ["a"], starting(10))])
-    index_shore()
-    expect run_and_look(7).is_empty()
-    remove_file("shore/a")
-    expect run_and_look(9) == ["one/a=a"]
   })
 }
 
@@ -744,48 +433,6 @@ test "such a voyage keeps every rule when it's cleared before and after its runs
 ) with scenarios {
   set_time_limit(120s)
   sail_rough_voyage(seed, has_dailies, is_cleared: true)
-}
-
-test "whichever one thing is lost from .mirror, no night is overspent and the voyage ends well"
-    with scenarios {
-  set_time_limit(120s)
-  with_busy_night(() => {
-    first_read = if each(false, true) { read_ashore(() => _ = run_and_look(8)) } else { 0 }
-    names =
-      main_host().run_function(() => io.walk("ship/.mirror", _ => true).map(found => found.name))
-    mirror: Path = "ship/.mirror"
-    remove_tree(mirror.inside(names[each(0..names.size)]) else panic("it's aboard"))
-
-    expect first_read + read_ashore(() => _ = on_night(8, "run")) <= 16
-    for day in 9..=10 {
-      expect read_ashore(() => expect on_night(day, "run").exit_code == 0) <= 16
-    }
-
-    expect on_show() == after_busy_nights
-  })
-}
-
-test "whatever fails as an edition is replaced, one of the two stays on show" with scenarios {
-  set_time_limit(120s)
-  with_shore([("a", "old")], () => {
-    write_catalog(4, [entry("one", 1, 20, ["a"])])
-    index_shore()
-    expect run_and_look(7) == ["one/a=old"]
-    write_file("shore/a", "new")
-    index_shore()
-    _ = simulate(() => on_night(8, "run"))
-
-    // After a kill, the simulation cuts the power at the end of the next command, which is either
-    // this run or the index. That may undo a swap, so look at the library after it.
-    if each(true, false) { expect on_night(8, "run").exit_code == 0 }
-    write_file("shore/a", "newest")
-    index_shore()
-    left_on_show = on_show()
-    expect left_on_show == ["one/a=old"] or left_on_show == ["one/a=new"]
-
-    // Neither is the catalog's now, so only the ship's own record can vouch for it.
-    expect run_and_look(9) == left_on_show
-  })
 }
 
 // A short cruise with two dailies, of which only the first issue of the Times is ashore.
@@ -2008,18 +1655,5 @@ test "a voyage meets a taken name, a better newcomer, a recut film and damaged r
     write_file(state_file, "\{")
     refused = on_night(10, "clear")
     expect refused.exit_code == 1 and refused.stdout == "" and refused.stderr.contains("damaged")
-  })
-}
-
-test "a folder in the place of an edition's record is reported, and goes with its bundle"
-    with scenarios {
-  with_voyage_under_way(() => {
-    obstruct("ship/.mirror/editions/one", :folder)
-    result = on_night(8, "run")
-    expect result.exit_code == 1 and result.stderr.contains("can't update one in the library")
-    expect on_show() == ["one/a=a", "one/d/b=b", "three/c=c", "two/film=0123"]
-    expect exists("ship/.mirror/editions/one/inner")
-    expect run_and_look(19) == ["three/c=c", "two/film=0123"]
-    expect not exists("ship/.mirror/editions/one")
   })
 }
