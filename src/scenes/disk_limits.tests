@@ -2,13 +2,13 @@
 import random
 import server/scenarios { main_host, read_file }
 import /src/link { Meter, Tally }
-import /src/main { look_aboard }
 import ./helpers/aboard { files_below, on_show }
 import ./helpers/catalogs { entry, write_catalog }
 import ./helpers/commands {
   index_shore, metered, on_night, read_ashore, run_and_look, sail, with_shore,
 }
 import ./helpers/draws { pick_some, rough_names }
+import ./rough_voyages { look_aboard }
 
 with Meter = Tally.new()
 
