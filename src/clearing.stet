@@ -111,7 +111,7 @@ fn checksums_listed(source: Shore, tonight: Date) -> Set<Digest> {
 
 // What has to stay for the paths that the index lacks.
 fn find_holds(source: Shore, vessel: Ship, aboard: Set<Digest>, tonight: Date) -> List<Hold> {
-  record = purposes.read(vessel)
+  record = purposes.read(vessel.folder)
   holds = record.holds(source, aboard, tonight)
   paths = guess_lost_paths(source, vessel, tonight)
   if paths.is_empty() { return holds }

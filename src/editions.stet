@@ -1,9 +1,9 @@
 // Remembers the files of each bundle in the library. The catalog only describes a bundle's latest
 // edition, so it can't say whether an earlier one that's still on show is whole.
+import io
 import json { Json }
 import ./plan { Part }
 import ./records
-import ./ship { Ship }
 
 pub const editions_folder = ".mirror/editions"
 
@@ -16,14 +16,14 @@ data Record { editions: List<Edition> }
 Record is Json { is_saved = true }
 
 // A record that's missing, damaged or out of reach vouches for no edition.
-pub fn read(vessel: Ship, name: Str) -> List<Edition> {
-  saved = records.read(vessel.folder, path_of(name)) else return []
-  json.decode_saved<Record>(saved).editions catch _ { [] }
+pub fn read(folder: io.Folder, name: Str) -> List<Edition> {
+  record = records.read<Record>(folder, path_of(name)) else return []
+  record.editions
 }
 
-pub fn save(vessel: Ship, name: Str, take editions: List<Edition>) {
-  vessel.folder.make_folders(editions_folder)
-  vessel.folder.save(path_of(name), json.encode(Record { editions }))
+pub fn save(folder: io.Folder, name: Str, take editions: List<Edition>) {
+  folder.make_folders(editions_folder)
+  records.save(folder, path_of(name), Record { editions })
 }
 
-pub fn forget(vessel: Ship, name: Str) { vessel.folder.remove_tree(path_of(name)) }
+pub fn forget(folder: io.Folder, name: Str) { folder.remove_tree(path_of(name)) }

@@ -9,6 +9,7 @@ import ./content { Digest }
 import ./editions { Edition }
 import ./plan { Offer, Part, Situation }
 import ./ship { Ship }
+import ./obstacles
 
 const library_folder = "library"
 const draft_folder = ".mirror/draft"
@@ -37,7 +38,7 @@ pub fn checksums_shown(vessel: Ship) -> Set<Digest> {
 
   var shown = Set<Digest>()
   for name in vessel.state.shelved {
-    known = editions.read(vessel, name)
+    known = editions.read(vessel.folder, name)
     if known.is_empty() { shown.extend(checksums_in(vessel, shelf_of(name))) }
     add_checksums(edit shown, known)
   }
@@ -63,7 +64,7 @@ fn checksums_in(vessel: Ship, folder: Str) -> List<Digest> {
   var checksums = List<Digest>()
   for found in files_in(vessel, folder) {
     file = vessel.folder.open(found.name) catch e {
-      if not ship.is_obstacle(e) { fail e }
+      if not obstacles.is_obstacle(e) { fail e }
       continue
     }
 
@@ -76,9 +77,9 @@ fn checksums_in(vessel: Ship, folder: Str) -> List<Digest> {
 // The files below a folder, by their paths aboard, apart from any that are out of reach.
 fn files_in(vessel: Ship, folder: Str) -> List<io.Entry> {
   found = vessel.folder.walk(folder, _ => true, on_failure: (_, e) => {
-    if not ship.is_obstacle(e) { fail e }
+    if not obstacles.is_obstacle(e) { fail e }
   }) catch e {
-    if e.reason is not :missing and not ship.is_obstacle(e) { fail e }
+    if e.reason is not :missing and not obstacles.is_obstacle(e) { fail e }
     []
   }
 
@@ -145,9 +146,9 @@ fn show_whole(edit vessel: Ship, name: Str, latest: Edition?) {
   }
 
   is_ours = vessel.state.shelved.has(name)
-  known = if is_ours { editions.read(vessel, name) } else { [] }
+  known = if is_ours { editions.read(vessel.folder, name) } else { [] }
   if latest is some(edition) and holds_exactly(vessel, shelf_of(name), edition.parts, :trust) {
-    if known != [edition] { editions.save(vessel, name, [edition]) }
+    if known != [edition] { editions.save(vessel.folder, name, [edition]) }
     return
   }
 
@@ -204,7 +205,7 @@ type Links = trust | read
 // a fault of the disk says nothing either way.
 fn holds_exactly(vessel: Ship, folder: Str, parts: [Part], links: Links) -> Bool {
   compare(vessel, folder, parts, links) catch e {
-    if not ship.is_obstacle(e) { fail e }
+    if not obstacles.is_obstacle(e) { fail e }
     false
   }
 }
@@ -252,13 +253,13 @@ fn put_up(edit vessel: Ship, name: Str, edition: Edition, replacing: read Editio
 
   // A crash may leave either edition on show.
   editions.save(
-    vessel,
+    vessel.folder,
     name,
     if replacing is some(earlier) { [edition, earlier] } else { [edition] },
   )
   reveal_draft(vessel, name)
   Console.print("Now in the library: {name}")
-  if replacing is not none { editions.save(vessel, name, [edition]) }
+  if replacing is not none { editions.save(vessel.folder, name, [edition]) }
 }
 
 fn add_to_draft(vessel: Ship, part: Part) {
@@ -292,7 +293,7 @@ fn take_down(edit vessel: Ship, name: Str) {
   claim if succeeds { last discard(_, path) returned _ and path == shelf_of(name) }
 
   discard(vessel, shelf_of(name))
-  editions.forget(vessel, name)
+  editions.forget(vessel.folder, name)
   vessel.unmark_shelved(name)
   Console.print("Taken out of the library: {name}")
 }

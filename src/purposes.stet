@@ -1,5 +1,6 @@
 // Remembers what each stored file is for. The store only knows a file by its checksum, so without
 // this nothing could say which one a path had, once the index lacks that path.
+import io
 import json { Json }
 import time { Date }
 import ./catalog { Bundle, FilePath }
@@ -28,15 +29,14 @@ pub type Purposes {
 Purposes is Json { is_saved = true }
 
 // A record that's missing, damaged or out of reach explains no file.
-pub fn read(vessel: Ship) -> Purposes {
-  saved = records.read(vessel.folder, purposes_path) else return Purposes {}
-  json.decode_saved<Purposes>(saved) catch _ { Purposes {} }
+pub fn read(folder: io.Folder) -> Purposes {
+  records.read<Purposes>(folder, purposes_path) else Purposes {}
 }
 
 // Call this before anything is copied. It notes each file that could be, so that none arrives
 // unexplained, however the run ends.
 pub fn note(source: Shore, vessel: Ship, tonight: Date) {
-  before = read(vessel)
+  before = read(vessel.folder)
   aboard = Set.of(vessel.holdings().map(held => held.sha256))
   earlier = before.known.filter(purpose => aboard.has(purpose.sha256))
   last_by_path = last_of_each_path(earlier)
@@ -62,9 +62,7 @@ pub fn note(source: Shore, vessel: Ship, tonight: Date) {
 
   var after = Purposes { known: known + current.keys() }
   if wholly_indexed.size < unexpired.size { after.doubtful = before.unexplained(aboard) }
-  if after != before {
-    records.save(vessel.folder, purposes_path, json.encode(after))
-  }
+  if after != before { records.force_save(vessel.folder, purposes_path, after) }
 }
 
 // The files that may be for more than the record says.

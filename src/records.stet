@@ -1,20 +1,35 @@
-// Reads and saves the records that a ship can do without, so that none which is spoiled stops it.
+// Reads and saves the records that a ship can do without: the witness, the purposes and each
+// bundle's editions.
 import io
-import ./ship
+import json { Json }
+import ./obstacles
 
-// This is none if the record is missing or out of reach.
-pub fn read(folder: io.Folder, path: Str) -> List<u8>? {
-  folder.read(path) catch e {
-    if e.reason is :missing or ship.is_obstacle(e) { return none }
+// This is none if the record is missing, damaged or out of reach.
+pub fn read<T: Json + Owned>(folder: io.Folder, path: Str) -> T? {
+  saved = folder.read(path) catch e {
+    if e.reason is :missing or obstacles.is_obstacle(e) { return none }
     fail e
   }
+
+  json.decode_saved<T>(saved) catch _ { return none }
 }
 
-// This replaces whatever is in the way.
-pub fn save(folder: io.Folder, path: Str, record: [u8]) {
+// This fails if something such as a folder is in the way. It suits a record of one bundle, whose
+// trouble a run reports and then goes on from.
+pub fn save<T: Json>(folder: io.Folder, path: Str, record: T) {
+  folder.save(path, json.encode(record))
+}
+
+// This first removes whatever is in the way. It suits a record that has to be saved before anything
+// is copied, since an obstacle there would stop every run.
+pub fn force_save<T: Json>(folder: io.Folder, path: Str, record: T) {
   _ = folder.open_to_write(path, create: false, durable: false) catch e {
-    if ship.is_obstacle(e) { folder.remove_tree(path) } else if e.reason is not :missing { fail e }
+    if obstacles.is_obstacle(e) {
+      folder.remove_tree(path)
+    } else if e.reason is not :missing {
+      fail e
+    }
   }
 
-  folder.save(path, record)
+  save(folder, path, record)
 }

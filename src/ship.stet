@@ -12,6 +12,7 @@ import ./editions
 import ./ledger { Ledger }
 import ./night { Night }
 import ./witness { Witness }
+import ./obstacles
 
 pub const mirror_folder = ".mirror"
 const state_path = ".mirror/state.json"
@@ -252,20 +253,13 @@ fn Ship.has_whole(self, file: Content) -> Bool {
   content.of(stored) == file
 }
 
-// Whether trying again won't help, because of what's at the path and not a fault of the disk.
-pub fn is_obstacle(e: io.Error) -> Bool {
-  e.reason is :denied | :link | :is_folder | :not_folder | :not_file
-}
-
-pub data Obstructed { reason: Text }
-
 pub fn too_large(path: Str) -> Text { "{path}: it's too large for the ship's disk" }
 
 // Call this before a piece is charged, so that none is paid for that has nowhere to go.
 pub fn Ship.check_can_resume(self, file: Content, at: Size, size: Size) {
   partial = @folder.open_to_write(partial_path(file), create: false, durable: false) catch e {
-    if not is_obstacle(e) { fail e }
-    fail Obstructed { reason: e.unquoted() }
+    if not obstacles.is_obstacle(e) { fail e }
+    fail obstacles.Obstructed { reason: e.unquoted() }
   }
 
   partial.resize(at + size)

@@ -9,6 +9,7 @@ import ./purposes
 import ./ship { Ship }
 import ./shore { Shore, ShoreFile }
 import ./survey
+import ./obstacles
 
 // Each piece is charged before it's read, so this is the most allowance that a crash can waste.
 const max_piece_bytes = 1_000_000
@@ -115,7 +116,7 @@ fn Transfer.follow(edit self, plan: Plan) -> Setback? {
     is_whole = @copy_file(shipment, plan.kept.on(@night.date)) catch failure {
       reason: Text = match failure {
         shore.Unavailable(e) => e.reason
-        ship.Obstructed(e) => e.reason
+        obstacles.Obstructed(e) => e.reason
         ship.Damaged(_) => {
           @vessel.reject(path, @source.indexed_at)
           "{path}: its copy doesn't match the index's checksum"
@@ -194,7 +195,7 @@ fn Transfer.copy_file(edit self, shipment: Shipment, kept: Size) -> Bool {
       copy_piece(opened, edit @vessel, start, size, tonight, allowance)
     } catch io.Error { reason: :too_large, .. } {
       @vessel.note_refused(file, start + size)
-      fail ship.Obstructed { reason: ship.too_large(shipment.part.path) }
+      fail obstacles.Obstructed { reason: ship.too_large(shipment.part.path) }
     }
 
     lacking -= size

@@ -11,11 +11,6 @@ const witness_path = ".mirror/witness.json"
 pub data Witness { serial: Int, ledger: Ledger }
 Witness is Json { is_saved = true }
 
-pub fn read(folder: io.Folder) -> Witness? {
-  saved = try records.read(folder, witness_path)
-  json.decode_saved<Witness>(saved) catch _ { return none }
-}
+pub fn read(folder: io.Folder) -> Witness? { records.read<Witness>(folder, witness_path) }
 
-pub fn Witness.save(self, folder: io.Folder) {
-  records.save(folder, witness_path, json.encode(self))
-}
+pub fn Witness.save(self, folder: io.Folder) { records.force_save(folder, witness_path, self) }
