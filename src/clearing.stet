@@ -2,13 +2,15 @@
 import system { Stat }
 import time { Date }
 import ./amount
-import ./catalog { FilePath }
+import ./catalog { Bundle, FilePath }
 import ./complaints
 import ./content { Digest }
 import ./library
+import ./mirror { mirror_folder }
 import ./purposes { Hold }
-import ./ship { Holding, Ship }
+import ./ship { Ship }
 import ./shore { Shore }
+import ./store { StoredFile }
 
 pub data Cleared { file_count: Int = 0, bytes: Int = 0, had_trouble: Bool = false }
 
@@ -30,30 +32,29 @@ spec fn is_held(sha256: Digest, holds: [Hold]) -> Bool {
 
 pub fn clear(source: Shore, edit vessel: Ship, tonight: Date) -> Cleared {
   // No bundle that's still useful loses a file that the index has for it.
-  claim before Ship.delete(_, held) { not is_wanted(held.sha256, source, tonight) }
+  claim before store.delete(_, file) { not is_wanted(file.sha256, source, tonight) }
 
   // Nor does one in the library lose a file that it was found to have.
-  claim before Ship.delete(_, held) {
-    last library.checksums_shown returned shown and not shown.has(held.sha256)
+  claim before store.delete(_, file) {
+    last library.checksums_shown returned shown and not shown.has(file.sha256)
   }
 
   // Nor is one deleted that was found to be needed for a path that the index lacks.
-  claim before Ship.delete(_, held) {
-    last find_holds returned found and not is_held(held.sha256, found)
+  claim before store.delete(_, file) {
+    last find_holds returned found and not is_held(file.sha256, found)
   }
 
   finished = find_finished(source, vessel, tonight)
-  if not finished.is_empty() { vessel.make_state_durable() }
+  if not finished.is_empty() { make_state_durable(vessel) }
   var cleared = Cleared {}
   library.delete_leftovers(vessel, e => cleared.complain("can't delete {e.unquoted()}"))
   stuck = Map.of(library.leftover_files(vessel), found => (identity_of(found.stat), found.name))
-  for _, copies in finished.group_by(held => held.sha256) { cleared.delete(vessel, copies, stuck) }
+  for _, copies in finished.group_by(file => file.sha256) { cleared.delete(vessel, copies, stuck) }
 
   // The state comes last, since a full disk has no room to save it until then.
-  unexpired = source.catalog.unexpired(tonight)
   {
-    vessel.sync_store()
-    vessel.forget_cleared(Set.of(unexpired.map(bundle => Text(bundle.name))))
+    store.sync(vessel.folder)
+    forget_cleared(edit vessel, source.catalog.unexpired(tonight))
   } catch e {
     cleared.complain(e.unquoted())
   }
@@ -61,24 +62,39 @@ pub fn clear(source: Shore, edit vessel: Ship, tonight: Date) -> Cleared {
   cleared
 }
 
-fn find_finished(source: Shore, vessel: Ship, tonight: Date) -> List<Holding> {
+// If a ship has no witness, only its files show that it has lost its state. Without them it would
+// pass for a new one, with a whole allowance to spend.
+fn make_state_durable(vessel: Ship) {
+  if vessel.is_rebuilt { vessel.save_state() } else { vessel.folder.sync(mirror_folder) }
+}
+
+// Forgets the progress of files that are gone, and of all but these bundles, so that what's listed
+// anew starts afresh.
+fn forget_cleared(edit vessel: Ship, unexpired: [Bundle]) {
+  before = copy vessel.state
+  vessel.retain_received(Set.of(store.partial_sizes(vessel.folder).keys()))
+  vessel.retain_begun(Set.of(unexpired.map(bundle => Text(bundle.name))))
+  if vessel.state != before { vessel.save_state() }
+}
+
+fn find_finished(source: Shore, vessel: Ship, tonight: Date) -> List<StoredFile> {
   claim if succeeds {
-    every held in result { not is_wanted(held.sha256, source, tonight) }
+    every file in result { not is_wanted(file.sha256, source, tonight) }
   }
 
   claim if succeeds {
     last library.checksums_shown returned on_show
-      and every held in result { not on_show.has(held.sha256) }
+      and every file in result { not on_show.has(file.sha256) }
   }
 
   claim if succeeds {
-    last find_holds returned found and every held in result { not is_held(held.sha256, found) }
+    last find_holds returned found and every file in result { not is_held(file.sha256, found) }
   }
 
   listed = checksums_listed(source, tonight)
   shown = library.checksums_shown(vessel)
-  holdings = vessel.holdings()
-  holds = find_holds(source, vessel, Set.of(holdings.map(held => held.sha256)), tonight)
+  stored = store.list(vessel.folder)
+  holds = find_holds(source, vessel, Set.of(stored.map(file => file.sha256)), tonight)
 
   sparing = holds.filter(
     hold => hold.checksums.any(sha256 => not listed.has(sha256) and not shown.has(sha256))
@@ -88,7 +104,7 @@ fn find_finished(source: Shore, vessel: Ship, tonight: Date) -> List<Holding> {
   }
 
   kept = listed.union(shown).union(Set.of(holds.flat_map(hold => hold.checksums)))
-  holdings.filter(held => not kept.has(held.sha256))
+  stored.filter(file => not kept.has(file.sha256))
 }
 
 // This goes by the catalog and not by a plan, since a bundle that's held up, awaited or crowded out
@@ -148,25 +164,25 @@ type Identity { device: Int, inode: Int }
 fn identity_of(stat: Stat) -> Identity { Identity { device: stat.device, inode: stat.inode } }
 
 // One file may be aboard both whole and in part. It counts once, when both are gone.
-fn Cleared.delete(edit self, vessel: Ship, copies: [Holding], stuck: Map<Identity, Text>) {
-  claim before Ship.delete(_, held) { copies.has(held) }
+fn Cleared.delete(edit self, vessel: Ship, copies: [StoredFile], stuck: Map<Identity, Text>) {
+  claim before store.delete(_, file) { copies.has(file) }
 
   // A file is only counted if each of its copies was deleted.
   claim if @file_count != old @file_count or @bytes != old @bytes {
-    every held in copies { Ship.delete(_, held) returned _ }
+    every file in copies { store.delete(_, file) returned _ }
   }
 
   var is_gone = true
-  for held in copies {
+  for file in copies {
     // It keeps its name in the store, by which a later clearing will find it.
-    if stuck.get(identity_of(held.stat)) is some(link) {
-      name = vessel.folder.name_of(held.path())
+    if stuck.get(identity_of(file.stat)) is some(link) {
+      name = vessel.folder.name_of(file.path())
       @complain("can't delete {name}: it's still held by {vessel.folder.name_of(link)}")
       is_gone = false
       continue
     }
 
-    vessel.delete(held) catch e {
+    store.delete(vessel.folder, file) catch e {
       @complain("can't delete {e.unquoted()}")
       is_gone = false
     }
@@ -174,7 +190,7 @@ fn Cleared.delete(edit self, vessel: Ship, copies: [Holding], stuck: Map<Identit
 
   if not is_gone { return }
   @file_count += 1
-  @bytes += copies.map(held => held.stat.size).max() else panic("a file has a copy")
+  @bytes += copies.map(file => file.stat.size).max() else panic("a file has a copy")
 }
 
 fn Cleared.complain(edit self, message: Str) {

@@ -7,9 +7,11 @@ import ./catalog { Bundle }
 import ./complaints
 import ./content { Digest }
 import ./editions { Edition }
+import ./mirror { mirror_folder }
+import ./obstacles
 import ./plan { Offer, Part, Situation }
 import ./ship { Ship }
-import ./obstacles
+import ./store
 
 const library_folder = "library"
 const draft_folder = ".mirror/draft"
@@ -122,7 +124,7 @@ pub fn check_without_catalog(edit vessel: Ship) {
   }
 
   names = vessel.state.shelved.keys()
-  if not names.is_empty() { vessel.prepare() }
+  if not names.is_empty() { store.prepare(vessel.folder) }
   for name in names {
     show_whole(edit vessel, name, none) catch e {
       complaints.warn("can't update {name} in the library: {e.unquoted()}")
@@ -229,7 +231,7 @@ fn subfolder_count(parts: [Part]) -> Size {
 
 fn is_link_to_stored(vessel: Ship, path: Str, part: Part) -> Bool {
   shown = vessel.folder.stat(path) else return false
-  stored = vessel.folder.stat(ship.stored_path(part.content)) else return false
+  stored = vessel.folder.stat(store.stored_path(part.content)) else return false
   shown.is_same_file(stored)
 }
 
@@ -269,7 +271,7 @@ fn add_to_draft(vessel: Ship, part: Part) {
     return vessel.folder.save(path, "", mode: read_only, durable: false)
   }
 
-  stored = ship.stored_path(part.content)
+  stored = store.stored_path(part.content)
   file_details.set_metadata(vessel.folder, stored, mode: read_only)
   file_details.make_hard_link_in(vessel.folder, stored, path) catch e {
     // The disk has no hard links, or this file has as many as it can.
@@ -336,8 +338,8 @@ fn delete_leftover(vessel: Ship, folder: Str) {
     path == folder and io.Folder.sync(_, library_folder) returned _
   }
 
-  if not vessel.folder.exists(folder) { return vessel.folder.sync(ship.mirror_folder) }
-  for place in [folder, library_folder, ship.mirror_folder] { vessel.folder.sync(place) }
+  if not vessel.folder.exists(folder) { return vessel.folder.sync(mirror_folder) }
+  for place in [folder, library_folder, mirror_folder] { vessel.folder.sync(place) }
   vessel.folder.remove_tree(folder)
 }
 

@@ -12,12 +12,13 @@ import ./complaints { warn }
 import ./library
 import ./night { Night }
 import ./plan
+import ./records
 import ./report
 import ./ship { Ship }
 import ./shore { Shore }
+import ./store
 import ./survey
 import ./transfer { Transfer }
-import ./records
 
 // Copies the most valuable bundles from shore to ship, within each night's allowance.
 type Command =
@@ -42,8 +43,8 @@ claim never uses Fs.read except [
   shore.ShoreFile.read,
   ship.read_state,
   records.read,
-  Ship.has_whole,
-  Ship.receive,
+  store.has_whole,
+  store.finish,
   library.holds_exactly,
   library.add_to_draft,
   library.checksums_in,
@@ -60,10 +61,12 @@ claim never uses shore.write_index except [index]
 claim never uses library.reveal_draft except [library.put_up]
 claim never uses library.put_up except [library.show_whole]
 claim never uses io.Folder.swap except [library.reveal_draft]
-claim never uses io.Folder.rename except [library.reveal_draft, library.discard, Ship.receive]
+claim never uses io.Folder.rename except [library.reveal_draft, library.discard, store.finish]
+claim never uses store.write_piece except [Ship.receive]
+claim never uses store.finish except [Ship.receive]
 
 // A run clears nothing by itself.
-claim never uses Ship.delete except [clearing.clear]
+claim never uses store.delete except [clearing.clear]
 claim never uses clearing.clear except [clear]
 
 // Each charge is to tonight, and keeps it within the allowance in the catalog that was read.
@@ -176,7 +179,7 @@ fn clear(from: Path, to: Path, options: Options) -> u8 {
     io.Folder.open_to_edit,
     io.Folder.lock,
     io.Folder.sync,
-    Ship.delete,
+    store.delete,
     Ship.save_state,
     library.delete_leftover,
   ]

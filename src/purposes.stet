@@ -8,6 +8,7 @@ import ./content { Digest }
 import ./records
 import ./ship { Ship }
 import ./shore { Shore }
+import ./store
 
 const purposes_path = ".mirror/purposes.json"
 
@@ -37,7 +38,7 @@ pub fn read(folder: io.Folder) -> Purposes {
 // unexplained, however the run ends.
 pub fn note(source: Shore, vessel: Ship, tonight: Date) {
   before = read(vessel.folder)
-  aboard = Set.of(vessel.holdings().map(held => held.sha256))
+  aboard = Set.of(store.list(vessel.folder).map(file => file.sha256))
   earlier = before.known.filter(purpose => aboard.has(purpose.sha256))
   last_by_path = last_of_each_path(earlier)
   unexpired = source.catalog.unexpired(tonight)

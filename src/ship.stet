@@ -3,25 +3,21 @@
 import error
 import io
 import json { Json }
-import system { FileTime, Stat }
+import system { FileTime }
 import time { Date }
 import ./catalog { BundleName }
 import ./complaints
-import ./content { Content, Digest }
+import ./content { Content }
 import ./editions
 import ./ledger { Ledger }
+import ./mirror { entries_in }
 import ./night { Night }
-import ./witness { Witness }
 import ./obstacles
+import ./store
+import ./witness { Witness }
 
-pub const mirror_folder = ".mirror"
 const state_path = ".mirror/state.json"
-const stored_folder = ".mirror/files"
-const partial_folder = ".mirror/parts"
 const probe_path = ".mirror/probe"
-
-pub fn stored_path(file: Content) -> Text { "{stored_folder}/{file.sha256}" }
-fn partial_path(file: Content) -> Text { "{partial_folder}/{file.sha256}" }
 
 // A size of file that the disk has been found not to take.
 pub type RefusedSize = Size where it > 0
@@ -51,7 +47,7 @@ State is Json { is_saved = true }
 pub type Ship {
   pub readonly folder: io.Folder,
   pub readonly state: State,
-  is_rebuilt: Bool,
+  pub readonly is_rebuilt: Bool,  // The state on the disk was missing, or counted as missing.
   _lock: io.Lock,
 }
   // Nothing that's done to a ship refunds a charge.
@@ -68,17 +64,6 @@ pub fn Ship.open_to_read(path: Path, named_night: Date?) -> Ship {
 // The folder has to exist, or a mistyped name would be a new ship with a whole allowance to spend.
 pub fn Ship.open_to_edit(path: Path, named_night: Date?) -> Ship {
   open(io.Folder.open_to_edit(path), named_night, shared: false)
-}
-
-// Call this before anything is saved or received.
-pub fn Ship.prepare(self) {
-  for folder in [stored_folder, partial_folder] {
-    @folder.make_folders(folder)
-
-    // The last run may have ended before its move of a file was durable. If the library linked to
-    // that file, a power cut could then turn it back into a partial one.
-    @folder.sync(folder)
-  }
 }
 
 fn open(take folder: io.Folder, named_night: Date?, shared: Bool) -> Ship {
@@ -131,8 +116,8 @@ fn State.is_behind(self, latest: Witness, folder: io.Folder) -> Bool {
   if @serial is some(serial) { return serial < latest.serial }
 
   // Earlier versions left no witness, but they too charged each byte and marked each name first.
-  files = holdings_in(folder).filter(held => held.stat.kind is :file)
-  stored = Map.of(files, held => (held.sha256, i128(held.stat.size))).values().sum()
+  files = store.list(folder).filter(file => file.stat.kind is :file)
+  stored = Map.of(files, file => (file.sha256, i128(file.stat.size))).values().sum()
   charged = @ledger.spent.values().sum(bytes => i128(bytes))
   charged < stored or not @shelved.has_all(names_on_record(folder))
 }
@@ -140,18 +125,16 @@ fn State.is_behind(self, latest: Witness, folder: io.Folder) -> Bool {
 // The state is saved before anything is copied or shown, so a ship that has done either and has no
 // state isn't a new one, and has lost it.
 fn rebuild_state(folder: io.Folder, latest: Witness, named_night: Date?) -> State {
-  partials = entries_in(folder, partial_folder)
+  // If a power cut did leave garbage in a partial file, its checksum will tell.
+  received = store.partial_sizes(folder)
   shelved = names_on_record(folder)
   is_new = latest.serial == 0
-    and partials.is_empty()
+    and received.is_empty()
     and shelved.is_empty()
-    and entries_in(folder, stored_folder).is_empty()
+    and not store.has_any_whole(folder)
 
   var ledger = copy latest.ledger
   if not is_new { ledger.mark_lost(Night.new(named_night).date) }
-
-  // If a power cut did leave garbage in a partial file, its checksum will tell.
-  received = Map.of(partials, entry => (entry.name, Size(entry.stat.size)))
   State { ledger, received, shelved, serial: latest.serial }
 }
 
@@ -159,10 +142,6 @@ fn rebuild_state(folder: io.Folder, latest: Witness, named_night: Date?) -> Stat
 fn names_on_record(folder: io.Folder) -> Set<Text> {
   names = entries_in(folder, editions.editions_folder).map(entry => entry.name)
   Set.of(names.filter(name => BundleName.of(name) is not none))
-}
-
-fn entries_in(folder: io.Folder, path: Str) -> List<io.Entry> {
-  folder.list(path) catch io.Error { reason: :missing, .. } { [] }
 }
 
 pub fn Ship.save_state(self) {
@@ -189,11 +168,15 @@ fn Ship.save_with_witness(edit self) {
   Witness { serial, ledger: @state.ledger }.save(@folder)
 }
 
-// These two take effect on the disk with the next save.
+// These three take effect on the disk with the next save.
 pub fn Ship.note_begun(edit self, bundle: Str) { _ = @state.begun.add(bundle) }
 
 pub fn Ship.retain_begun(edit self, bundles: Set<Text>) {
   @state.begun.retain(name => bundles.has(name))
+}
+
+pub fn Ship.retain_received(edit self, checksums: Set<Text>) {
+  @state.received.retain((sha256, _) => checksums.has(sha256))
 }
 
 // To copy the file again would most likely waste as much again, until there's a new index.
@@ -242,22 +225,17 @@ pub fn Ship.lacking(self, file: Content) -> Size {
   claim if succeeds and result == 0 { file.size == 0 or last content.of returned file }
   claim if succeeds { result <= file.size }
 
-  if file.size == 0 or @has_whole(file) { return 0 }
+  if file.size == 0 or store.has_whole(@folder, file) { return 0 }
   received = @state.received.get(file.sha256) else return file.size
-  partial = @folder.stat(partial_path(file)) else return file.size
+  partial = @folder.stat(store.partial_path(file)) else return file.size
   if received <= partial.size and received < file.size { file.size - received } else { file.size }
-}
-
-fn Ship.has_whole(self, file: Content) -> Bool {
-  stored = @folder.open(stored_path(file)) catch io.Error { reason: :missing, .. } { return false }
-  content.of(stored) == file
 }
 
 pub fn too_large(path: Str) -> Text { "{path}: it's too large for the ship's disk" }
 
 // Call this before a piece is charged, so that none is paid for that has nowhere to go.
 pub fn Ship.check_can_resume(self, file: Content, at: Size, size: Size) {
-  partial = @folder.open_to_write(partial_path(file), create: false, durable: false) catch e {
+  partial = @folder.open_to_write(store.partial_path(file), create: false, durable: false) catch e {
     if not obstacles.is_obstacle(e) { fail e }
     fail obstacles.Obstructed { reason: e.unquoted() }
   }
@@ -293,9 +271,6 @@ fn Ship.takes(self, size: RefusedSize) -> Bool {
   refusal is none
 }
 
-// A file's last piece arrived, but the whole didn't match its checksum, so it was thrown away.
-pub data Damaged {}
-
 // Adds the piece that begins at `at` to a partial file, and stores the file if that completes it.
 // The progress is noted in the state, for its next save.
 pub fn Ship.receive(edit self, file: Content, at: Size, piece: [u8]) {
@@ -305,77 +280,12 @@ pub fn Ship.receive(edit self, file: Content, at: Size, piece: [u8]) {
   claim before io.Folder.rename(_, _, _, _, _) { last content.of returned file }
   claim if succeeds and at + piece.size == file.size { io.Folder.rename returned _ }
 
-  // After a power cut, the partial name may still lead to a stored file, which mustn't be written.
-  if at == 0 { @folder.remove_tree(partial_path(file), durable: false) }
-  partial = @folder.open_to_write(partial_path(file))
-  partial.resize(at)
-  partial.write_at(at, piece)
-  partial.sync()
+  partial = store.write_piece(@folder, file, at, piece)
   if at + piece.size < file.size {
     @state.received[file.sha256] = at + piece.size
     return
   }
 
   _ = @state.received.swap_remove(file.sha256)
-  if content.of(partial) != file {
-    @folder.remove(partial_path(file))
-    fail Damaged {}
-  }
-
-  partial.close()
-  @folder.rename(partial_path(file), stored_path(file))
-}
-
-// A whole or partial file in the store.
-pub data Holding { sha256: Digest, is_partial: Bool, stat: Stat }
-
-pub fn Holding.path(self) -> Text {
-  if @is_partial { "{partial_folder}/{@sha256}" } else { "{stored_folder}/{@sha256}" }
-}
-
-pub fn Ship.holdings(self) -> List<Holding> { holdings_in(@folder) }
-
-// What isn't named by a checksum wasn't put there by us, and is left out.
-fn holdings_in(folder: io.Folder) -> List<Holding> {
-  var holdings = List<Holding>()
-  for is_partial in [false, true] {
-    for entry in entries_in(folder, if is_partial { partial_folder } else { stored_folder }) {
-      sha256 = Digest.of(entry.name) else continue
-      holdings.push(Holding { sha256, is_partial, stat: entry.stat })
-    }
-  }
-
-  holdings
-}
-
-// A power cut can bring the file back, until the store is synced.
-pub fn Ship.delete(self, held: Holding) {
-  claim never uses files except [io.Folder.remove]
-  claim before io.Folder.remove(_, path, _) {
-    path == "{stored_folder}/{held.sha256}" or path == "{partial_folder}/{held.sha256}"
-  }
-
-  claim if succeeds { io.Folder.remove returned _ }
-
-  @folder.remove(held.path(), durable: false)
-}
-
-pub fn Ship.sync_store(self) {
-  for folder in [stored_folder, partial_folder] { @folder.sync(folder) }
-}
-
-// If a ship has no witness, only its files show that it has lost its state. Without them it would
-// pass for a new one, with a whole allowance to spend.
-pub fn Ship.make_state_durable(self) {
-  if @is_rebuilt { @save_state() } else { @folder.sync(mirror_folder) }
-}
-
-// Forgets the progress of files that are gone, and of all but these bundles, so that what's listed
-// anew starts afresh.
-pub fn Ship.forget_cleared(edit self, unexpired: Set<Text>) {
-  before = copy @state
-  partials = Set.of(entries_in(@folder, partial_folder).map(entry => entry.name))
-  @state.received.retain((sha256, _) => partials.has(sha256))
-  @retain_begun(unexpired)
-  if @state != before { @save_state() }
+  store.finish(@folder, file, partial)
 }

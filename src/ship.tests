@@ -3,6 +3,7 @@ import file_details
 import sha256
 import system { FakeDisk }
 import ./helpers { january }
+import ./store { Damaged, partial_path, stored_path }
 
 with Fs, Disk, FileInfo, FileControl = FakeDisk.new()
 
@@ -11,7 +12,7 @@ const paper = Content { sha256: codec.hex(sha256.sha256("all the news")), size: 
 fn open_ship() -> Ship {
   io.make_folders("ship")
   ship = Ship.open_to_edit("ship", january(7))
-  ship.prepare()
+  store.prepare(ship.folder)
   ship
 }
 

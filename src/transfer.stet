@@ -4,12 +4,13 @@ import time { Date }
 import ./complaints
 import ./library
 import ./night { Night }
+import ./obstacles
 import ./plan { Offer, Plan, Shipment, Situation }
 import ./purposes
 import ./ship { Ship }
 import ./shore { Shore, ShoreFile }
+import ./store
 import ./survey
-import ./obstacles
 
 // Each piece is charged before it's read, so this is the most allowance that a crash can waste.
 const max_piece_bytes = 1_000_000
@@ -75,7 +76,7 @@ pub fn Transfer.run(edit self, take first_plan: Plan) {
     if offer.supply is :held_up(reason) { @complain("{offer.bundle.name} is held up: {reason}") }
   }
 
-  @vessel.prepare()
+  store.prepare(@vessel.folder)
   @update_library()
   purposes.note(@source, @vessel, @night.date)
   var current = first_plan
@@ -117,7 +118,7 @@ fn Transfer.follow(edit self, plan: Plan) -> Setback? {
       reason: Text = match failure {
         shore.Unavailable(e) => e.reason
         obstacles.Obstructed(e) => e.reason
-        ship.Damaged(_) => {
+        store.Damaged(_) => {
           @vessel.reject(path, @source.indexed_at)
           "{path}: its copy doesn't match the index's checksum"
         }
