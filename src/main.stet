@@ -16,6 +16,7 @@ import ./records
 import ./report
 import ./ship { Ship }
 import ./shore { Shore }
+import ./size_limit
 import ./store
 import ./survey
 import ./transfer { Transfer }
@@ -150,7 +151,7 @@ fn run(from: Path, to: Path, options: Options) -> u8 {
   allowance = source.catalog.allowances.on(tonight)
   spent_before = vessel.state.ledger.spent_on(tonight)
 
-  vessel.retry_refused_sizes()
+  size_limit.retry_refused(edit vessel)
   situation = survey.look(source, vessel, tonight)
   planned = plan.make(situation)
   io.write_stdout(report.preview(situation, planned) + "\n")

@@ -12,12 +12,10 @@ import ./editions
 import ./ledger { Ledger }
 import ./mirror { entries_in }
 import ./night { Night }
-import ./obstacles
 import ./store
 import ./witness { Witness }
 
 const state_path = ".mirror/state.json"
-const probe_path = ".mirror/probe"
 
 // A size of file that the disk has been found not to take.
 pub type RefusedSize = Size where it > 0
@@ -168,7 +166,7 @@ fn Ship.save_with_witness(edit self) {
   Witness { serial, ledger: @state.ledger }.save(@folder)
 }
 
-// These three take effect on the disk with the next save.
+// These four take effect on the disk with the next save.
 pub fn Ship.note_begun(edit self, bundle: Str) { _ = @state.begun.add(bundle) }
 
 pub fn Ship.retain_begun(edit self, bundles: Set<Text>) {
@@ -177,6 +175,15 @@ pub fn Ship.retain_begun(edit self, bundles: Set<Text>) {
 
 pub fn Ship.retain_received(edit self, checksums: Set<Text>) {
   @state.received.retain((sha256, _) => checksums.has(sha256))
+}
+
+pub fn Ship.retain_refused(edit self, sizes: Set<RefusedSize>) {
+  @state.refused_sizes.retain(size => sizes.has(size))
+}
+
+pub fn Ship.note_refused(edit self, sizes: [RefusedSize]) {
+  @state.refused_sizes.extend(sizes)
+  @save_state()
 }
 
 // To copy the file again would most likely waste as much again, until there's a new index.
@@ -229,46 +236,6 @@ pub fn Ship.lacking(self, file: Content) -> Size {
   received = @state.received.get(file.sha256) else return file.size
   partial = @folder.stat(store.partial_path(file)) else return file.size
   if received <= partial.size and received < file.size { file.size - received } else { file.size }
-}
-
-pub fn too_large(path: Str) -> Text { "{path}: it's too large for the ship's disk" }
-
-// Call this before a piece is charged, so that none is paid for that has nowhere to go.
-pub fn Ship.check_can_resume(self, file: Content, at: Size, size: Size) {
-  partial = @folder.open_to_write(store.partial_path(file), create: false, durable: false) catch e {
-    if not obstacles.is_obstacle(e) { fail e }
-    fail obstacles.Obstructed { reason: e.unquoted() }
-  }
-
-  partial.resize(at + size)
-  partial.resize(at)
-}
-
-// Notes that the disk wouldn't let a file grow to `end` bytes. Its whole size is noted too, since
-// the limit may be raised by too little for it.
-pub fn Ship.note_refused(edit self, file: Content, end: Size) {
-  @state.refused_sizes.extend([RefusedSize(end), RefusedSize(file.size)])
-  @save_state()
-}
-
-pub fn Ship.refuses(self, file: Content) -> Bool {
-  @state.refused_sizes.any(size => size <= file.size)
-}
-
-// Forgets the sizes that the disk now takes. This takes effect on the disk with the next save.
-pub fn Ship.retry_refused_sizes(edit self) {
-  @state.refused_sizes = Set.of(@state.refused_sizes.keys().filter(size => not @takes(size)))
-}
-
-// Only ask this of a size that was refused, since some disks write out all that comes before the
-// last byte.
-fn Ship.takes(self, size: RefusedSize) -> Bool {
-  @folder.remove_tree(probe_path, durable: false)
-  var refusal: io.Error? = none
-  @folder.open_to_write(probe_path, durable: false).write_at(size - 1, [0]) catch e { refusal = e }
-  @folder.remove(probe_path)
-  if refusal is some(e) and e.reason is not :too_large | :full { fail e }
-  refusal is none
 }
 
 // Adds the piece that begins at `at` to a partial file, and stores the file if that completes it.

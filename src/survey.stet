@@ -6,6 +6,7 @@ import ./library
 import ./plan { Offer, Part, Situation, Supply }
 import ./ship { Ship }
 import ./shore { Shore }
+import ./size_limit
 
 // Whether an offer is one of the catalog's bundles, with a part for each of its files, or with its
 // daily's estimate if it's awaited.
@@ -146,7 +147,7 @@ fn supply_of(
       return :held_up("{path}: its copy failed its checksum, so index the shore again")
     } else {
       opened = source.open_file(path) catch e { return :held_up(e.reason) }
-      if vessel.refuses(opened.content) { return :held_up(ship.too_large(path)) }
+      if size_limit.refuses(vessel, opened.content) { return :held_up(size_limit.too_large(path)) }
       parts.push(Part { path, content: opened.content })
     }
   }

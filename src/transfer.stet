@@ -5,10 +5,11 @@ import ./complaints
 import ./library
 import ./night { Night }
 import ./obstacles
-import ./plan { Offer, Plan, Shipment, Situation }
+import ./plan { Offer, Part, Plan, Shipment, Situation }
 import ./purposes
 import ./ship { Ship }
 import ./shore { Shore, ShoreFile }
+import ./size_limit
 import ./store
 import ./survey
 
@@ -188,23 +189,30 @@ fn Transfer.copy_file(edit self, shipment: Shipment, kept: Size) -> Bool {
       return false
     }
 
-    start = file.size - lacking
-    {
-      if start > 0 { @vessel.check_can_resume(file, start, size) }
-      opened = @source.open_file(shipment.part.path)
-      @vessel.note_begun(@situation.offers[shipment.offer].bundle.name)
-      copy_piece(opened, edit @vessel, start, size, tonight, allowance)
-    } catch io.Error { reason: :too_large, .. } {
-      @vessel.note_refused(file, start + size)
-      fail obstacles.Obstructed { reason: ship.too_large(shipment.part.path) }
-    }
-
+    @copy_if_it_fits(shipment, file.size - lacking, size, allowance)
     lacking -= size
     @situation.lacking[file] = lacking
   }
 
   _ = @situation.lacking.swap_remove(file)
   true
+}
+
+// Copies one piece, unless the ship's disk won't let its file grow that far. A begun file is tried
+// before the piece is charged. A new one isn't there to try, so its refusal comes as it's written.
+fn Transfer.copy_if_it_fits(edit self, shipment: Shipment, at: Size, size: Size, allowance: Size) {
+  proved require @vessel.state.ledger.spent_on(@situation.tonight) + size <= allowance
+
+  Part { path, content: file } = shipment.part
+  {
+    if at > 0 { size_limit.check_can_resume(@vessel.folder, file, at, size) }
+    opened = @source.open_file(path)
+    @vessel.note_begun(@situation.offers[shipment.offer].bundle.name)
+    copy_piece(opened, edit @vessel, at, size, @situation.tonight, allowance)
+  } catch io.Error { reason: :too_large, .. } {
+    size_limit.note_refusal(edit @vessel, file, at + size)
+    fail obstacles.Obstructed { reason: size_limit.too_large(path) }
+  }
 }
 
 // This is the only place where a file's bytes cross the link.
