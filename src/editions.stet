@@ -2,10 +2,12 @@
 // edition, so it can't say whether an earlier one that's still on show is whole.
 import io
 import json { Json }
+import ./catalog { BundleName }
+import ./mirror { entries_in }
 import ./plan { Part }
 import ./records
 
-pub const editions_folder = ".mirror/editions"
+const editions_folder = ".mirror/editions"
 
 fn path_of(name: Str) -> Text { "{editions_folder}/{name}" }
 
@@ -19,6 +21,12 @@ Record is Json { is_saved = true }
 pub fn read(folder: io.Folder, name: Str) -> List<Edition> {
   record = records.read<Record>(folder, path_of(name)) else return []
   record.editions
+}
+
+// The bundles that have an edition on record. A save that's cut short leaves a hidden file there.
+pub fn names_on_record(folder: io.Folder) -> Set<Text> {
+  names = entries_in(folder, editions_folder).map(entry => entry.name)
+  Set.of(names.filter(name => BundleName.of(name) is not none))
 }
 
 pub fn save(folder: io.Folder, name: Str, take editions: List<Edition>) {

@@ -17,6 +17,7 @@ import ./report
 import ./ship { Ship }
 import ./shore { Shore }
 import ./size_limit
+import ./state
 import ./store
 import ./survey
 import ./transfer { Transfer }
@@ -42,7 +43,7 @@ claim never uses Fs.read except [
   shore.read_catalog,
   shore.read_index,
   shore.ShoreFile.read,
-  ship.read_state,
+  state.read,
   records.read,
   store.has_whole,
   store.finish,
@@ -171,7 +172,7 @@ fn clear(from: Path, to: Path, options: Options) -> u8 {
   claim never uses shore.write_index
   claim never uses Ship.charge
   claim before Ship.save_state(saved) {
-    last ship.read_state returned found and identical(saved.state.ledger, found.state.ledger)
+    last state.read returned found and identical(saved.state.ledger, found.state.ledger)
   }
 
   // It changes the disk only through these three, whose own claims keep them within .mirror/.

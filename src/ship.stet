@@ -1,53 +1,23 @@
-// The part of the ship's folder that passengers don't see: its state, and the files that have
-// arrived or are on their way, each named by its checksum.
-import error
+// A ship that this command has its turn on, and the changes that can be made to its state.
 import io
-import json { Json }
 import system { FileTime }
 import time { Date }
-import ./catalog { BundleName }
 import ./complaints
 import ./content { Content }
-import ./editions
-import ./ledger { Ledger }
-import ./mirror { entries_in }
-import ./night { Night }
+import ./state { RefusedSize, State }
 import ./store
 import ./witness { Witness }
-
-const state_path = ".mirror/state.json"
-
-// A size of file that the disk has been found not to take.
-pub type RefusedSize = Size where it > 0
-
-// What the ship remembers from one run to the next.
-pub data State {
-  ledger: Ledger,
-
-  // How much of each partial file is safely on the disk, by its checksum. The file's own size can't
-  // say, since its end may be garbage after a power cut.
-  received: Map<Text, Size> = Map(),
-
-  begun: Set<Text> = Set(),    // the unfinished bundles that some allowance has gone to
-  shelved: Set<Text> = Set(),  // the names in the library that are ours
-
-  // The paths ashore whose copies didn't match the index, and when that index was made.
-  rejected: Map<Text, FileTime> = Map(),
-
-  refused_sizes: Set<RefusedSize> = Set(),
-
-  // This goes up whenever something is copied or shown. Earlier versions didn't keep it.
-  serial: Int? = none,
-}
-
-State is Json { is_saved = true }
 
 pub type Ship {
   pub readonly folder: io.Folder,
   pub readonly state: State,
   pub readonly is_rebuilt: Bool,  // The state on the disk was missing, or counted as missing.
+  serial: Int,
   _lock: io.Lock,
 }
+  // The state's own serial is only optional so that an earlier version's file can be read.
+  claim @state.serial == @serial
+
   // Nothing that's done to a ship refunds a charge.
   claim every method {
     every night: Date {
@@ -66,9 +36,9 @@ pub fn Ship.open_to_edit(path: Path, named_night: Date?) -> Ship {
 
 fn open(take folder: io.Folder, named_night: Date?, shared: Bool) -> Ship {
   // A run starts from the state on the disk, and reads that only once it's its turn.
-  claim before read_state(_, _) { io.Folder.lock(shared: shared) returned _ }
+  claim before state.read(_, _) { io.Folder.lock(shared: shared) returned _ }
   claim if succeeds {
-    last read_state returned saved and identical(result.state, saved.state)
+    last state.read returned saved and identical(result.state, saved.state)
   }
 
   lock = folder.lock(wait: 0s, shared: shared) catch io.Error { reason: :busy, .. } {
@@ -76,83 +46,23 @@ fn open(take folder: io.Folder, named_night: Date?, shared: Bool) -> Ship {
     folder.lock(shared: shared)
   }
 
-  Found { state, is_rebuilt } = read_state(folder, named_night)
-  Ship { folder, state, is_rebuilt, _lock: lock }
-}
-
-data Found { state: State, is_rebuilt: Bool }
-
-fn read_state(folder: io.Folder, named_night: Date?) -> Found {
-  // Whichever state is on the disk, no night gets back a charge that the witness has.
-  claim if succeeds {
-    last witness.read returned seen
-      and if seen is some(known) {
-        every night: Date {
-          result.state.ledger.spent_on(night) >= known.ledger.spent_on(night)
-        }
-      }
+  found = state.read(folder, named_night)
+  Ship {
+    folder,
+    state: found.state,
+    is_rebuilt: found.is_rebuilt,
+    serial: found.serial,
+    _lock: lock,
   }
-
-  latest = witness.read(folder) else Witness { serial: 0, ledger: Ledger.new() }
-  if read_saved_state(folder) is some(saved) and not saved.is_behind(latest, folder) {
-    Found { state: State { ..saved, serial: saved.serial else latest.serial }, is_rebuilt: false }
-  } else {
-    Found { state: rebuild_state(folder, latest, named_night), is_rebuilt: true }
-  }
-}
-
-fn read_saved_state(folder: io.Folder) -> State? {
-  saved = folder.read(state_path) catch io.Error { reason: :missing, .. } { return none }
-  json.decode_saved<State>(saved) catch e {
-    fail error.other("{folder.name_of(state_path)} is damaged, so remove it: {e}")
-  }
-}
-
-// Whether anything has been copied or shown since this state was saved.
-fn State.is_behind(self, latest: Witness, folder: io.Folder) -> Bool {
-  if latest.ledger.spent.any((night, bytes) => @ledger.spent_on(night) < bytes) { return true }
-  if @serial is some(serial) { return serial < latest.serial }
-
-  // Earlier versions left no witness, but they too charged each byte and marked each name first.
-  files = store.list(folder).filter(file => file.stat.kind is :file)
-  stored = Map.of(files, file => (file.sha256, i128(file.stat.size))).values().sum()
-  charged = @ledger.spent.values().sum(bytes => i128(bytes))
-  charged < stored or not @shelved.has_all(names_on_record(folder))
-}
-
-// The state is saved before anything is copied or shown, so a ship that has done either and has no
-// state isn't a new one, and has lost it.
-fn rebuild_state(folder: io.Folder, latest: Witness, named_night: Date?) -> State {
-  // If a power cut did leave garbage in a partial file, its checksum will tell.
-  received = store.partial_sizes(folder)
-  shelved = names_on_record(folder)
-  is_new = latest.serial == 0
-    and received.is_empty()
-    and shelved.is_empty()
-    and not store.has_any_whole(folder)
-
-  var ledger = copy latest.ledger
-  if not is_new { ledger.mark_lost(Night.new(named_night).date) }
-  State { ledger, received, shelved, serial: latest.serial }
-}
-
-// The bundles that have an edition on record. A save that's cut short leaves a hidden file there.
-fn names_on_record(folder: io.Folder) -> Set<Text> {
-  names = entries_in(folder, editions.editions_folder).map(entry => entry.name)
-  Set.of(names.filter(name => BundleName.of(name) is not none))
 }
 
 pub fn Ship.save_state(self) {
-  claim never uses files except [io.Folder.save]
-  claim before io.Folder.save(_, path, _, _, _) { path == state_path }
+  claim never uses files except [State.save]
   claim if succeeds {
-    last io.Folder.save(_, path, saved, _, is_durable) returned _
-      and path == state_path
-      and saved == json.encode(@state).bytes
-      and is_durable
+    last State.save(saved, _) returned _ and identical(saved, @state)
   }
 
-  @folder.save(state_path, json.encode(@state))
+  @state.save(@folder)
 }
 
 // Call this before anything is copied or shown. The state is saved first, so that no crash can
@@ -160,10 +70,10 @@ pub fn Ship.save_state(self) {
 fn Ship.save_with_witness(edit self) {
   claim before Witness.save(_, _) { Ship.save_state returned _ }
 
-  serial = (@state.serial else panic("it's set when the state is read")) + 1
-  @state.serial = serial
+  @serial += 1
+  @state.serial = @serial
   @save_state()
-  Witness { serial, ledger: @state.ledger }.save(@folder)
+  Witness { serial: @serial, ledger: @state.ledger }.save(@folder)
 }
 
 // These four take effect on the disk with the next save.

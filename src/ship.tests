@@ -1,4 +1,5 @@
 import codec
+import error
 import file_details
 import sha256
 import system { FakeDisk }
@@ -62,7 +63,7 @@ test "a file that doesn't match its checksum hasn't arrived" {
 }
 
 test "a damaged state isn't taken for an empty one" {
-  open_ship().folder.save(state_path, "\{")
+  open_ship().folder.save(".mirror/state.json", "\{")
   expect open_ship() fails error.Error { .. }
 }
 

@@ -3,7 +3,8 @@
 import io
 import ./content { Content }
 import ./obstacles { Obstructed }
-import ./ship { RefusedSize, Ship }
+import ./ship { Ship }
+import ./state { RefusedSize }
 import ./store
 
 const probe_path = ".mirror/probe"
