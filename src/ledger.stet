@@ -15,16 +15,18 @@ pub Ledger is Json
 
 pub fn Ledger.new() -> Ledger { Ledger {} }
 
-const any_allowance: Size = 1 << 56
+// What counts as spent on a night whose real total was lost. It's the largest Size, so no allowance
+// has anything left over, and no real night reaches it. Ships have it on disk, so it can't change.
+const lost_night_total: Size = 1 << 56
 
 // The night on which the ship finds that it has lost its state has nothing left.
 pub fn Ledger.mark_lost(edit self, night: Date) {
   claim every allowance: Size { @left_on(night, allowance) == 0 }
 
-  @spent[night] = any_allowance
+  @spent[night] = lost_night_total
 }
 
-pub fn Ledger.was_lost_on(self, night: Date) -> Bool { @spent_on(night) == any_allowance }
+pub fn Ledger.was_lost_on(self, night: Date) -> Bool { @spent_on(night) == lost_night_total }
 
 pub fn Ledger.spent_on(self, night: Date) -> Size { @spent.get(night) else 0 }
 
