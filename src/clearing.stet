@@ -7,10 +7,10 @@ import ./complaints
 import ./content { Digest }
 import ./library
 import ./mirror { mirror_folder }
-import ./purposes { Hold }
 import ./ship { Ship }
 import ./shore { Shore }
 import ./store { StoredFile }
+import ./unindexed { Spared }
 
 pub data Cleared { file_count: Int = 0, bytes: Int = 0, had_trouble: Bool = false }
 
@@ -26,8 +26,8 @@ spec fn is_wanted(sha256: Digest, source: Shore, tonight: Date) -> Bool {
   }
 }
 
-spec fn is_held(sha256: Digest, holds: [Hold]) -> Bool {
-  any hold in holds { hold.checksums.has(sha256) }
+spec fn is_spared(sha256: Digest, spared: [Spared]) -> Bool {
+  any group in spared { group.checksums.has(sha256) }
 }
 
 pub fn clear(source: Shore, edit vessel: Ship, tonight: Date) -> Cleared {
@@ -41,10 +41,14 @@ pub fn clear(source: Shore, edit vessel: Ship, tonight: Date) -> Cleared {
 
   // Nor is one deleted that was found to be needed for a path that the index lacks.
   claim before store.delete(_, file) {
-    last find_holds returned found and not is_held(file.sha256, found)
+    last unindexed.find_spared returned found and not is_spared(file.sha256, found)
   }
 
-  finished = find_finished(source, vessel, tonight)
+  Verdict { finished, spared_for } = judge_store(source, vessel, tonight)
+  for path in spared_for {
+    complaints.warn("keeping the files that could be {path}, until that's in the index")
+  }
+
   if not finished.is_empty() { make_state_durable(vessel) }
   var cleared = Cleared {}
   library.delete_leftovers(vessel, e => cleared.complain("can't delete {e.unquoted()}"))
@@ -77,34 +81,39 @@ fn forget_cleared(edit vessel: Ship, unexpired: [Bundle]) {
   if vessel.state != before { vessel.save_state() }
 }
 
-fn find_finished(source: Shore, vessel: Ship, tonight: Date) -> List<StoredFile> {
+type Verdict {
+  finished: List<StoredFile>,
+  spared_for: Set<FilePath>,  // the unindexed paths without which more files would be finished with
+}
+
+fn judge_store(source: Shore, vessel: Ship, tonight: Date) -> Verdict {
   claim if succeeds {
-    every file in result { not is_wanted(file.sha256, source, tonight) }
+    every file in result.finished { not is_wanted(file.sha256, source, tonight) }
   }
 
   claim if succeeds {
     last library.checksums_shown returned on_show
-      and every file in result { not on_show.has(file.sha256) }
+      and every file in result.finished { not on_show.has(file.sha256) }
   }
 
   claim if succeeds {
-    last find_holds returned found and every file in result { not is_held(file.sha256, found) }
+    last unindexed.find_spared returned found
+      and every file in result.finished { not is_spared(file.sha256, found) }
   }
 
   listed = checksums_listed(source, tonight)
   shown = library.checksums_shown(vessel)
   stored = store.list(vessel.folder)
-  holds = find_holds(source, vessel, Set.of(stored.map(file => file.sha256)), tonight)
+  aboard = Set.of(stored.map(file => file.sha256))
+  spared = unindexed.find_spared(source, vessel, aboard, tonight)
 
-  sparing = holds.filter(
-    hold => hold.checksums.any(sha256 => not listed.has(sha256) and not shown.has(sha256))
-  )
-  for path in Set.of(sparing.flat_map(hold => hold.paths)) {
-    complaints.warn("keeping the files that could be {path}, until that's in the index")
+  needed = listed.union(shown)
+  kept = needed.union(Set.of(spared.flat_map(group => group.checksums)))
+  decisive = spared.filter(group => group.checksums.any(sha256 => not needed.has(sha256)))
+  Verdict {
+    finished: stored.filter(file => not kept.has(file.sha256)),
+    spared_for: Set.of(decisive.flat_map(group => group.paths)),
   }
-
-  kept = listed.union(shown).union(Set.of(holds.flat_map(hold => hold.checksums)))
-  stored.filter(file => not kept.has(file.sha256))
 }
 
 // This goes by the catalog and not by a plan, since a bundle that's held up, awaited or crowded out
@@ -123,39 +132,6 @@ fn checksums_listed(source: Shore, tonight: Date) -> Set<Digest> {
   }
 
   listed
-}
-
-// What has to stay for the paths that the index lacks.
-fn find_holds(source: Shore, vessel: Ship, aboard: Set<Digest>, tonight: Date) -> List<Hold> {
-  record = purposes.read(vessel.folder)
-  holds = record.holds(source, aboard, tonight)
-  paths = guess_lost_paths(source, vessel, tonight)
-  if paths.is_empty() { return holds }
-
-  // A file that has no record could be any of those, unless the catalog accounts for it.
-  listed = source.catalog.bundles.flat_map(bundle => bundle.files)
-  accounted = Set.of(listed.filter_map(path => source.indexed_content(path)?.sha256))
-  holds + [Hold { paths, checksums: record.unexplained(aboard).difference(accounted).keys() }]
-}
-
-// The files that are still needed, and that allowance may have gone to, but that the index lacks.
-// Most that it lacks just haven't come ashore yet.
-fn guess_lost_paths(source: Shore, vessel: Ship, tonight: Date) -> List<FilePath> {
-  expired = source.catalog.bundles.filter(bundle => bundle.until < tonight)
-  expired_paths = Set.of(expired.flat_map(bundle => bundle.files))
-  first_night = vessel.state.ledger.spent.keys().min() else return []
-  var lost = List<FilePath>()
-  for bundle in source.catalog.unexpired(tonight) {
-    is_begun = vessel.state.begun.has(bundle.name)
-    if vessel.state.shelved.has(bundle.name) and not is_begun { continue }
-    for path in source.unindexed(bundle) {
-      // A whole bundle that's waiting for its first day is neither begun nor in the library.
-      may_be_waiting = not library.has_started(bundle, first_night) and not bundle.is_dated(path)
-      if is_begun or expired_paths.has(path) or may_be_waiting { lost.push(path) }
-    }
-  }
-
-  lost
 }
 
 // What all the hard links to one file have in common.

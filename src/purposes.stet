@@ -1,9 +1,10 @@
 // Remembers what each stored file is for. The store only knows a file by its checksum, so without
-// this nothing could say which one a path had, once the index lacks that path.
+// this nothing could say which one a path had, once the index lacks that path. unindexed.stet
+// decides what to keep from it.
 import io
 import json { Json }
 import time { Date }
-import ./catalog { Bundle, FilePath }
+import ./catalog { FilePath }
 import ./content { Digest }
 import ./records
 import ./ship { Ship }
@@ -12,12 +13,12 @@ import ./store
 
 const purposes_path = ".mirror/purposes.json"
 
-type Role =
+pub type Role =
   | own      // The bundle could be copied with this file, or it's an issue's dated file.
   | sharer   // The bundle wasn't all in the index, so the file can only have come for another.
   | dropped  // A later edition of the bundle has no such path.
 
-data Purpose { bundle: Text, path: FilePath, sha256: Digest, role: Role }
+pub data Purpose { bundle: Text, path: FilePath, sha256: Digest, role: Role }
 
 pub type Purposes {
   known: List<Purpose> = [],  // oldest first
@@ -39,7 +40,7 @@ pub fn read(folder: io.Folder) -> Purposes {
 pub fn note(source: Shore, vessel: Ship, tonight: Date) {
   before = read(vessel.folder)
   aboard = Set.of(store.list(vessel.folder).map(file => file.sha256))
-  earlier = before.known.filter(purpose => aboard.has(purpose.sha256))
+  earlier = before.of_files(aboard)
   last_by_path = last_of_each_path(earlier)
   unexpired = source.catalog.unexpired(tonight)
 
@@ -66,49 +67,16 @@ pub fn note(source: Shore, vessel: Ship, tonight: Date) {
   if after != before { records.force_save(vessel.folder, purposes_path, after) }
 }
 
+pub fn Purposes.of_files(self, checksums: Set<Digest>) -> List<Purpose> {
+  @known.filter(purpose => checksums.has(purpose.sha256))
+}
+
 // The files that may be for more than the record says.
 pub fn Purposes.unexplained(self, aboard: Set<Digest>) -> Set<Digest> {
   explained = Set.of(@known.map(purpose => purpose.sha256)).difference(@doubtful)
   aboard.difference(explained)
 }
 
-// Stored files that have to stay, since each could be what one of these paths holds.
-pub data Hold { paths: List<FilePath>, checksums: List<Digest> }
-
-// For each path that the index lacks, this holds what its bundle had aboard, and what was last
-// aboard for that path under any bundle.
-pub fn Purposes.holds(self, source: Shore, aboard: Set<Digest>, tonight: Date) -> List<Hold> {
-  known = @known.filter(purpose => aboard.has(purpose.sha256))
-  last_by_path = last_of_each_path(known)
-  by_bundle = known.group_by(purpose => purpose.bundle)
-
-  var holds = List<Hold>()
-  for bundle in source.catalog.unexpired(tonight) {
-    lost = source.unindexed(bundle)
-    if lost.is_empty() { continue }
-    if by_bundle.get(bundle.name) is some(had) { holds.append(holds_of_bundle(bundle, lost, had)) }
-    for path in lost {
-      sha256 = last_by_path.get(path) else continue
-      holds.push(Hold { paths: [path], checksums: [sha256] })
-    }
-  }
-
-  holds
-}
-
-fn holds_of_bundle(bundle: Bundle, lost: [FilePath], had: [Purpose]) -> List<Hold> {
-  owned = had.filter(one => one.role is :own)
-  own = Hold { paths: lost, checksums: last_of_each_path(owned).values() }
-
-  // A file that it only shares is held if it may have moved. Otherwise the awaited issues of a
-  // daily would hold each font that it has ever had.
-  undated = lost.filter(path => not bundle.is_dated(path))
-  if undated.is_empty() { return [own] }
-  listed = Set.of(bundle.files)
-  moved = had.filter(one => one.role is :sharer and not listed.has(one.path))
-  [own, Hold { paths: undated, checksums: last_of_each_path(moved).values() }]
-}
-
-fn last_of_each_path(known: [Purpose]) -> Map<FilePath, Digest> {
+pub fn last_of_each_path(known: [Purpose]) -> Map<FilePath, Digest> {
   Map.of(known, purpose => (purpose.path, purpose.sha256))
 }

@@ -16,12 +16,12 @@ const rough_checksums = Map.of(rough_texts, text => (checksum(text), text))
 
 pub fn look_aboard() -> Aboard {
   var aboard = Aboard { progress: Map(), library: Map() }
-  for path, held in files_below("") {
+  for path, bytes in files_below("") {
     if path.strip_prefix("library/") is some(shown) and shown.cut('/') is (name, some(below)) {
-      aboard.library.get_or_insert(name, Map())[below] = held
+      aboard.library.get_or_insert(name, Map())[below] = bytes
     } else if rough_checksums.get(path.cut_last('/').1 else "") is some(text)
-        and text.starts_with(held) {
-      aboard.progress[text] = max(held.size, aboard.progress.get(text) else 0)
+        and text.starts_with(bytes) {
+      aboard.progress[text] = max(bytes.size, aboard.progress.get(text) else 0)
     }
   }
 
@@ -161,14 +161,14 @@ fn clear_and_check(model: World) {
   expect result.exit_code == 0 and bytes_read == 0
 
   var expected = copy before, sizes = Map<Text, Int>(), warnings = Set<Text>()
-  for path, held in before {
+  for path, bytes in before {
     text = rough_checksums.get(path.cut_last('/').1 else "") else continue
     if not model.has_finished_with(text) { continue }
     sparing = model.paths_sparing(text)
-    warnings.extend(sparing.map(lost => keeping_line(lost)))
+    warnings.extend(sparing.map(unindexed => keeping_line(unindexed)))
     if sparing.is_empty() {
       _ = expected.swap_remove(path)
-      sizes[text] = max(held.size, sizes.get(text) else 0)
+      sizes[text] = max(bytes.size, sizes.get(text) else 0)
     }
   }
 

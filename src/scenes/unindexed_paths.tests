@@ -115,7 +115,7 @@ test "a path keeps the last of its editions that came aboard, and no earlier one
   })
 }
 
-test "awaited issues hold a font that may have moved, but not one that's been replaced"
+test "awaited issues keep a font that may have moved, but not one that's been replaced"
     with scenarios {
   with_shore([("font", "ff"), ("times/2027-01-08", "news")], () => {
     write_dailies(10, [daily("times", 3, 8, 15, 4, ["font"])])
