@@ -4,10 +4,9 @@
 import io
 import json { Json }
 import time { Date }
-import ./catalog { FilePath }
+import ./catalog { Bundle, FilePath }
 import ./content { Digest }
 import ./records
-import ./ship { Ship }
 import ./shore { Shore }
 import ./store
 
@@ -37,17 +36,46 @@ pub fn read(folder: io.Folder) -> Purposes {
 
 // Call this before anything is copied. It notes each file that could be, so that none arrives
 // unexplained, however the run ends.
-pub fn note(source: Shore, vessel: Ship, tonight: Date) {
-  before = read(vessel.folder)
-  aboard = Set.of(store.list(vessel.folder).map(file => file.sha256))
-  earlier = before.of_files(aboard)
-  last_by_path = last_of_each_path(earlier)
-  unexpired = source.catalog.unexpired(tonight)
+pub fn note(source: Shore, folder: io.Folder, tonight: Date) {
+  before = read(folder)
+  aboard = Set.of(store.list(folder).map(file => file.sha256))
+  after = before.updated(source, aboard, tonight)
+  if after != before { records.force_save(folder, purposes_path, after) }
+}
 
-  var current = Set<Purpose>(), wholly_indexed = Map<Text, Set<FilePath>>()
+// The paths of the unexpired bundles that are all in the index, by each one's name.
+type WhollyIndexed = Map<Text, Set<FilePath>>
+
+// Has what the catalog's bundles need now, after what the files that are still aboard were for.
+fn Purposes.updated(self, source: Shore, aboard: Set<Digest>, tonight: Date) -> Purposes {
+  unexpired = source.catalog.unexpired(tonight)
+  var wholly_indexed: WhollyIndexed = Map()
   for bundle in unexpired {
-    is_indexed = source.unindexed(bundle).is_empty()
-    if is_indexed { wholly_indexed[bundle.name] = Set.of(bundle.files) }
+    if source.unindexed(bundle).is_empty() { wholly_indexed[bundle.name] = Set.of(bundle.files) }
+  }
+
+  earlier = @of_files(aboard)
+  current = current_purposes(unexpired, source, wholly_indexed, last_of_each_path(earlier))
+  var known = List<Purpose>()
+  for purpose in earlier {
+    if current.has(purpose) { continue }
+    known.push(Purpose { ..purpose, role: purpose.later_role(wholly_indexed) })
+  }
+
+  doubtful = if wholly_indexed.size < unexpired.size { @unexplained(aboard) } else { Set() }
+  Purposes { known: known + current.keys(), doubtful }
+}
+
+// A path that the index lacks is taken to have the file that was last aboard for it.
+fn current_purposes(
+  bundles: [Bundle],
+  source: Shore,
+  wholly_indexed: WhollyIndexed,
+  last_by_path: Map<FilePath, Digest>,
+) -> Set<Purpose> {
+  var current = Set<Purpose>()
+  for bundle in bundles {
+    is_indexed = wholly_indexed.has(bundle.name)
     for path in bundle.files {
       sha256 = (source.indexed_content(path)?.sha256 else last_by_path.get(path)) else continue
       role: Role = if is_indexed or bundle.is_dated(path) { :own } else { :sharer }
@@ -55,16 +83,13 @@ pub fn note(source: Shore, vessel: Ship, tonight: Date) {
     }
   }
 
-  var known = List<Purpose>()
-  for purpose in earlier {
-    if current.has(purpose) { continue }
-    is_dropped = wholly_indexed.get(purpose.bundle) is some(paths) and not paths.has(purpose.path)
-    known.push(Purpose { ..purpose, role: if is_dropped { :dropped } else { purpose.role } })
-  }
+  current
+}
 
-  var after = Purposes { known: known + current.keys() }
-  if wholly_indexed.size < unexpired.size { after.doubtful = before.unexplained(aboard) }
-  if after != before { records.force_save(vessel.folder, purposes_path, after) }
+// A path only counts as dropped once its bundle is all in the index, as until then it may have
+// moved.
+fn Purpose.later_role(self, wholly_indexed: WhollyIndexed) -> Role {
+  if wholly_indexed.get(@bundle) is some(paths) and not paths.has(@path) { :dropped } else { @role }
 }
 
 pub fn Purposes.of_files(self, checksums: Set<Digest>) -> List<Purpose> {

@@ -79,7 +79,7 @@ pub fn Transfer.run(edit self, take first_plan: Plan) {
 
   store.prepare(@vessel.folder)
   @update_library()
-  purposes.note(@source, @vessel, @night.date)
+  purposes.note(@source, @vessel.folder, @night.date)
   var current = first_plan
   while @follow(current) is some(setback) {
     // The bundles that need this file can't be finished now, so the rest goes to others.
