@@ -52,6 +52,9 @@ pub fn Bundle.deadline(self) -> Date {
   if @port_call is some(call) and call.date < @until { call.date } else { @until }
 }
 
+// A bundle lasts through the night of its last useful day.
+pub fn Bundle.has_expired(self, tonight: Date) -> Bool { @until < tonight }
+
 // How many nights can still be used to copy the bundle, counting tonight.
 pub fn Bundle.nights_left(self, tonight: Date) -> Size {
   // The last of those nights ends by the morning of the deadline.
@@ -72,7 +75,7 @@ pub fn Allowances.on(self, night: Date) -> Size {
 pub data Catalog { allowances: Allowances, bundles: List<Bundle> }
 
 pub fn Catalog.unexpired(self, tonight: Date) -> List<Bundle> {
-  @bundles.filter(bundle => bundle.until >= tonight)
+  @bundles.filter(bundle => not bundle.has_expired(tonight))
 }
 
 pub data Invalid { message: Text }

@@ -125,7 +125,7 @@ fn checksums_listed(source: Shore, tonight: Date) -> Set<Digest> {
 
   var listed = Set<Digest>()
   for bundle in source.catalog.bundles {
-    if bundle.until < tonight { continue }
+    if bundle.has_expired(tonight) { continue }
     for path in bundle.files {
       if source.indexed_content(path) is some(file) { _ = listed.add(file.sha256) }
     }

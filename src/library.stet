@@ -192,7 +192,7 @@ fn is_stored(vessel: Ship, edition: Edition) -> Bool {
 
 // Tonight's run sets out the library for the rest of today and for tomorrow.
 fn is_current(bundle: Bundle, tonight: Date) -> Bool {
-  has_started(bundle, tonight) and tonight <= bundle.until
+  has_started(bundle, tonight) and not bundle.has_expired(tonight)
 }
 
 pub fn has_started(bundle: Bundle, night: Date) -> Bool {

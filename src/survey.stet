@@ -55,7 +55,7 @@ pub fn look(source: Shore, vessel: Ship, tonight: Date) -> Situation {
 
     invariant every file, bytes in lacking { bytes > 0 or Ship.lacking(_, file) returned 0 }
 
-    if bundle.until < tonight { continue }
+    if bundle.has_expired(tonight) { continue }
 
     // A file aboard that can't be read only holds up the bundles that need it.
     is_awaited = is_still_awaited(bundle, source, tonight)
@@ -87,11 +87,8 @@ pub fn look(source: Shore, vessel: Ship, tonight: Date) -> Situation {
 
 // An issue is awaited while the index lacks a dated file of its, until its night is over.
 fn is_still_awaited(bundle: Bundle, source: Shore, tonight: Date) -> Bool {
-  bundle.issue is some(issue)
-    and bundle.nights_left(tonight) > 0
-    and bundle.files.any(
-      path => source.indexed_content(path) is none and not issue.undated.has(path)
-    )
+  bundle.nights_left(tonight) > 0
+    and bundle.files.any(path => bundle.is_dated(path) and source.indexed_content(path) is none)
 }
 
 // A bundle needs a place in the library. An awaited issue's is looked for again once it has come,

@@ -68,7 +68,7 @@ fn spared_for_bundle(bundle: Bundle, unindexed: [FilePath], had: [Purpose]) -> L
 // This guess only serves the files that have no record, as when an earlier version copied them. It
 // gives the unindexed paths that allowance may have gone to. Most just haven't come ashore yet.
 fn guess_paths_for_unrecorded(source: Shore, vessel: Ship, tonight: Date) -> List<FilePath> {
-  expired = source.catalog.bundles.filter(bundle => bundle.until < tonight)
+  expired = source.catalog.bundles.filter(bundle => bundle.has_expired(tonight))
   expired_paths = Set.of(expired.flat_map(bundle => bundle.files))
   first_night = vessel.state.ledger.spent.keys().min() else return []
   var paths = List<FilePath>()
