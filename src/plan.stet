@@ -17,14 +17,13 @@ pub Part is Json
 
 pub type Supply =
   | ready(List<Part>)
-  | awaited(expected: Size, undated: List<Part>)  // Only tonight's issues list their undated files.
   | held_up(reason: Text)
 
-pub data Offer {
-  bundle: Bundle,
-  supply: Supply,
-  is_awaited: Bool = false,  // An issue that's held up may be awaited too.
-}
+  // An issue whose dated files are still to come. The rest of it is ready or held up as a bundle
+  // is, though only tonight's issues list their undated files.
+  | awaited(expected: Size, rest: Supply)
+
+pub data Offer { bundle: Bundle, supply: Supply }
 
 // All that a plan depends on.
 pub data Situation {
@@ -125,7 +124,7 @@ pub spec fn Situation.is_well_spent_on(self, shipments: [Shipment], kept: Kept) 
 // that's expected.
 pub spec fn Situation.is_served_by(self, reservation: Reservation) -> Bool {
   reservation.offer < @offers.size
-    and @offers[reservation.offer].supply is :awaited(expected, _)
+    and @offers[reservation.offer].supply is :awaited(expected, :ready(_))
     and reservation.bytes >= expected
     and reservation.night.day_number() + 1 == @offers[reservation.offer].bundle.until.day_number()
 }
@@ -242,7 +241,7 @@ fn outcomes_of_offers(situation: Situation, needs: [Need], by_want: [Outcome]) -
 // The outcome of an offer that there's nothing to copy for, whatever we choose.
 fn settled_outcome(offer: Offer, situation: Situation) -> Outcome? {
   match offer.supply {
-    :held_up(reason) => :held_up(reason)
+    :held_up(reason) | :awaited(_, :held_up(reason)) => :held_up(reason)
     :awaited(_, _) => :awaited
     :ready(_) if situation.is_aboard(offer) => :aboard
     :ready(_) if offer.bundle.nights_left(situation.tonight) == 0 => :too_late

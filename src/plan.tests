@@ -19,7 +19,7 @@ fn offer(name: Str, value: Int, until: Int, sizes: [Int]) -> Offer {
 fn empty_ship(offers: [Offer]) -> Situation {
   var lacking = Map<Content, Size>()
   for each_offer in offers {
-    (:ready(parts) | :awaited(_, parts)) = each_offer.supply else continue
+    (:ready(parts) | :awaited(_, :ready(parts))) = each_offer.supply else continue
     for part in parts { lacking[part.content] = part.content.size }
   }
 
@@ -80,8 +80,7 @@ test "a begun bundle is only given up for more than twice its value" {
 // An issue for a day in January, with undated files of these sizes.
 fn awaited(value: Int, day: Int, expected: Int, undated: [Int] = []) -> Offer {
   Offer { bundle, supply, .. } = offer("paper-{day}", value, day, undated)
-  :ready(parts) = supply else panic("an offer starts out ready")
-  Offer { bundle, supply: :awaited(expected, parts), is_awaited: true }
+  Offer { bundle, supply: :awaited(expected, supply) }
 }
 
 // Each reservation's offer, the day of the month of its night, and its bytes.

@@ -87,7 +87,7 @@ fn dailies(situation: Situation, plan: Plan) -> Text {
   with_room = Set.of(plan.kept.reservations.map(reservation => reservation.offer))
   var awaited = List<Awaited>()
   for at, offer in situation.offers {
-    if offer.is_awaited and offer.bundle.issue is some(issue) {
+    if offer.supply is :awaited(_, _) and offer.bundle.issue is some(issue) {
       awaited.push(Awaited { issue, bundle: offer.bundle, has_room: with_room.has(at) })
     }
   }

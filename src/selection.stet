@@ -49,7 +49,7 @@ fn find_bids(situation: Situation, edit wanted: Missing) -> List<Bid> {
 
   var bids = List<Bid>()
   for at, offer in situation.offers {
-    :awaited(expected, parts) = offer.supply else continue
+    :awaited(expected, :ready(parts)) = offer.supply else continue
     night = offer.bundle.until.plus_days(-1) else panic("an awaited issue's night is still to come")
     if expected > situation.left_on(night) { continue }
     bids.push(Bid { offer: at, night, expected, undated: wanted.add(parts, situation.lacking) })

@@ -59,11 +59,11 @@ pub fn look(source: Shore, vessel: Ship, tonight: Date) -> Situation {
 
     // A file aboard that can't be read only holds up the bundles that need it.
     is_awaited = is_still_awaited(bundle, source, tonight)
-    supply = {
+    found = {
       if is_name_taken(vessel, bundle, is_awaited) {
         :held_up("something else in the library has its name")
       } else if is_awaited {
-        awaited_supply(bundle, tonight, source, vessel, edit lacking)
+        supply_of(rest_of_issue(bundle, tonight), source, vessel, edit lacking)
       } else {
         supply_of(bundle, source, vessel, edit lacking)
       }
@@ -71,7 +71,12 @@ pub fn look(source: Shore, vessel: Ship, tonight: Date) -> Situation {
       :held_up(e.unquoted())
     }
 
-    offers.push(Offer { bundle, supply, is_awaited })
+    supply: Supply = match bundle.issue {
+      some(issue) if is_awaited => :awaited(issue.expected, found)
+      else => found
+    }
+
+    offers.push(Offer { bundle, supply })
   }
 
   lacking.retain((_, bytes) => bytes > 0)
@@ -101,17 +106,11 @@ fn is_name_taken(vessel: Ship, bundle: Bundle, is_awaited: Bool) -> Bool {
 }
 
 // Until its own night, an awaited issue needs nothing of its undated files.
-fn awaited_supply(
-  bundle: Bundle,
-  tonight: Date,
-  source: Shore,
-  vessel: Ship,
-  edit lacking: Map<Content, Size>,
-) -> Supply {
-  issue = bundle.issue else panic("only an issue is awaited")
-  files = if bundle.nights_left(tonight) == 1 { issue.undated } else { [] }
-  supply = supply_of(Bundle { ..bundle, files }, source, vessel, edit lacking)
-  if supply is :ready(undated) { :awaited(issue.expected, undated) } else { supply }
+fn rest_of_issue(bundle: Bundle, tonight: Date) -> Bundle {
+  Bundle {
+    ..bundle,
+    files: if bundle.nights_left(tonight) == 1 { bundle.undated_files() } else { [] },
+  }
 }
 
 // A bundle can't be finished unless each of its files is either aboard or ready ashore. `lacking`

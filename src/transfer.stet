@@ -74,7 +74,9 @@ pub fn Transfer.run(edit self, take first_plan: Plan) {
   }
 
   for offer in copy @situation.offers {
-    if offer.supply is :held_up(reason) { @complain("{offer.bundle.name} is held up: {reason}") }
+    if offer.supply is :held_up(reason) | :awaited(_, :held_up(reason)) {
+      @complain("{offer.bundle.name} is held up: {reason}")
+    }
   }
 
   store.prepare(@vessel.folder)
