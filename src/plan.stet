@@ -170,15 +170,14 @@ pub fn make(situation: Situation) -> Plan {
     wants: needs.map(need => need.to_want(situation, budget)),
   }
 
-  transfers =
-    queue.line_up(demand, wants, due_tonight) else panic("the search only chooses what fits")
-  by_want = outcomes_of_wants(demand, rooms, wants, transfers, budget, situation.tonight)
+  slots = queue.line_up(demand, wants, due_tonight) else panic("the search only chooses what fits")
+  by_want = outcomes_of_wants(demand, rooms, wants, slots, budget, situation.tonight)
   outcomes = outcomes_of_offers(situation, needs, by_want)
-  shipments = to_shipments(transfers, needs, missing)
-  prove every transfer in transfers {
-    situation.offers[needs[transfer.want].offer].has_file(missing.parts[transfer.file].content)
+  shipments = to_shipments(slots, needs, missing)
+  prove every slot in slots {
+    situation.offers[needs[slot.want].offer].has_file(missing.parts[slot.file].content)
   } by {
-    prove needs[transfer.want].files.has(transfer.file)
+    prove needs[slot.want].files.has(slot.file)
   }
 
   prove every want in wants {
@@ -188,7 +187,7 @@ pub fn make(situation: Situation) -> Plan {
       situation,
       needs[want],
       demand.wants[want],
-      transfers,
+      slots,
       missing.parts,
       shipments,
       kept,
@@ -198,19 +197,19 @@ pub fn make(situation: Situation) -> Plan {
   Plan { outcomes, shipments, kept, budget, is_optimal }
 }
 
-fn to_shipments(transfers: [queue.Transfer], needs: [Need], missing: Missing) -> List<Shipment> {
-  proved require queue.is_back_to_back(transfers, missing.sizes)
-  claim carries(result, transfers, missing.parts)
-  claim every at, transfer in transfers {
-    transfer.want < needs.size
-      and result[at].offer == needs[transfer.want].offer
-      and result[at].bytes == missing.sizes[transfer.file]
+fn to_shipments(slots: [queue.Slot], needs: [Need], missing: Missing) -> List<Shipment> {
+  proved require queue.is_back_to_back(slots, missing.sizes)
+  claim carries(result, slots, missing.parts)
+  claim every at, slot in slots {
+    slot.want < needs.size
+      and result[at].offer == needs[slot.want].offer
+      and result[at].bytes == missing.sizes[slot.file]
   }
 
-  transfers.map(transfer => Shipment {
-    offer: needs[transfer.want].offer,
-    part: missing.parts[transfer.file],
-    bytes: missing.sizes[transfer.file],
+  slots.map(slot => Shipment {
+    offer: needs[slot.want].offer,
+    part: missing.parts[slot.file],
+    bytes: missing.sizes[slot.file],
   })
 }
 
@@ -326,7 +325,7 @@ fn outcomes_of_wants(
   demand: Demand,
   rooms: [Int],
   chosen: [Size],
-  transfers: [queue.Transfer],
+  slots: [queue.Slot],
   budget: Budget,
   tonight: Date,
 ) -> List<Outcome> {
@@ -339,9 +338,9 @@ fn outcomes_of_wants(
     if bytes > rooms[want] { :too_large(bytes, rooms[want]) } else { :crowded_out(bytes) }
   })
 
-  ends = Map.of(transfers, transfer => (transfer.file, transfer.end))
+  ends = Map.of(slots, slot => (slot.file, slot.end))
   var carried = List.filled(demand.wants.size, 0)
-  for transfer in transfers { carried[transfer.want] += demand.sizes[transfer.file] }
+  for slot in slots { carried[slot.want] += demand.sizes[slot.file] }
   for want in chosen {
     end = demand.wants[want].files.filter_map(file => ends.get(file)).max()
       else panic("a chosen want's files are in the queue")

@@ -1,29 +1,29 @@
 // The order in which files cross the link.
 import ./demand { Demand, Want }
 
-pub data Transfer {
+pub data Slot {
   file: Size,
   want: Size,  // the first want to need the file
   end: Int,    // the bytes that have been copied when this file is complete
 }
 
-pub spec fn is_on_time(want: Want, queue: [Transfer]) -> Bool {
+pub spec fn is_on_time(want: Want, queue: [Slot]) -> Bool {
   every file in want.files {
-    any transfer in queue { transfer.file == file and transfer.end <= want.room }
+    any slot in queue { slot.file == file and slot.end <= want.room }
   }
 }
 
 // A file is complete once its bytes have followed all those ahead of it.
-pub spec fn is_back_to_back(queue: [Transfer], sizes: [Size]) -> Bool {
-  every at, transfer in queue {
+pub spec fn is_back_to_back(queue: [Slot], sizes: [Size]) -> Bool {
+  every at, slot in queue {
     start = if at == 0 { 0 } else { queue[at - 1].end }
-    transfer.file < sizes.size and transfer.end == start + sizes[transfer.file]
+    slot.file < sizes.size and slot.end == start + sizes[slot.file]
   }
 }
 
 // Lines up the files of the chosen wants, in the order given, except that those among `first` go
 // ahead of the rest. Returns none if one would be late.
-pub fn line_up(demand: Demand, chosen: [Size], first: Set<Size> = Set()) -> List<Transfer>? {
+pub fn line_up(demand: Demand, chosen: [Size], first: Set<Size> = Set()) -> List<Slot>? {
   // All of each chosen bundle's files are complete by its deadline.
   claim if result is some(queue) {
     every want in chosen {
@@ -33,8 +33,8 @@ pub fn line_up(demand: Demand, chosen: [Size], first: Set<Size> = Set()) -> List
 
   // Every file in the queue belongs to a chosen bundle.
   claim if result is some(queue) {
-    every transfer in queue {
-      chosen.has(transfer.want) and demand.wants[transfer.want].files.has(transfer.file)
+    every slot in queue {
+      chosen.has(slot.want) and demand.wants[slot.want].files.has(slot.file)
     }
   }
 
@@ -47,14 +47,14 @@ pub fn line_up(demand: Demand, chosen: [Size], first: Set<Size> = Set()) -> List
     }
   }
 
-  var queue = List<Transfer>(), places = Map<Size, Size>()
+  var queue = List<Slot>(), places = Map<Size, Size>()
   for want in chosen {
     for file in demand.wants[want].files {
       invariant is_indexed(queue, places) and is_back_to_back(queue, demand.sizes)
 
       if first.has(file) and not places.has(file) {
         places[file] = queue.size
-        queue.push(Transfer { file, want, end: total(queue) + demand.sizes[file] })
+        queue.push(Slot { file, want, end: total(queue) + demand.sizes[file] })
       }
     }
   }
@@ -68,7 +68,7 @@ pub fn line_up(demand: Demand, chosen: [Size], first: Set<Size> = Set()) -> List
 
       if not places.has(file) {
         places[file] = queue.size
-        queue.push(Transfer { file, want, end: total(queue) + demand.sizes[file] })
+        queue.push(Slot { file, want, end: total(queue) + demand.sizes[file] })
       }
 
       place = places.get(file) else panic("the file is in the queue by now")
@@ -79,17 +79,17 @@ pub fn line_up(demand: Demand, chosen: [Size], first: Set<Size> = Set()) -> List
   queue
 }
 
-spec fn is_indexed(queue: [Transfer], places: Map<Size, Size>) -> Bool {
-  (every at, transfer in queue { places.get(transfer.file) == at })
+spec fn is_indexed(queue: [Slot], places: Map<Size, Size>) -> Bool {
+  (every at, slot in queue { places.get(slot.file) == at })
     and every file, at in places { at < queue.size and queue[at].file == file }
 }
 
-spec fn ends_by(room: Int, file: Size, queue: [Transfer], places: Map<Size, Size>) -> Bool {
+spec fn ends_by(room: Int, file: Size, queue: [Slot], places: Map<Size, Size>) -> Bool {
   places.get(file) is some(at) and at < queue.size and queue[at].end <= room
 }
 
-spec fn is_within_room(want: Want, queue: [Transfer], places: Map<Size, Size>) -> Bool {
+spec fn is_within_room(want: Want, queue: [Slot], places: Map<Size, Size>) -> Bool {
   every file in want.files { ends_by(want.room, file, queue, places) }
 }
 
-pub fn total(queue: [Transfer]) -> Int { queue.last()?.end else 0 }
+pub fn total(queue: [Slot]) -> Int { queue.last()?.end else 0 }

@@ -32,12 +32,12 @@ spec fn Missing.is_for(self, lacking: Map<Content, Size>) -> Bool {
   every number, part in @parts { lacking.get(part.content) == @sizes[number] }
 }
 
-// Whether each shipment is its transfer's file, and is complete when the queue says.
-spec fn carries(shipments: [Shipment], transfers: [queue.Transfer], numbered: [Part]) -> Bool {
-  shipments.size == transfers.size and every at, transfer in transfers {
-    transfer.file < numbered.size
-      and shipments[at].part == numbered[transfer.file]
-      and shipments[..at + 1].sum(ahead => Int(ahead.bytes)) == transfer.end
+// Whether each shipment is its slot's file, and is complete when the queue says.
+spec fn carries(shipments: [Shipment], slots: [queue.Slot], numbered: [Part]) -> Bool {
+  shipments.size == slots.size and every at, slot in slots {
+    slot.file < numbered.size
+      and shipments[at].part == numbered[slot.file]
+      and shipments[..at + 1].sum(ahead => Int(ahead.bytes)) == slot.end
   }
 }
 
@@ -46,13 +46,13 @@ proof fn on_time_is_finished(
   situation: Situation,
   need: Need,
   want: Want,
-  transfers: [queue.Transfer],
+  slots: [queue.Slot],
   numbered: [Part],
   shipments: [Shipment],
   kept: Kept,
 ) {
-  require need.is_for(situation, numbered) and carries(shipments, transfers, numbered)
+  require need.is_for(situation, numbered) and carries(shipments, slots, numbered)
   require want.files == need.files and want.room <= situation.room_for(need.bundle, kept)
-  require queue.is_on_time(want, transfers)
+  require queue.is_on_time(want, slots)
   claim situation.is_finished_by(situation.offers[need.offer], shipments, kept)
 }
