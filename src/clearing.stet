@@ -31,6 +31,9 @@ spec fn is_spared(sha256: Digest, spared: [Spared]) -> Bool {
 }
 
 pub fn clear(source: Shore, edit vessel: Ship, tonight: Date) -> Cleared {
+  // The store that's cleared is this ship's.
+  claim before store.delete(folder, _) { identical(folder, old vessel.folder) }
+
   // No bundle that's still useful loses a file that the index has for it.
   claim before store.delete(_, file) { not is_wanted(file.sha256, source, tonight) }
 
@@ -141,7 +144,7 @@ fn identity_of(stat: Stat) -> Identity { Identity { device: stat.device, inode: 
 
 // One file may be aboard both whole and in part. It counts once, when both are gone.
 fn Cleared.delete(edit self, vessel: Ship, copies: [StoredFile], stuck: Map<Identity, Text>) {
-  claim before store.delete(_, file) { copies.has(file) }
+  claim before store.delete(folder, file) { identical(folder, vessel.folder) and copies.has(file) }
 
   // A file is only counted if each of its copies was deleted.
   claim if @file_count != old @file_count or @bytes != old @bytes {

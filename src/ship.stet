@@ -58,6 +58,7 @@ fn open(take folder: io.Folder, named_night: Date?, shared: Bool) -> Ship {
 
 pub fn Ship.save_state(self) {
   claim never uses files except [State.save]
+  claim before State.save(_, folder) { identical(folder, @folder) }
   claim if succeeds {
     last State.save(saved, _) returned _ and identical(saved, @state)
   }
