@@ -38,7 +38,7 @@
   or left the catalog. So it can be given up, though its bytes were then spent for nothing.
 - Unused allowance doesn't carry over, and it's only held back for a daily's awaited issues.
 - A run stops at 06:00, unless it was given `--night`.
-- A crash, a failed read or a failed write can waste up to 1 MB of that night's allowance.
+- A crash or a failed write can waste up to 1 MB of that night's allowance.
 
 ### Room for awaited issues
 - An awaited issue keeps all of `expect`, even if some of its dated files are ashore already.
@@ -94,7 +94,7 @@
   only stays in the library if it's the catalog's edition.
 
 ### Clearing
-- For a path that the index lacks, what `clear` keeps depends on what `purposes.json` says of a file:
+- For a path that the index lacks, `clear` goes by what `purposes.json` says of each file:
   - What a bundle "had aboard" is the last file that was aboard for each of its paths. A path that
     it no longer lists stops counting once a run finds all of the bundle in the index.
   - An undated file that came for others, while a bundle wasn't all in the index, is only kept for
