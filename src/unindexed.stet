@@ -36,7 +36,8 @@ fn spared_by_record(known: [Purpose], source: Shore, tonight: Date) -> List<Spar
   by_bundle = known.group_by(purpose => purpose.bundle)
 
   var spared = List<Spared>()
-  for bundle in source.catalog.unexpired(tonight) {
+  for bundle in source.catalog.bundles {
+    if bundle.has_expired(tonight) { continue }
     unindexed = source.unindexed(bundle)
     if unindexed.is_empty() { continue }
     if by_bundle.get(bundle.name) is some(had) {
@@ -72,7 +73,8 @@ fn guess_paths_for_unrecorded(source: Shore, vessel: Ship, tonight: Date) -> Lis
   expired_paths = Set.of(expired.flat_map(bundle => bundle.files))
   first_night = vessel.state.ledger.spent.keys().min() else return []
   var paths = List<FilePath>()
-  for bundle in source.catalog.unexpired(tonight) {
+  for bundle in source.catalog.bundles {
+    if bundle.has_expired(tonight) { continue }
     is_begun = vessel.state.begun.has(bundle.name)
     if vessel.state.shelved.has(bundle.name) and not is_begun { continue }
     for path in source.unindexed(bundle) {
